@@ -1,6 +1,7 @@
 // Short ways to write the values that tests need.
 import time { Date }
 import ./clock { Span, Time, Weekday }
+import ./week { Court, Fixture, Opening, Period, Request, Slot, Team, Week }
 
 pub fn at(text: Str) -> Time { Time.read(text) else panic("a test's time is well formed") }
 
@@ -9,4 +10,43 @@ pub fn date_of(day: Weekday) -> Date { Date { year: 2027, month: 3, day: 1 + Int
 
 pub fn span(day: Weekday, from: Str, until: Str) -> Span {
   Span { date: date_of(day), from: at(from), until: at(until) }
+}
+
+// A lit court, whose venue is the first word of its name.
+pub fn court(name: Str, days: [Weekday], from: Str, until: Str) -> Court {
+  opening = Opening { days, from: at(from), until: at(until) }
+  Court { name, venue: name.cut(' ').0, lit: true, open: [opening] }
+}
+
+pub fn slot(court_name: Str, day: Weekday, from: Str, until: Str) -> Slot {
+  Slot { court: court_name, venue: court_name.cut(' ').0, span: span(day, from, until) }
+}
+
+// A senior team of ten, which wants one practice.
+pub fn team(name: Str, requests: [Request] = []) -> Team {
+  Team { name, kind: :senior_club, players: 10, practices: 1, requests }
+}
+
+pub fn request(day: Weekday, from: Str, until: Str) -> Request {
+  Request { days: [day], from: at(from), until: at(until) }
+}
+
+pub fn period(day: Weekday, from: Str, until: Str) -> Period {
+  Period { date: date_of(day), from: at(from), until: at(until) }
+}
+
+pub fn fixture(home: Str, away: Str, when: [Period] = []) -> Fixture {
+  Fixture { home, away, when }
+}
+
+// The sun sets at 18:00, and juniors stop at 19:00.
+pub fn week_of(courts: [Court], teams: [Team]) -> Week {
+  Week {
+    starts: date_of(:mon),
+    junior_curfew: at("19:00"),
+    sunsets: Map.of(Weekday.all, day => (date_of(day), at("18:00"))),
+    courts,
+    teams,
+    coaches: ["Jo", "Kim"],
+  }
 }

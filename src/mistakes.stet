@@ -1,0 +1,98 @@
+// Finds entries that contradict each other. A misspelled coach would otherwise count as a second
+// person, and be sent to two venues at once.
+import time { Date }
+import ./week { Court, Name, Period, Week }
+
+pub type Mistake =
+  | repeated_name(name: Text)
+  | unknown_coach(name: Text)
+  | unknown_team(name: Text)
+  | unknown_place(name: Text)
+  | ambiguous_place(name: Text)
+  | plays_itself(team: Text)
+  | overlapping_hours(court: Text, date: Date)
+  | no_sunset(date: Date)
+  | outside_week(date: Date)
+
+pub Mistake is Shown {
+  fn text(self) -> Text {
+    match self {
+      :repeated_name(name) => "\"{name}\" is listed twice"
+      :unknown_coach(name) => "\"{name}\" isn't one of the coaches"
+      :unknown_team(name) => "\"{name}\" isn't one of the teams"
+      :unknown_place(name) => "\"{name}\" isn't a venue or a court"
+      :ambiguous_place(name) => "\"{name}\" names both a court and a venue that has other courts"
+      :plays_itself(team) => "\"{team}\" can't play itself"
+      :overlapping_hours(court, date) => "the hours of \"{court}\" overlap on {date}"
+      :no_sunset(date) => "a court is open on {date}, which has no sunset time"
+      :outside_week(date) => "{date} isn't in this week"
+    }
+  }
+}
+
+// Fails with the first mistake in the week.
+pub fn check_week(week: Week) {
+  check_unique(week.courts.map(court => court.name))
+  check_unique(week.teams.map(team => team.name))
+  check_unique(week.coaches)
+  for court in week.courts { check_court(week, court) }
+
+  for team in week.teams {
+    for coach in team.coaches {
+      if not week.coaches.has(coach) { fail Mistake.unknown_coach(coach) }
+    }
+
+    for request in team.requests { check_places(week, request.at) }
+  }
+
+  for fixture in week.fixtures {
+    check_team(week, fixture.home)
+    check_team(week, fixture.away)
+    if fixture.home == fixture.away { fail Mistake.plays_itself(fixture.home) }
+    for period in fixture.when { check_period(week, period) }
+  }
+
+  for period in week.closures { check_period(week, period) }
+}
+
+fn check_unique(names: [Name]) {
+  var seen = Set<Text>()
+  for name in names {
+    if seen.has(name) { fail Mistake.repeated_name(name) }
+    seen.add(name)
+  }
+}
+
+fn check_court(week: Week, court: Court) {
+  if week.courts.any(other => other.venue == court.name and other.name != court.name) {
+    fail Mistake.ambiguous_place(court.name)
+  }
+
+  for date in week.dates() {
+    openings =
+      court.open.filter(opening => opening.is_on(date)).sorted_by(opening => opening.from.minutes)
+    if not openings.is_empty() and not week.sunsets.has(date) { fail Mistake.no_sunset(date) }
+    for i in 1..openings.size {
+      if openings[i].from.minutes < openings[i - 1].until.minutes {
+        fail Mistake.overlapping_hours(court.name, date)
+      }
+    }
+  }
+}
+
+fn check_team(week: Week, name: Str) {
+  if not week.teams.any(team => team.name == name) { fail Mistake.unknown_team(name) }
+}
+
+fn check_places(week: Week, places: [Name]) {
+  for place in places {
+    if not week.courts.any(court => court.name == place or court.venue == place) {
+      fail Mistake.unknown_place(place)
+    }
+  }
+}
+
+fn check_period(week: Week, period: Period) {
+  if not week.dates().has(period.date) { fail Mistake.outside_week(period.date) }
+  check_places(week, period.at)
+}

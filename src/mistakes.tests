@@ -1,0 +1,57 @@
+import ./samples { at, court, date_of, fixture, team, week_of }
+import ./week { Opening, Request, Team }
+
+fn sample() -> Week {
+  week_of([court("Park 1", [:mon], "16:00", "20:00")], [team("Ants"), team("Bees")])
+}
+
+test "a name is listed once" {
+  check_week(sample())
+  expect check_week(Week { ..sample(), coaches: ["Jo", "Jo"] }) fails :repeated_name("Jo")
+  expect check_week(week_of([], [team("Ants"), team("Ants")])) fails :repeated_name("Ants")
+  park = sample().courts[0]
+  expect check_week(week_of([park, park], [])) fails :repeated_name("Park 1")
+}
+
+test "a court may be named after its venue only if it's alone there" {
+  park = court("Park", [:mon], "16:00", "20:00")
+  check_week(week_of([park], []))
+  expect check_week(week_of([park, sample().courts[0]], [])) fails :ambiguous_place("Park")
+}
+
+test "a misspelled name is refused" {
+  expect check_week(week_of([], [Team { ..team("Ants"), coaches: ["jo"] }])) fails :unknown_coach(
+    "jo"
+  )
+  expect check_week(week_of([], [team("Ants", [Request { at: ["Prak"] }])])) fails :unknown_place(
+    "Prak"
+  )
+  expect check_week(Week { ..sample(), fixtures: [fixture("Ants", "Bee")] }) fails :unknown_team(
+    "Bee"
+  )
+  expect check_week(Week { ..sample(), fixtures: [fixture("Ants", "Ants")] }) fails :plays_itself(
+    "Ants"
+  )
+}
+
+test "a court's hours may touch but not overlap" {
+  var week = sample()
+  week.courts[0].open.push(Opening { from: at("15:00"), until: at("16:00") })
+  check_week(week)
+  week.courts[0].open.push(Opening { from: at("19:59"), until: at("21:00") })
+  expect check_week(week) fails :overlapping_hours("Park 1", date_of(:mon))
+}
+
+test "only a day with an open court needs a sunset" {
+  check_week(Week { ..sample(), sunsets: Map.of_pairs([(date_of(:mon), at("18:00"))]) })
+  expect check_week(Week { ..sample(), sunsets: Map() }) fails :no_sunset(date_of(:mon))
+}
+
+test "an entry left over from another week is refused" {
+  date = each(Date { year: 2027, month: 2, day: 28 }, Date { year: 2027, month: 3, day: 8 })
+  expect check_week(Week { ..sample(), closures: [Period { date }] }) fails :outside_week(date)
+  expect check_week(Week {
+    ..sample(),
+    fixtures: [fixture("Ants", "Bees", [Period { date }])],
+  }) fails :outside_week(date)
+}

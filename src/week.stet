@@ -1,0 +1,109 @@
+// What the secretary enters for one week. A Week is also the layout of a week's JSON file.
+import json { Json }
+import time { Date }
+import ./clock { Minutes, Span, Time, Weekday, end_of_day, start_of_day, weekday }
+
+pub type Name = Text where not it.is_blank(), "can't be blank"
+pub type Length = Minutes where it > 0
+pub type Players = u16 where it > 0
+
+pub data Week is Json {
+  starts: Date,  // the first of its seven days
+  junior_curfew: Time,
+  sunsets: Map<Date, Time>,  // may cover the whole season
+  courts: List<Court>,
+  teams: List<Team>,
+  coaches: List<Name> = [],
+  fixtures: List<Fixture> = [],
+  closures: List<Period> = [],
+  practice_minutes: Length = 60,
+  twilight_minutes: Minutes = 0,     // from sunset to dusk
+  travel_minutes: Minutes = 0,       // between any two venues
+  half_court_players: Players = 12,  // the largest squad that fits on half a court
+}
+
+pub data Court is Json { name: Name, venue: Name, lit: Bool, open: List<Opening> }
+
+pub table Kind | is_junior: Bool {
+  senior_club  | false
+  junior_club  | true
+  school       | true
+}
+
+pub data Team is Json {
+  name: Name,
+  kind: Kind,
+  players: Players,
+  coaches: List<Name> = [],      // all of them come to each of its matches and practices
+  curfew: Time? = none,          // in place of the week's junior curfew
+  shares: Bool = false,          // it's willing to practise on half a court
+  practices: u8 = 2,             // the most that it wants in a week
+  requests: List<Request> = [],  // best first, or none if any time will do
+}
+
+pub data Fixture is Json {
+  home: Name,
+  away: Name,
+  minutes: Length = 60,
+  when: List<Period> = [],  // best first, or none if any time will do
+}
+
+// In these three, no `days` means every day. `at` names venues or courts, or none for all of them.
+pub data Opening is Json { days: List<Weekday> = [], from: Time, until: Time }
+  where from.minutes < until.minutes, "must end after it starts"
+
+pub data Request is Json {
+  days: List<Weekday> = [],
+  from: Time = start_of_day,
+  until: Time = end_of_day,
+  at: List<Name> = [],
+} where from.minutes < until.minutes, "must end after it starts"
+
+pub data Period is Json {
+  date: Date,
+  from: Time = start_of_day,
+  until: Time = end_of_day,
+  at: List<Name> = [],
+} where from.minutes < until.minutes, "must end after it starts"
+
+// A court for a stretch of time.
+pub data Slot is Json { court: Text, venue: Text, span: Span }
+
+pub fn Slot.is_at(self, places: [Name]) -> Bool {
+  places.is_empty() or places.any(place => place == @court or place == @venue)
+}
+
+fn falls_on(days: [Weekday], date: Date) -> Bool { days.is_empty() or days.has(weekday(date)) }
+
+pub fn Opening.is_on(self, date: Date) -> Bool { falls_on(@days, date) }
+
+pub fn Request.covers(self, slot: Slot) -> Bool {
+  falls_on(@days, slot.span.date) and slot.span.is_within(@from, @until) and slot.is_at(@at)
+}
+
+pub fn Period.covers(self, slot: Slot) -> Bool {
+  @date == slot.span.date and slot.span.is_within(@from, @until) and slot.is_at(@at)
+}
+
+pub fn Period.overlaps(self, slot: Slot) -> Bool {
+  slot.span.overlaps(Span { date: @date, from: @from, until: @until }) and slot.is_at(@at)
+}
+
+pub fn Week.dates(self) -> List<Date> {
+  [0, 1, 2, 3, 4, 5, 6].filter_map(days => @starts.plus_days(days))
+}
+
+// The minute at which daylight ends, or none if the date has no sunset.
+pub fn Week.dusk(self, date: Date) -> Int? { (try @sunsets.get(date)).minutes + @twilight_minutes }
+
+pub fn Week.curfew(self, team: Team) -> Time {
+  team.curfew else if team.kind.is_junior { @junior_curfew } else { end_of_day }
+}
+
+pub fn Week.may_share(self, team: Team) -> Bool {
+  team.shares and team.players <= @half_court_players
+}
+
+pub fn Team.asks_for(self, slot: Slot) -> Bool {
+  @practices > 0 and (@requests.is_empty() or @requests.any(request => request.covers(slot)))
+}

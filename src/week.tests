@@ -1,0 +1,29 @@
+import ./samples { at, date_of, period, request, slot, team, week_of }
+
+test "a junior has the week's curfew unless it has its own" {
+  week = week_of([], [])
+  expect week.curfew(team("Ants")) == end_of_day
+  junior = Team { ..team("Ants"), kind: each(Kind.school, Kind.junior_club) }
+  expect week.curfew(junior) == at("19:00")
+  expect week.curfew(Team { ..junior, curfew: at("20:30") }) == at("20:30")
+}
+
+test "dusk follows sunset by the twilight" {
+  expect Week { ..week_of([], []), twilight_minutes: 20 }.dusk(date_of(:mon)) == 18 * 60 + 20
+}
+
+test "a request covers the slots that are wholly inside it" {
+  ants = team("Ants", [Request { ..request(:mon, "17:00", "19:00"), at: ["Park", "Hill 2"] }])
+  expect ants.asks_for(slot(each("Park 1", "Hill 2"), :mon, "18:00", "19:00"))
+  expect not ants.asks_for(slot("Hill 1", :mon, "18:00", "19:00"))
+  expect not ants.asks_for(slot("Park 1", :tue, "18:00", "19:00"))
+  expect not ants.asks_for(slot("Park 1", :mon, "18:30", "19:30"))
+  expect not ants.asks_for(slot("Park 1", :mon, "16:30", "17:30"))
+}
+
+test "a period that ends before it starts isn't read" {
+  expect json.decode<Period>(`{"date": "2027-03-01", "from": "17:00", "until": "18:00"}`)
+    == period(:mon, "17:00", "18:00")
+  expect json.try_decode<Period>(`{"date": "2027-03-01", "from": "18:00", "until": "17:00"}`)
+    is none
+}
