@@ -1,0 +1,96 @@
+// One use of a court, and the rules on where it can go.
+import json { Json }
+import ./week { Court, Slot, Team, Week }
+
+pub table Portion | label: Str {
+  whole           | "whole"
+  near_half       | "near half"
+  far_half        | "far half"
+}
+
+// A number is a position in the week's list of fixtures or teams.
+pub type Purpose = fixture(Size) | basic(team: Size)
+
+pub data Booking is Json {
+  slot: Slot,
+  portion: Portion = :whole,
+  purpose: Purpose,
+  teams: List<Text>,
+  coaches: List<Text>,
+}
+
+pub fn Booking.is_practice(self) -> Bool { @purpose is not :fixture(_) }
+
+// Whether the booking could go ahead if there were no others.
+pub fn Booking.is_allowed(self, week: Week) -> Bool {
+  is_available(week, @slot)
+    and @is_wanted(week)
+    and week.teams.all(team => not @teams.has(team.name) or @suits(week, team))
+}
+
+fn is_available(week: Week, slot: Slot) -> Bool {
+  week.courts.any(court => {
+    court.name == slot.court
+      and court.venue == slot.venue
+      and is_open(court, slot)
+      and (court.lit
+        or (week.dusk(slot.span.date) is some(dusk) and slot.span.until.minutes <= dusk))
+  }) and not week.closures.any(closure => closure.overlaps(slot))
+}
+
+fn is_open(court: Court, slot: Slot) -> Bool {
+  court.open.any(
+    hours => hours.is_on(slot.span.date) and slot.span.is_within(hours.from, hours.until)
+  )
+}
+
+fn Booking.is_wanted(self, week: Week) -> Bool {
+  match @purpose {
+    :fixture(number) => {
+      fixture = week.fixtures.get(number) else return false
+      @teams == [fixture.home, fixture.away]
+        and @portion == :whole
+        and @slot.span.minutes() == fixture.minutes
+        and (fixture.when.is_empty() or fixture.when.any(period => period.covers(@slot)))
+    }
+    :basic(number) => {
+      team = week.teams.get(number) else return false
+      @teams == [team.name]
+        and @slot.span.minutes() == week.practice_minutes
+        and team.asks_for(@slot)
+    }
+  }
+}
+
+fn Booking.suits(self, week: Week, team: Team) -> Bool {
+  @slot.span.until.minutes <= week.curfew(team).minutes
+    and (@portion == :whole or week.may_share(team))
+    and team.coaches.all(coach => @coaches.has(coach))
+}
+
+// Whether the two can't both go ahead.
+pub fn Booking.clashes(self, week: Week, other: Booking) -> Bool {
+  @slot.span.date == other.slot.span.date
+    and (@needs_same_ground(other) or @needs_same_people(week, other))
+}
+
+pub fn Booking.is_on_court_with(self, other: Booking) -> Bool {
+  @slot.span.overlaps(other.slot.span) and @slot.court == other.slot.court
+}
+
+fn Booking.needs_same_ground(self, other: Booking) -> Bool {
+  @is_on_court_with(other)
+    and (@portion == :whole or other.portion == :whole or @portion == other.portion)
+}
+
+// A coach can watch several courts at one venue. A team practises at most once a day.
+fn Booking.needs_same_people(self, week: Week, other: Booking) -> Bool {
+  is_too_far = @slot.span.is_closer_than(week.travel_minutes, other.slot.span)
+    and @slot.venue != other.slot.venue
+  if @teams.any(team => other.teams.has(team)) {
+    if is_too_far or @slot.span.overlaps(other.slot.span) { return true }
+    if @is_practice() and other.is_practice() { return true }
+  }
+
+  is_too_far and @coaches.any(coach => other.coaches.has(coach))
+}

@@ -1,0 +1,59 @@
+// A week's bookings. Only this module can change them, so no search can break the rules below.
+import ./booking { Booking, Purpose }
+import ./promises
+import ./week { Week }
+
+// The parts are shared, because the search copies a timetable for each move that it tries.
+pub type Timetable { pub readonly week: Frozen<Week>, pub readonly bookings: List<Frozen<Booking>> }
+  claim every booking in @bookings {
+    promises.ends_by_curfew(@week, booking)
+      and promises.has_usable_court(@week, booking.slot)
+      and promises.halves_only_the_willing(@week, booking)
+      and promises.lists_its_coaches(@week, booking)
+  }
+  claim every i, a in @bookings {
+    every j, b in @bookings {
+      if i != j {
+        promises.have_own_ground(a, b) and promises.everyone_can_attend(@week, a, b)
+      }
+    }
+  }
+
+pub fn Timetable.new(week: Week) -> Timetable { Timetable { week: Frozen.of(week), bookings: [] } }
+
+pub fn Timetable.has(self, purpose: Purpose) -> Bool {
+  @bookings.any(booking => booking.purpose == purpose)
+}
+
+// Returns false, and changes nothing, if the booking would break a rule.
+pub fn Timetable.add(edit self, booking: Frozen<Booking>) -> Bool {
+  claim @bookings == if result { old @bookings + [booking] } else { old @bookings }
+
+  if @bookings.any(other => booking.clashes(@week, other)) { return false }
+  if @has(booking.purpose) or not booking.is_allowed(@week) { return false }
+  @bookings.push(booking)
+  true
+}
+
+// Removes the bookings that are in this one's way.
+pub fn Timetable.make_room_for(edit self, booking: Booking) {
+  @bookings.retain(other => not booking.clashes(@week, other))
+}
+
+// Gives the whole court to each team that has half of one and no neighbour.
+pub fn Timetable.widen_lone_halves(edit self) {
+  for i in 0..@bookings.size {
+    if @bookings[i].portion != :whole { @widen_if_alone(i) }
+  }
+}
+
+fn Timetable.widen_if_alone(edit self, position: Size) {
+  require position < @bookings.size
+
+  booking = @bookings[position]
+  for i, other in @bookings {
+    if i != position and booking.is_on_court_with(other) { return }
+  }
+
+  @bookings[position].edit_value(lone => lone.portion = :whole)
+}
