@@ -35,6 +35,10 @@ pub fn Timetable.add(edit self, booking: Frozen<Booking>) -> Bool {
   true
 }
 
+pub fn Timetable.in_the_way_of(self, booking: Booking) -> List<Purpose> {
+  @bookings.filter_map(other => if booking.clashes(@week, other) { other.purpose } else { none })
+}
+
 // Removes the bookings that are in this one's way.
 pub fn Timetable.make_room_for(edit self, booking: Booking) {
   @bookings.retain(other => not booking.clashes(@week, other))

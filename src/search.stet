@@ -1,0 +1,97 @@
+// Fits in matches and basic sessions. When all of one's choices are taken, it moves other bookings
+// to other choices of theirs, but it never drops one.
+import ./booking { Purpose }
+import ./choices { Choices }
+import ./timetable { Timetable }
+
+// An exhaustive search could take years. So each attempt tries to move every booking once, which
+// is enough when teams compete only for whole courts, and has this many more tries to untangle
+// coaches and half courts.
+const retries_per_attempt = 200
+
+pub type Wanted = Map<Purpose, Choices>
+  where every purpose, choices in it {
+    every choice in choices { choice.purpose == purpose }
+  }
+
+// Books as many as it can. If there isn't room for all, those earlier in `wanted` get it.
+pub fn book_in_order(timetable: Timetable, wanted: Wanted) -> Timetable {
+  // Nobody loses their booking to make room for someone else.
+  claim every purpose: Purpose {
+    if timetable.has(purpose) { result.has(purpose) }
+  }
+
+  claim identical(result.week, timetable.week)
+
+  var booked = timetable
+  loop {
+    count_before = booked.bookings.size
+    for purpose, _ in wanted {
+      if not booked.has(purpose) and fit_in(booked, wanted, purpose) is some(fuller) {
+        booked = fuller
+      }
+    }
+
+    // A move may have freed a coach for someone who was turned down before it.
+    if booked.bookings.size == count_before { return booked }
+  }
+}
+
+// Short chains of moves are tried first, since each move may cost a team a better choice.
+fn fit_in(timetable: Timetable, wanted: Wanted, purpose: Purpose) -> Timetable? {
+  for max_moves in [1, 2, wanted.size] {
+    var attempt = Attempt { wanted }
+    if attempt.place(timetable, [purpose], max_moves) is some(fuller) { return fuller }
+  }
+
+  none
+}
+
+type Attempt {
+  wanted: read Wanted,
+  // Those placed by the chain of moves that's being tried, which it mustn't move again.
+  settled: List<Purpose> = [],
+  tried: Set<Purpose> = Set(),
+  retries: Int = retries_per_attempt,
+}
+
+fn Attempt.may_try(self, purpose: Purpose) -> Bool {
+  (@retries > 0 or not @tried.has(purpose)) and not @settled.has(purpose)
+}
+
+// Finds a place for all that's pending, and for whatever that pushes out.
+fn Attempt.place(
+  edit self,
+  timetable: Timetable,
+  pending: [Purpose],
+  max_moves: Int,
+) -> Timetable? {
+  claim if result is some(done) { identical(done.week, timetable.week) }
+  claim if result is some(done) {
+    every purpose: Purpose {
+      if timetable.has(purpose) or pending.has(purpose) { done.has(purpose) }
+    }
+  }
+
+  next = pending.first() else return timetable
+  if @tried.has(next) { @retries -= 1 }
+  @tried.add(next)
+  @settled.push(next)
+
+  choices = @wanted.get(next) else panic("only what's wanted is booked")
+  var options = choices.map(choice => (choice, timetable.in_the_way_of(choice)))
+  options.sort_by_int(((_, in_the_way)) => in_the_way.size)
+  for (choice, in_the_way) in options {
+    if in_the_way.size > max_moves { break }
+    still_pending = pending[1..] + in_the_way
+    if not still_pending.all(purpose => @may_try(purpose)) { continue }
+
+    var trial = copy timetable
+    trial.make_room_for(choice)
+    if not trial.add(choice) { panic("a choice is allowed, and nothing is left in its way") }
+    if @place(trial, still_pending, max_moves - in_the_way.size) is some(done) { return done }
+  }
+
+  _ = @settled.pop()
+  none
+}
