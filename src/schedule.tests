@@ -1,4 +1,5 @@
 import ./samples { court, fixture, period, request, team, week_of }
+import ./small_weeks { Use, can_all_fit, match_uses, practice_uses, small_week }
 import ./week { Request, Team }
 
 // One line for each booking, in order of the teams' names.
@@ -56,4 +57,21 @@ test "a shared coach's teams at two venues take turns" {
   ants = Team { ..team("Ants", [Request { at: ["Park"] }]), coaches: ["Jo"] }
   bees = Team { ..team("Bees", [Request { at: ["Hill"] }]), coaches: ["Jo"] }
   expect lines(book_essentials(week_of(courts, [ants, bees]))) == ["Ants 1 18:00", "Bees 1 17:00"]
+}
+
+// Going by priority, the model books each one that can fit beside those that it has booked.
+fn expect_same_as_model(week: Week) {
+  timetable = book_essentials(week)
+  wanted = List.filled_by(week.fixtures.size, n => (Purpose.fixture(n), match_uses(week, n)))
+    + List.filled_by(week.teams.size, n => (Purpose.basic(n), practice_uses(week, n)))
+  var booked = List<List<Use>>()
+  for (purpose, possible) in wanted {
+    can_fit = can_all_fit(week, (booked + [possible]).sorted_by(each_list => each_list.size))
+    expect timetable.has(purpose) == can_fit
+    if can_fit { booked.push(possible) }
+  }
+}
+
+test "in a thousand crowded weeks, nobody misses out who could have been fitted in" {
+  expect_same_as_model(small_week(u32(each(0..1000))))
 }
