@@ -52,7 +52,7 @@ pub fn check_week(week: Week) {
     for period in fixture.when { check_period(week, period) }
   }
 
-  for period in week.closures { check_period(week, period) }
+  for period in week.closures + week.rain { check_period(week, period) }
 }
 
 fn check_unique(names: [Name]) {

@@ -49,6 +49,7 @@ test "only a day with an open court needs a sunset" {
 
 test "an entry left over from another week is refused" {
   date = each(Date { year: 2027, month: 2, day: 28 }, Date { year: 2027, month: 3, day: 8 })
+  expect check_week(Week { ..sample(), rain: [Period { date }] }) fails :outside_week(date)
   expect check_week(Week { ..sample(), closures: [Period { date }] }) fails :outside_week(date)
   expect check_week(Week {
     ..sample(),

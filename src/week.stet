@@ -6,6 +6,7 @@ import ./clock { Minutes, Span, Time, Weekday, end_of_day, start_of_day, weekday
 pub type Name = Text where not it.is_blank(), "can't be blank"
 pub type Length = Minutes where it > 0
 pub type Players = u16 where it > 0
+pub type Points = u16 where it > 0
 
 pub data Week is Json {
   starts: Date,  // the first of its seven days
@@ -16,11 +17,16 @@ pub data Week is Json {
   coaches: List<Name> = [],
   fixtures: List<Fixture> = [],
   closures: List<Period> = [],
+  rain: List<Period> = [],  // entered afterward
+  values: Values = Values {},
   practice_minutes: Length = 60,
   twilight_minutes: Minutes = 0,     // from sunset to dusk
   travel_minutes: Minutes = 0,       // between any two venues
   half_court_players: Players = 12,  // the largest squad that fits on half a court
 }
+
+// What an hour in each light is worth. Only the ratio matters.
+pub data Values is Json { daylight: Points = 1, floodlit: Points = 1 }
 
 pub data Court is Json { name: Name, venue: Name, lit: Bool, open: List<Opening> }
 

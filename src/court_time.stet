@@ -1,0 +1,78 @@
+// Amounts of court time, with daylight and floodlit minutes kept apart.
+import json { Json }
+import ./booking { Booking }
+import ./week { Slot, Values, Week }
+
+// Minutes of a whole court, so a minute on half of one is 0.5.
+type Tenths = Decimal(1)
+pub type CourtMinutes = Tenths where it >= 0
+
+pub data CourtTime is Json { daylight: CourtMinutes = 0, floodlit: CourtMinutes = 0 }
+
+pub fn CourtTime.plus(self, other: CourtTime) -> CourtTime {
+  CourtTime { daylight: @daylight + other.daylight, floodlit: @floodlit + other.floodlit }
+}
+
+pub fn CourtTime.minus(self, other: CourtTime) -> CourtTime {
+  CourtTime { daylight: @daylight - other.daylight, floodlit: @floodlit - other.floodlit }
+}
+
+// As much of each light as both have.
+pub fn CourtTime.in_common(self, other: CourtTime) -> CourtTime {
+  CourtTime { daylight: min(@daylight, other.daylight), floodlit: min(@floodlit, other.floodlit) }
+}
+
+pub fn CourtTime.minutes(self) -> CourtMinutes { @daylight + @floodlit }
+
+pub fn CourtTime.worth(self, values: Values) -> Int {
+  @daylight.units * values.daylight + @floodlit.units * values.floodlit
+}
+
+// How much of a debt is cleared by giving the team some time. Each light repays its own kind first.
+// What's left repays the other by worth, or a daylight debt would have to wait for spring.
+pub fn repayment(owed: CourtTime, given: CourtTime, values: Values) -> CourtTime {
+  claim min(owed.daylight, given.daylight) <= result.daylight <= owed.daylight
+  claim min(owed.floodlit, given.floodlit) <= result.floodlit <= owed.floodlit
+
+  // No team is short-changed, and time that's worth the whole debt clears it.
+  claim exact_worth(result, values) <= exact_worth(given, values)
+  claim if exact_worth(given, values) >= exact_worth(owed, values) { result == owed }
+
+  in_kind = owed.in_common(given)
+  spare = given.minus(in_kind).worth(values)
+  exchanged = CourtTime {
+    daylight: Tenths.units(spare / values.daylight),
+    floodlit: Tenths.units(spare / values.floodlit),
+  }
+
+  // If anything is spare, at most one light is still owed, so it isn't spent twice.
+  in_kind.plus(owed.minus(in_kind).in_common(exchanged))
+}
+
+pub spec fn exact_worth(time: CourtTime, values: Values) -> Int {
+  time.daylight.units * values.daylight + time.floodlit.units * values.floodlit
+}
+
+// What each team in the booking has of it. The two sides of a match have half each.
+pub fn booked(week: Week, booking: Booking) -> CourtTime { count_minutes(week, booking, _ => true) }
+
+// The part of that which was rained off. A minute counts once, however many entries cover it.
+pub fn rained_off(week: Week, booking: Booking) -> CourtTime {
+  showers = week.rain.filter(period => period.overlaps(booking.slot))
+  count_minutes(week, booking, minute => {
+    showers.any(shower => shower.from.minutes <= minute < shower.until.minutes)
+  })
+}
+
+fn count_minutes(week: Week, booking: Booking, counts: fn(Int) -> Bool) -> CourtTime {
+  span = booking.slot.span
+  dusk = week.dusk(span.date) else panic("a day with an open court has a sunset")
+  share: CourtMinutes = if booking.is_practice() and booking.portion == :whole { 1 } else { 0.5 }
+  var time = CourtTime {}
+  for minute in span.from.minutes..span.until.minutes {
+    if not counts(minute) { continue }
+    if minute < dusk { time.daylight += share } else { time.floodlit += share }
+  }
+
+  time
+}
