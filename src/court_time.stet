@@ -4,7 +4,7 @@ import ./booking { Booking }
 import ./week { Slot, Values, Week }
 
 // Minutes of a whole court, so a minute on half of one is 0.5.
-type Tenths = Decimal(1)
+pub type Tenths = Decimal(1)
 pub type CourtMinutes = Tenths where it >= 0
 
 pub data CourtTime is Json { daylight: CourtMinutes = 0, floodlit: CourtMinutes = 0 }

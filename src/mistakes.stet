@@ -13,6 +13,7 @@ pub type Mistake =
   | overlapping_hours(court: Text, date: Date)
   | no_sunset(date: Date)
   | outside_week(date: Date)
+  | already_planned(date: Date)
 
 pub Mistake is Shown {
   fn text(self) -> Text {
@@ -26,6 +27,7 @@ pub Mistake is Shown {
       :overlapping_hours(court, date) => "the hours of \"{court}\" overlap on {date}"
       :no_sunset(date) => "a court is open on {date}, which has no sunset time"
       :outside_week(date) => "{date} isn't in this week"
+      :already_planned(date) => "the week of {date} doesn't come after the last one planned"
     }
   }
 }

@@ -1,12 +1,18 @@
 // Decides who gets court time, and in what order they choose.
-import ./booking { Purpose }
+import ./booking { Booking, Purpose }
 import ./choices { Choices }
+import ./court_time { CourtTime }
 import ./search
+import ./tally { Tally }
 import ./timetable { Timetable }
 import ./week { Week }
 
 // Places the matches, and then a basic session for each team.
-pub fn book_essentials(week: Week) -> Timetable {
+pub fn book_essentials(week: Week, tally: Tally) -> Timetable {
+  book_essentials_where(week, tally, _ => true)
+}
+
+fn book_essentials_where(week: Week, tally: Tally, can_attend: fn(Booking) -> Bool) -> Timetable {
   claim identical(result.week, week)
 
   var wanted = Map<Purpose, Choices>()
@@ -15,11 +21,44 @@ pub fn book_essentials(week: Week) -> Timetable {
   }
 
   slots = choices.practice_slots(week)
-  for number, team in week.teams {
-    wanted[:basic(number)] = choices.for_practice(week, slots, team, :basic(number))
+  for number in by_need(week, tally) {
+    practices = choices.for_practice(week, slots, week.teams[number], :basic(number))
+    wanted[:basic(number)] = practices.filter(practice => can_attend(practice))
   }
 
   var timetable = search.book_in_order(Timetable.new(week), wanted)
   timetable.widen_lone_halves()
   timetable
+}
+
+// The team that has gone longest without a session is first, and the one that has had a session
+// for longest is last. So when there aren't enough, teams take it in turns to miss out.
+fn by_need(week: Week, tally: Tally) -> List<Size> {
+  List.filled_by(week.teams.size, number => Size(number)).sorted_by(number => {
+    team = week.teams[number]
+    account = tally.account(team.name)
+    (account.streak, account.share_per_player(team, CourtTime {}, week.values))
+  })
+}
+
+// Plans the week again without its matches and closures. A team that has no session, but gets one
+// then, was displaced from it. Returns the time that each such team lost, by its number.
+pub fn displaced(timetable: Timetable, tally: Tally) -> Map<Size, CourtTime> {
+  // Nobody is displaced by a match that they're playing in.
+  matches = timetable.bookings.filter(booking => not booking.is_practice())
+  clear_week = Week { ..timetable.week, fixtures: [], closures: [] }
+  undisturbed = book_essentials_where(clear_week, tally, practice => {
+    not matches.any(game => {
+      game.slot.span.overlaps(practice.slot.span) and game.teams.has(practice.teams[0])
+    })
+  })
+
+  var lost = Map<Size, CourtTime>()
+  for practice in undisturbed.bookings {
+    if practice.purpose is :basic(number) and not timetable.has(practice.purpose) {
+      lost[number] = court_time.booked(clear_week, practice)
+    }
+  }
+
+  lost
 }

@@ -2,6 +2,8 @@ import ./samples { court, fixture, period, request, team, week_of }
 import ./small_weeks { Use, can_all_fit, match_uses, practice_uses, small_week }
 import ./week { Request, Team }
 
+fn essentials(week: Week) -> Timetable { book_essentials(week, Tally {}) }
+
 // One line for each booking, in order of the teams' names.
 fn lines(timetable: Timetable) -> List<Text> {
   timetable.bookings
@@ -22,7 +24,7 @@ fn willing(name: Str) -> Team { Team { ..team(name), shares: true } }
 test "each team gets its first choice if that's free" {
   late_first = [request(:mon, "19:00", "20:00"), request(:mon, "17:00", "20:00")]
   week = monday("20:00", [team("Ants", late_first), team("Bees", late_first)])
-  expect lines(book_essentials(week)) == ["Ants 1 19:00", "Bees 1 17:00"]
+  expect lines(essentials(week)) == ["Ants 1 19:00", "Bees 1 17:00"]
 }
 
 test "a chain of teams moves along to let in one with a single choice" {
@@ -32,23 +34,22 @@ test "a chain of teams moves along to let in one with a single choice" {
     team("Cubs", [request(:mon, "19:00", "21:00")]),
     team("Dogs", [request(:mon, "17:00", "18:00")]),
   ])
-  expect lines(book_essentials(week))
-    == ["Ants 1 18:00", "Bees 1 19:00", "Cubs 1 20:00", "Dogs 1 17:00"]
+  expect lines(essentials(week)) == ["Ants 1 18:00", "Bees 1 19:00", "Cubs 1 20:00", "Dogs 1 17:00"]
 }
 
 test "a match moves for a practice if it can, but is never dropped for one" {
   teams = [team("Ants", [request(:mon, "17:00", "18:00")])]
     + ["Bees", "Cubs"].map(name => Team { ..team(name), practices: 0 })
   flexible = Week { ..monday("19:00", teams), fixtures: [fixture("Bees", "Cubs")] }
-  expect lines(book_essentials(flexible)) == ["Ants 1 17:00", "Bees v Cubs 1 18:00"]
+  expect lines(essentials(flexible)) == ["Ants 1 17:00", "Bees v Cubs 1 18:00"]
   fixed = Week { ..flexible, fixtures: [fixture("Bees", "Cubs", [period(:mon, "17:00", "18:00")])] }
-  expect lines(book_essentials(fixed)) == ["Bees v Cubs 1 17:00"]
+  expect lines(essentials(fixed)) == ["Bees v Cubs 1 17:00"]
 }
 
 test "willing teams pair up only when courts are short" {
   pair = [willing("Ants"), willing("Bees")]
-  expect lines(book_essentials(monday("19:00", pair))) == ["Ants 1 17:00", "Bees 1 18:00"]
-  expect lines(book_essentials(monday("19:00", pair + [team("Cubs")])))
+  expect lines(essentials(monday("19:00", pair))) == ["Ants 1 17:00", "Bees 1 18:00"]
+  expect lines(essentials(monday("19:00", pair + [team("Cubs")])))
     == ["Ants 1 18:00 half", "Bees 1 18:00 half", "Cubs 1 17:00"]
 }
 
@@ -56,12 +57,12 @@ test "a shared coach's teams at two venues take turns" {
   courts = [court("Park 1", [:mon], "17:00", "19:00"), court("Hill 1", [:mon], "17:00", "18:00")]
   ants = Team { ..team("Ants", [Request { at: ["Park"] }]), coaches: ["Jo"] }
   bees = Team { ..team("Bees", [Request { at: ["Hill"] }]), coaches: ["Jo"] }
-  expect lines(book_essentials(week_of(courts, [ants, bees]))) == ["Ants 1 18:00", "Bees 1 17:00"]
+  expect lines(essentials(week_of(courts, [ants, bees]))) == ["Ants 1 18:00", "Bees 1 17:00"]
 }
 
 // Going by priority, the model books each one that can fit beside those that it has booked.
 fn expect_same_as_model(week: Week) {
-  timetable = book_essentials(week)
+  timetable = essentials(week)
   wanted = List.filled_by(week.fixtures.size, n => (Purpose.fixture(n), match_uses(week, n)))
     + List.filled_by(week.teams.size, n => (Purpose.basic(n), practice_uses(week, n)))
   var booked = List<List<Use>>()

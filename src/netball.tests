@@ -1,0 +1,87 @@
+import ./samples { court, date_of, fixture, period, request, team, week_of }
+import ./week { Team }
+
+// One court, on Monday from 17:00. Its first hour is in daylight.
+fn monday(until: Str, teams: [Team]) -> Week {
+  week_of([court("Park 1", [:mon], "17:00", until)], teams)
+}
+
+fn visitors() -> List<Team> {
+  ["Emus", "Owls"].map(name => Team { ..team(name), practices: 0 })
+}
+
+// Plans the week as if it came after an earlier plan's.
+fn Plan.then(self, week: Week) -> Plan { plan(week, Tally { ..@tally, last_day: none }) }
+
+fn Plan.owed(self, name: Str) -> CourtTime { @tally.account(name).owed }
+
+fn Plan.practices(self, name: Str) -> Int {
+  @timetable.bookings.count(booking => booking.is_practice() and booking.teams.has(name))
+}
+
+test "time lost to rain is owed in its own light, and adds up" {
+  wet = Week {
+    ..monday("19:00", [team("Ants"), team("Bees")]),
+    rain: [period(:mon, "17:40", "18:10")],
+  }
+
+  first = plan(wet)
+  expect first.owed("Ants") == CourtTime { daylight: 20 }
+  expect first.owed("Bees") == CourtTime { floodlit: 10 }
+  expect first.then(wet).owed("Ants") == CourtTime { daylight: 40 }
+}
+
+test "each side of a rained-off match is owed half of it" {
+  week = Week {
+    ..monday("18:00", visitors()),
+    fixtures: [fixture("Emus", "Owls")],
+    rain: [period(:mon, "00:00", "24:00")],
+  }
+
+  expect plan(week).owed(each("Emus", "Owls")) == CourtTime { daylight: 30 }
+}
+
+test "a team that's away for a week is still owed" {
+  wet = Week { ..monday("18:00", [team("Ants")]), rain: [period(:mon, "17:00", "18:00")] }
+  expect plan(wet).then(monday("18:00", [team("Bees")])).owed("Ants") == CourtTime { daylight: 60 }
+}
+
+test "only the team that would have had the court is owed for a match or a closure" {
+  week = monday("18:00", [team("Ants"), team("Bees")] + visitors())
+  planned = plan(
+    each(
+      Week { ..week, fixtures: [fixture("Emus", "Owls")] },
+      Week { ..week, closures: [period(:mon, "17:30", "17:45")] },
+    )
+  )
+  expect planned.owed("Ants") == CourtTime { daylight: 60 }
+  expect planned.owed("Bees") == CourtTime {}
+}
+
+test "a team isn't owed for its own match, or for being moved" {
+  own = Week { ..monday("18:00", [team("Ants")] + visitors()), fixtures: [fixture("Ants", "Owls")] }
+  moved = Week {
+    ..monday("19:00", [team("Ants")] + visitors()),
+    fixtures: [fixture("Emus", "Owls", [period(:mon, "17:00", "18:00")])],
+  }
+
+  expect plan(each(own, moved)).owed("Ants") == CourtTime {}
+}
+
+test "when there aren't enough sessions, teams take it in turns to miss out" {
+  week = monday("19:00", [team("Ants"), Team { ..team("Bees"), players: 20 }, team("Cubs")])
+  var planned = plan(week), missed = List<Text>()
+  for _ in 0..6 {
+    missed.extend(week.teams.map(side => side.name).filter(name => planned.practices(name) == 0))
+    planned = planned.then(week)
+  }
+
+  expect missed == ["Cubs", "Ants", "Bees", "Cubs", "Ants", "Bees"]
+}
+
+test "a week can't be counted twice" {
+  week = week_of([], [])
+  tally = plan(week).tally
+  expect plan(Week { ..week, starts: date_of(:sun) }, tally) fails :already_planned(date_of(:sun))
+  _ = plan(Week { ..week, starts: Date { year: 2027, month: 3, day: 8 } }, tally)
+}
