@@ -8,8 +8,9 @@ pub table Portion | label: Str {
   far_half        | "far half"
 }
 
-// A number is a position in the week's list of fixtures or teams.
-pub type Purpose = fixture(Size) | basic(team: Size)
+// A number is a position in the week's list of fixtures or teams. A team's second practices are
+// given out in rounds, one in each.
+pub type Purpose = fixture(Size) | basic(team: Size) | extra(team: Size, round: Size)
 
 pub data Booking is Json {
   slot: Slot,
@@ -20,6 +21,9 @@ pub data Booking is Json {
 }
 
 pub fn Booking.is_practice(self) -> Bool { @purpose is not :fixture(_) }
+
+// Any practice beyond the basic session counts as a second one.
+pub fn Booking.is_second(self) -> Bool { @purpose is not (:fixture(_) | :basic(_)) }
 
 // Whether the booking could go ahead if there were no others.
 pub fn Booking.is_allowed(self, week: Week) -> Bool {
@@ -53,7 +57,7 @@ fn Booking.is_wanted(self, week: Week) -> Bool {
         and @slot.span.minutes() == fixture.minutes
         and (fixture.when.is_empty() or fixture.when.any(period => period.covers(@slot)))
     }
-    :basic(number) => {
+    :basic(number) | :extra(number, _) => {
       team = week.teams.get(number) else return false
       @teams == [team.name]
         and @slot.span.minutes() == week.practice_minutes
@@ -83,14 +87,13 @@ fn Booking.needs_same_ground(self, other: Booking) -> Bool {
     and (@portion == :whole or other.portion == :whole or @portion == other.portion)
 }
 
-// A coach can watch several courts at one venue. A team practises at most once a day.
-fn Booking.needs_same_people(self, week: Week, other: Booking) -> Bool {
-  is_too_far = @slot.span.is_closer_than(week.travel_minutes, other.slot.span)
-    and @slot.venue != other.slot.venue
-  if @teams.any(team => other.teams.has(team)) {
-    if is_too_far or @slot.span.overlaps(other.slot.span) { return true }
-    if @is_practice() and other.is_practice() { return true }
+// A coach can watch several courts at one venue.
+pub fn Booking.needs_same_people(self, week: Week, other: Booking) -> Bool {
+  if not @slot.span.is_closer_than(week.travel_minutes, other.slot.span) { return false }
+  has_same_team = @teams.any(team => other.teams.has(team))
+  if @slot.venue == other.slot.venue {
+    return has_same_team and @slot.span.overlaps(other.slot.span)
   }
 
-  is_too_far and @coaches.any(coach => other.coaches.has(coach))
+  has_same_team or @coaches.any(coach => other.coaches.has(coach))
 }

@@ -1,18 +1,19 @@
 // What every timetable guarantees, in the words of NOTES.md. These are stated on the secretary's
 // entries, apart from the code that enforces them, so that one slip can't change both.
 import ./booking { Booking }
-import ./clock { Span, weekday }
-import ./week { Court, Name, Slot, Week }
+import ./clock { Span, Time, weekday }
+import ./week { Court, Name, Slot, Team, Week }
 
 pub spec fn ends_by_curfew(week: Week, booking: Booking) -> Bool {
   every team in week.teams {
-    if booking.teams.has(team.name) {
-      match team.curfew {
-        some(own) => booking.slot.span.until.minutes <= own.minutes
-        none =>
-          team.kind == :senior_club or booking.slot.span.until.minutes <= week.junior_curfew.minutes
-      }
-    }
+    if booking.teams.has(team.name) { may_stay_until(week, team, booking.slot.span.until) }
+  }
+}
+
+spec fn may_stay_until(week: Week, team: Team, time: Time) -> Bool {
+  match team.curfew {
+    some(own) => time.minutes <= own.minutes
+    none => team.kind == :senior_club or time.minutes <= week.junior_curfew.minutes
   }
 }
 
@@ -78,10 +79,74 @@ pub spec fn have_own_ground(a: Booking, b: Booking) -> Bool {
 }
 
 pub spec fn everyone_can_attend(week: Week, a: Booking, b: Booking) -> Bool {
-  is_same_venue = a.slot.venue == b.slot.venue
-  has_time =
-    are_apart(a.slot.span, b.slot.span, if is_same_venue { 0 } else { week.travel_minutes })
-  has_time
-    or ((every team in a.teams { not b.teams.has(team) })
-      and (is_same_venue or every coach in a.coaches { not b.coaches.has(coach) }))
+  can_also_be_at(week, a, b.slot, b.teams, b.coaches)
+}
+
+// None of these teams and coaches is kept from the slot by the booking.
+spec fn can_also_be_at(
+  week: Week,
+  booking: Booking,
+  slot: Slot,
+  teams: [Text],
+  coaches: [Text],
+) -> Bool {
+  is_same_venue = booking.slot.venue == slot.venue
+  gap = if is_same_venue { 0 } else { week.travel_minutes }
+  are_apart(booking.slot.span, slot.span, gap)
+    or ((every team in teams { not booking.teams.has(team) })
+      and (is_same_venue or every coach in coaches { not booking.coaches.has(coach) }))
+}
+
+// The booking is for the right teams, at a time and place that they asked for, and of full length.
+pub spec fn was_asked_for(week: Week, booking: Booking) -> Bool {
+  slot = booking.slot
+  minutes = slot.span.until.minutes - slot.span.from.minutes
+  match booking.purpose {
+    :fixture(number) => week.fixtures.get(number) is some(fixture)
+      and booking.teams == [fixture.home, fixture.away]
+      and minutes == fixture.minutes
+      and (fixture.when.is_empty() or any period in fixture.when {
+        period.date == slot.span.date and lies_in(slot, period.from, period.until, period.at)
+      })
+    :basic(number) | :extra(number, _) => week.teams.get(number) is some(team)
+      and booking.teams == [team.name]
+      and minutes == week.practice_minutes
+      and requested(team, slot)
+  }
+}
+
+spec fn requested(team: Team, slot: Slot) -> Bool {
+  team.practices > 0
+    and (team.requests.is_empty() or any request in team.requests {
+      (request.days.is_empty() or request.days.has(weekday(slot.span.date)))
+        and lies_in(slot, request.from, request.until, request.at)
+    })
+}
+
+spec fn lies_in(slot: Slot, from: Time, until: Time, places: [Name]) -> Bool {
+  from.minutes <= slot.span.from.minutes
+    and slot.span.until.minutes <= until.minutes
+    and names_place(places, slot)
+}
+
+pub spec fn no_team_with_none_could_use(
+  week: Week,
+  bookings: [Frozen<Booking>],
+  slot: Slot,
+) -> Bool {
+  every number, team in week.teams {
+    (any other in bookings { other.purpose == :basic(number) })
+      or not could_use(week, bookings, team, slot)
+  }
+}
+
+// Only a match or a basic session can keep the team or its coaches from the slot.
+spec fn could_use(week: Week, bookings: [Frozen<Booking>], team: Team, slot: Slot) -> Bool {
+  requested(team, slot)
+    and may_stay_until(week, team, slot.span.until)
+    and every other in bookings {
+      if other.purpose is :fixture(_) | :basic(_) {
+        can_also_be_at(week, other, slot, [team.name], team.coaches)
+      }
+    }
 }

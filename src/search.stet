@@ -87,7 +87,7 @@ fn Attempt.place(
     if not still_pending.all(purpose => @may_try(purpose)) { continue }
 
     var trial = copy timetable
-    trial.make_room_for(choice)
+    trial.make_room_for(choice)  // allow(slow-guard): it costs no more than the copy above
     if not trial.add(choice) { panic("a choice is allowed, and nothing is left in its way") }
     if @place(trial, still_pending, max_moves - in_the_way.size) is some(done) { return done }
   }

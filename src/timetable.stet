@@ -1,7 +1,7 @@
 // A week's bookings. Only this module can change them, so no search can break the rules below.
 import ./booking { Booking, Purpose }
 import ./promises
-import ./week { Week }
+import ./week { Slot, Week }
 
 // The parts are shared, because the search copies a timetable for each move that it tries.
 pub type Timetable { pub readonly week: Frozen<Week>, pub readonly bookings: List<Frozen<Booking>> }
@@ -10,13 +10,20 @@ pub type Timetable { pub readonly week: Frozen<Week>, pub readonly bookings: Lis
       and promises.has_usable_court(@week, booking.slot)
       and promises.halves_only_the_willing(@week, booking)
       and promises.lists_its_coaches(@week, booking)
+      and promises.was_asked_for(@week, booking)
   }
   claim every i, a in @bookings {
     every j, b in @bookings {
       if i != j {
-        promises.have_own_ground(a, b) and promises.everyone_can_attend(@week, a, b)
+        a.purpose != b.purpose
+          and promises.have_own_ground(a, b)
+          and promises.everyone_can_attend(@week, a, b)
       }
     }
+  }
+  claim every booking in @bookings {
+    booking.purpose is :fixture(_) | :basic(_)
+      or promises.no_team_with_none_could_use(@week, @bookings, booking.slot)
   }
 
 pub fn Timetable.new(week: Week) -> Timetable { Timetable { week: Frozen.of(week), bookings: [] } }
@@ -31,8 +38,26 @@ pub fn Timetable.add(edit self, booking: Frozen<Booking>) -> Bool {
 
   if @bookings.any(other => booking.clashes(@week, other)) { return false }
   if @has(booking.purpose) or not booking.is_allowed(@week) { return false }
+  if booking.is_second() and @is_awaited(booking.slot) { return false }
+
   @bookings.push(booking)
   true
+}
+
+// Whether a team that has no basic session could have one in this slot.
+fn Timetable.is_awaited(self, slot: Slot) -> Bool {
+  claim result or promises.no_team_with_none_could_use(@week, @bookings, slot)
+
+  for number, team in @week.teams {
+    if not team.asks_for(slot) or slot.span.until.minutes > @week.curfew(team).minutes { continue }
+    if @has(:basic(number)) { continue }
+    session = Booking { slot, purpose: :basic(number), teams: [team.name], coaches: team.coaches }
+    if @bookings.all(other => other.is_second() or not session.needs_same_people(@week, other)) {
+      return true
+    }
+  }
+
+  false
 }
 
 pub fn Timetable.in_the_way_of(self, booking: Booking) -> List<Purpose> {
@@ -41,6 +66,10 @@ pub fn Timetable.in_the_way_of(self, booking: Booking) -> List<Purpose> {
 
 // Removes the bookings that are in this one's way.
 pub fn Timetable.make_room_for(edit self, booking: Booking) {
+  // Second practices were allowed on the strength of the other bookings, which then have to stay.
+  require @bookings.all(other => not other.is_second())
+    or @bookings.all(other => other.is_second() or not booking.clashes(@week, other))
+
   @bookings.retain(other => not booking.clashes(@week, other))
 }
 

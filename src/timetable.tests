@@ -112,3 +112,24 @@ test "a team can practise after its match, but not during it" {
   timetable.make_room_for(Booking { ..game, slot: slot("Park 1", :mon, "16:30", "17:30") })
   expect not timetable.has(:fixture(0)) and timetable.has(:basic(bees))
 }
+
+fn Timetable.book_extra(edit self, name: Str, number: Size, hour: Slot) -> Bool {
+  @add(Frozen.of(Booking {
+    slot: hour,
+    purpose: :extra(number, 1),
+    teams: [name],
+    coaches: ["Jo"],
+  }))
+}
+
+test "a second practice is refused a slot that a team with none could use" {
+  var timetable = Timetable.new(sample())
+  expect timetable.book(ants, "Park 1", "16:00", day: :tue)
+  expect timetable.book(bees, "Park 1", "17:00", day: :tue)
+  expect not timetable.book_extra("Ants", ants, slot("Park 1", :mon, "18:00", "19:00"))
+
+  // This one is past the Cubs' curfew.
+  expect timetable.book_extra("Bees", bees, slot("Park 1", :mon, "19:00", "20:00"))
+  expect timetable.book(cubs, "Park 2", "17:00")
+  expect timetable.book_extra("Ants", ants, slot("Park 1", :mon, "18:00", "19:00"))
+}
