@@ -3,6 +3,7 @@ import time { Date }
 import ./court_time { CourtTime }
 import ./mistakes { Mistake }
 import ./schedule
+import ./sharing
 import ./tally { Statement, Tally }
 import ./timetable { Timetable }
 import ./week { Week }
@@ -23,7 +24,8 @@ pub fn plan(week: Week, tally: Tally = Tally {}) -> Plan {
     fail Mistake.already_planned(week.starts)
   }
 
-  timetable = schedule.book_essentials(week, tally)
+  var timetable = schedule.book_essentials(week, tally)
+  sharing.book_extras(edit timetable, tally)
   displaced = schedule.displaced(timetable, tally)
   var next = Tally { ..tally, last_day: week.dates().last() }
   statements = List.filled_by(week.teams.size, number => {

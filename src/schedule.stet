@@ -26,15 +26,13 @@ fn book_essentials_where(week: Week, tally: Tally, can_attend: fn(Booking) -> Bo
     wanted[:basic(number)] = practices.filter(practice => can_attend(practice))
   }
 
-  var timetable = search.book_in_order(Timetable.new(week), wanted)
-  timetable.widen_lone_halves()
-  timetable
+  search.book_in_order(Timetable.new(week), wanted)
 }
 
 // The team that has gone longest without a session is first, and the one that has had a session
 // for longest is last. So when there aren't enough, teams take it in turns to miss out.
 fn by_need(week: Week, tally: Tally) -> List<Size> {
-  List.filled_by(week.teams.size, number => Size(number)).sorted_by(number => {
+  week.team_numbers().sorted_by(number => {
     team = week.teams[number]
     account = tally.account(team.name)
     (account.streak, account.share_per_player(team, CourtTime {}, week.values))

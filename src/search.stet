@@ -14,14 +14,16 @@ pub type Wanted = Map<Purpose, Choices>
     every choice in choices { choice.purpose == purpose }
   }
 
+// It's the same week, and nobody has lost their booking to make room for someone else.
+pub spec fn keeps_everyone(before: Timetable, after: Timetable) -> Bool {
+  identical(after.week, before.week) and every purpose: Purpose {
+    if before.has(purpose) { after.has(purpose) }
+  }
+}
+
 // Books as many as it can. If there isn't room for all, those earlier in `wanted` get it.
 pub fn book_in_order(timetable: Timetable, wanted: Wanted) -> Timetable {
-  // Nobody loses their booking to make room for someone else.
-  claim every purpose: Purpose {
-    if timetable.has(purpose) { result.has(purpose) }
-  }
-
-  claim identical(result.week, timetable.week)
+  claim keeps_everyone(timetable, result)
 
   var booked = timetable
   loop {
@@ -33,8 +35,11 @@ pub fn book_in_order(timetable: Timetable, wanted: Wanted) -> Timetable {
     }
 
     // A move may have freed a coach for someone who was turned down before it.
-    if booked.bookings.size == count_before { return booked }
+    if booked.bookings.size == count_before { break }
   }
+
+  booked.widen_lone_halves()
+  booked
 }
 
 // Short chains of moves are tried first, since each move may cost a team a better choice.

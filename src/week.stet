@@ -99,6 +99,8 @@ pub fn Week.dates(self) -> List<Date> {
   [0, 1, 2, 3, 4, 5, 6].filter_map(days => @starts.plus_days(days))
 }
 
+pub fn Week.team_numbers(self) -> List<Size> { List.filled_by(@teams.size, number => Size(number)) }
+
 // The minute at which daylight ends, or none if the date has no sunset.
 pub fn Week.dusk(self, date: Date) -> Int? { (try @sunsets.get(date)).minutes + @twilight_minutes }
 
