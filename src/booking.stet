@@ -10,7 +10,11 @@ pub table Portion | label: Str {
 
 // A number is a position in the week's list of fixtures or teams. A team's second practices are
 // given out in rounds, one in each.
-pub type Purpose = fixture(Size) | basic(team: Size) | extra(team: Size, round: Size)
+pub type Purpose =
+  | fixture(Size)
+  | basic(team: Size)
+  | make_up(team: Size, round: Size)
+  | extra(team: Size, round: Size)
 
 pub data Booking is Json {
   slot: Slot,
@@ -57,7 +61,7 @@ fn Booking.is_wanted(self, week: Week) -> Bool {
         and @slot.span.minutes() == fixture.minutes
         and (fixture.when.is_empty() or fixture.when.any(period => period.covers(@slot)))
     }
-    :basic(number) | :extra(number, _) => {
+    :basic(number) | :make_up(number, _) | :extra(number, _) => {
       team = week.teams.get(number) else return false
       @teams == [team.name]
         and @slot.span.minutes() == week.practice_minutes

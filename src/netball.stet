@@ -25,6 +25,7 @@ pub fn plan(week: Week, tally: Tally = Tally {}) -> Plan {
   }
 
   var timetable = schedule.book_essentials(week, tally)
+  sharing.book_make_ups(edit timetable, tally)
   sharing.book_extras(edit timetable, tally)
   displaced = schedule.displaced(timetable, tally)
   var next = Tally { ..tally, last_day: week.dates().last() }

@@ -108,7 +108,7 @@ pub spec fn was_asked_for(week: Week, booking: Booking) -> Bool {
       and (fixture.when.is_empty() or any period in fixture.when {
         period.date == slot.span.date and lies_in(slot, period.from, period.until, period.at)
       })
-    :basic(number) | :extra(number, _) => week.teams.get(number) is some(team)
+    :basic(number) | :make_up(number, _) | :extra(number, _) => week.teams.get(number) is some(team)
       and booking.teams == [team.name]
       and minutes == week.practice_minutes
       and requested(team, slot)

@@ -1,13 +1,58 @@
 // Shares out the hours that are left after matches and basic sessions.
 //
-// This goes in rounds, in each of which a team can get one more practice. So nobody has a third
-// while a team that could use its slot is waiting for a second.
+// Make-ups and then extras go in rounds, in each of which a team can get one more practice.
 import ./booking { Booking, Purpose }
 import ./choices { Choices }
-import ./court_time { CourtTime }
+import ./court_time { CourtTime, Tenths }
 import ./search { keeps_everyone }
 import ./tally { Tally }
 import ./timetable { Timetable }
+import ./week { Week }
+
+// Make-ups come on top of the practices that a team wants. Those that are owed most choose first.
+pub fn book_make_ups(edit timetable: Timetable, tally: Tally) {
+  claim keeps_everyone(old timetable, timetable)
+
+  week = timetable.week
+  slots = choices.practice_slots(week)
+  var round = 1
+  loop {
+    debts = teams_with_sessions(timetable)
+      .map(number => (number, still_owed(timetable, tally, number)))
+      .filter(((_, owed)) => earns_make_up(week, owed))
+      .sorted_by(((_, owed)) => -owed.worth(week.values))
+    var wanted = Map<Purpose, Choices>()
+    for (number, owed) in debts {
+      purpose = Purpose.make_up(number, round)
+      free = still_free(timetable, choices.for_practice(week, slots, week.teams[number], purpose))
+      wanted[purpose] = in_kind_first(week, owed, free)
+    }
+
+    count_before = timetable.bookings.size
+    timetable = search.book_in_order(timetable, wanted)
+    if timetable.bookings.size == count_before { return }
+    round += 1
+  }
+}
+
+// What the team will be owed if the make-ups that it has so far stay dry.
+fn still_owed(timetable: Timetable, tally: Tally, number: Size) -> CourtTime {
+  owed = tally.account(timetable.week.teams[number].name).owed
+  given = time_booked(timetable, booking => booking.purpose is :make_up(team, _) and team == number)
+  owed.minus(court_time.repayment(owed, given, timetable.week.values))
+}
+
+// A few minutes of drizzle don't buy a whole session. They stay in the tally, and add up.
+fn earns_make_up(week: Week, owed: CourtTime) -> Bool {
+  owed.minutes() * 2 >= Tenths(week.practice_minutes)
+}
+
+// Puts the slots in the light that's owed first, but still an empty court before a shared one.
+fn in_kind_first(week: Week, owed: CourtTime, free: Choices) -> Choices {
+  free.sorted_by(choice => {
+    (choice.portion == :far_half, -owed.in_common(court_time.booked(week, choice)).minutes())
+  })
+}
 
 // In each round, the teams that have had least per player choose first.
 pub fn book_extras(edit timetable: Timetable, tally: Tally) {

@@ -1,7 +1,8 @@
 import ./clock { Weekday }
 import ./netball { Plan, plan }
-import ./samples { court, request, team, week_of }
-import ./week { Team, Values, Week }
+import ./samples { court, period, request, team, week_of }
+import ./tally { Account }
+import ./week { Request, Team, Values, Week }
 
 // Everyone's basic session is on Monday, and there are a few spare hours on later days.
 fn with_spare(days: [Weekday], until: Str, teams: [Team]) -> Week {
@@ -65,4 +66,51 @@ test "the team whose light is worth less gets the spare hour" {
   week = week_of([court("Park 1", [:mon, :tue], "17:00", "19:00")], [ants, bees])
   expect seconds(plan(Week { ..week, values: Values { daylight: 2 } })) == ["Bees whole"]
   expect seconds(plan(Week { ..week, values: Values { floodlit: 2 } })) == ["Ants whole"]
+}
+
+fn owing(debts: [(Str, CourtTime)]) -> Tally {
+  Tally { accounts: Map.of(debts, ((name, owed)) => ("{name}", Account { owed })) }
+}
+
+const hour_of_daylight = CourtTime { daylight: 60 }
+
+test "a make-up comes before anyone's extra, and clears the debt" {
+  teams = [Team { ..keen("Ants"), players: 100 }, team("Bees", [Request { days: [:mon, :tue] }])]
+  courts = [court("Hill 1", [:mon], "09:00", "11:00"), court("Park 1", [:tue], "17:00", "18:00")]
+  planned = plan(week_of(courts, teams), owing([("Bees", hour_of_daylight)]))
+  expect seconds(planned) == ["Bees whole"]
+  expect planned.tally.account("Bees").owed == CourtTime {}
+}
+
+test "a make-up never costs a team its basic session" {
+  week = week_of([court("Park 1", [:mon], "16:00", "18:00")], [team("Ants"), team("Bees")])
+  planned = plan(week, owing([("Ants", hour_of_daylight)]))
+  expect seconds(planned).is_empty() and planned.tally.account("Ants").owed == hour_of_daylight
+}
+
+test "the team that's owed most has the only spare hour" {
+  week = week_of([court("Park 1", [:mon], "15:00", "18:00")], [team("Ants"), team("Bees")])
+  tally = owing([("Ants", CourtTime { daylight: 45 }), ("Bees", hour_of_daylight)])
+  expect seconds(plan(week, tally)) == ["Bees whole"]
+}
+
+test "a debt earns a make-up for each session that it's at least half of" {
+  (minutes, make_ups, left) = each((29, 0, 29), (30, 1, 0), (89, 1, 29), (90, 2, 0))
+  tally = owing([("Ants", CourtTime { daylight: Tenths(minutes) })])
+  planned = plan(with_spare([:tue], "18:00", [team("Ants")]), tally)
+  expect seconds(planned).size == make_ups
+  expect planned.tally.account("Ants").owed == CourtTime { daylight: Tenths(left) }
+}
+
+test "a make-up is in the light that's owed, if there is any" {
+  owed = each(hour_of_daylight, CourtTime { floodlit: 60 })
+  planned = plan(with_spare([:tue], "19:00", [team("Ants")]), owing([("Ants", owed)]))
+  expect planned.statements[0].made_up == owed
+}
+
+test "a make-up that's rained off is still owed, once" {
+  week = week_of([court("Park 1", [:mon], "16:00", "18:00")], [team("Ants")])
+  wet = Week { ..week, rain: [period(:mon, "17:15", "18:00")] }
+  planned = plan(wet, owing([("Ants", hour_of_daylight)]))
+  expect planned.tally.account("Ants").owed == CourtTime { daylight: 45 }
 }

@@ -1,7 +1,7 @@
 // What's carried from one week to the next.
 import json { Json }
 import time { Date }
-import ./court_time { CourtTime }
+import ./court_time { CourtTime, exact_worth }
 import ./timetable { Timetable }
 import ./week { Team, Values, Week }
 
@@ -21,8 +21,10 @@ pub data Account is Json {
 // One team's week.
 pub data Statement is Json {
   team: Text,
-  practised: CourtTime,
+  practised: CourtTime,  // apart from what was rained off
+  made_up: CourtTime,    // the part of that which was in make-ups
   brought_forward: CourtTime,
+  repaid: CourtTime,
   rain: CourtTime,
   displaced: CourtTime,
   owed: CourtTime,
@@ -43,34 +45,63 @@ pub fn Tally.settle(
   displaced: CourtTime,
 ) -> Statement {
   spec name = timetable.week.teams[number].name
+  spec values = timetable.week.values
 
-  // What's owed is what was owed before, and all that was lost this week.
-  claim result.brought_forward == (old self).account(name).owed and result.displaced == displaced
-  claim result.owed == result.brought_forward.plus(result.rain).plus(displaced)
-  claim result.team == name and @account(name).owed == result.owed
+  claim result.team == name and result.displaced == displaced and adds_up(result)
+  claim result.brought_forward == (old self).account(name).owed
+  claim result.owed == @account(name).owed
   claim every other: Text {
     other == name or @account(other) == (old self).account(other)
   }
 
+  // Nothing is written off without make-up time that's worth as much.
+  claim exact_worth(result.repaid, values) <= exact_worth(result.made_up, values)
+
   week = timetable.week
   team = week.teams[number]
-  var practised = CourtTime {}, rain = CourtTime {}
-  for booking in timetable.bookings {
-    if not booking.teams.has(team.name) { continue }
-    lost = court_time.rained_off(week, booking)
-    rain = rain.plus(lost)
-    if booking.is_practice() {
-      practised = practised.plus(court_time.booked(week, booking).minus(lost))
-    }
-  }
-
+  Outcome { practised, made_up, rain } = outcome(timetable, team)
   edit account = @accounts.get_or_insert(team.name, Account {})
   brought_forward = account.owed
-  account.owed = brought_forward.plus(rain).plus(displaced)
+  repaid = court_time.repayment(brought_forward, made_up, week.values)
+  owed = brought_forward.minus(repaid).plus(rain).plus(displaced)
+  account.owed = owed
   account.practised = account.practised.plus(practised)
   if team.practices > 0 { account.count_week(team, timetable.has(:basic(number))) }
 
-  Statement { team: team.name, practised, brought_forward, rain, displaced, owed: account.owed }
+  Statement { team: team.name, practised, made_up, brought_forward, repaid, rain, displaced, owed }
+}
+
+spec fn adds_up(s: Statement) -> Bool {
+  s.owed.daylight
+      == s.brought_forward.daylight - s.repaid.daylight + s.rain.daylight + s.displaced.daylight
+    and s.owed.floodlit
+      == s.brought_forward.floodlit - s.repaid.floodlit + s.rain.floodlit + s.displaced.floodlit
+}
+
+// What became of a team's bookings.
+data Outcome {
+  practised: CourtTime = CourtTime {},
+  made_up: CourtTime = CourtTime {},
+  rain: CourtTime = CourtTime {},
+}
+
+fn outcome(timetable: Timetable, team: Team) -> Outcome {
+  var total = Outcome {}
+  for booking in timetable.bookings {
+    if not booking.teams.has(team.name) { continue }
+    wet = court_time.rained_off(timetable.week, booking)
+    dry = court_time.booked(timetable.week, booking).minus(wet)
+    if booking.is_practice() { total.practised = total.practised.plus(dry) }
+
+    // Rain on a make-up leaves the old debt standing, so it mustn't add a new one too.
+    if booking.purpose is :make_up(_, _) {
+      total.made_up = total.made_up.plus(dry)
+    } else {
+      total.rain = total.rain.plus(wet)
+    }
+  }
+
+  total
 }
 
 fn Account.count_week(edit self, team: Team, had_session: Bool) {
