@@ -32,7 +32,15 @@ pub Time is FromText {
 }
 
 // The cases are in the order of `Date.weekday`.
-pub type Weekday = mon | tue | wed | thu | fri | sat | sun
+pub table Weekday | title: Str {
+  mon             | "Monday"
+  tue             | "Tuesday"
+  wed             | "Wednesday"
+  thu             | "Thursday"
+  fri             | "Friday"
+  sat             | "Saturday"
+  sun             | "Sunday"
+}
 
 pub fn weekday(date: Date) -> Weekday { Weekday.all[date.weekday() - 1] }
 

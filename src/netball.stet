@@ -1,12 +1,13 @@
 // The library's entry point: plans one week, given the tally from the week before.
 import time { Date }
+import ./choices
 import ./court_time { CourtTime }
 import ./mistakes { Mistake }
 import ./schedule
 import ./sharing
 import ./tally { Statement, Tally }
 import ./timetable { Timetable }
-import ./week { Week }
+import ./week { Fixture, Week }
 
 pub data Plan {
   timetable: Timetable,
@@ -34,4 +35,40 @@ pub fn plan(week: Week, tally: Tally = Tally {}) -> Plan {
   })
 
   Plan { timetable, statements, tally: next }
+}
+
+pub fn Plan.unplaced_fixtures(self) -> List<Fixture> {
+  var unplaced = List<Fixture>()
+  for number, fixture in @timetable.week.fixtures {
+    if not @timetable.has(:fixture(number)) { unplaced.push(fixture) }
+  }
+
+  unplaced
+}
+
+pub table Reason | message: Str {
+  displaced      | "displaced by a match or a closure"
+  nothing_suits  | "no open court suits its requests and its curfew"
+  all_taken      | "the courts or the people that it needs are busy"
+}
+
+// The name of each team that wants a practice and has none, and why.
+pub fn Plan.teams_without_practice(self) -> List<(Text, Reason)> {
+  week = @timetable.week
+  slots = choices.practice_slots(week)
+  var missed = List<(Text, Reason)>()
+  for number, team in week.teams {
+    if team.practices == 0 or @timetable.has(:basic(number)) { continue }
+    reason: Reason = if @statements[number].displaced.minutes() > 0 {
+      :displaced
+    } else if choices.for_practice(week, slots, team, :basic(number)).is_empty() {
+      :nothing_suits
+    } else {
+      :all_taken
+    }
+
+    missed.push((team.name, reason))
+  }
+
+  missed
 }

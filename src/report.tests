@@ -1,0 +1,52 @@
+import ./samples { court, fixture, period, request, team, week_of }
+import ./tally { Account, Tally }
+import ./week { Team }
+
+test "a report has the timetable, who missed out and why, and the tally" {
+  monday = [request(:mon, "17:00", "18:00")]
+  teams = [
+    Team { ..team("Ants", monday), shares: true },
+    Team { ..team("Bees", monday), shares: true },
+    team("Cubs", monday),
+    team("Dogs", [request(:mon, "18:00", "19:00")]),
+    team("Emus", [request(:tue, "17:00", "18:00")]),
+    Team { ..team("Owls"), practices: 0 },
+  ]
+  week = Week {
+    ..week_of([court("Park 1", [:mon], "17:00", "19:00")], teams),
+    fixtures: [
+      fixture("Emus", "Owls", [period(:mon, "18:00", "19:00")]),
+      fixture("Ants", "Owls", [period(:mon, "18:00", "19:00")]),
+    ],
+    rain: [period(:mon, "17:45", "19:00")],
+  }
+
+  tally = Tally { accounts: Map.of_pairs([("Yaks", Account { owed: CourtTime { floodlit: 10 } })]) }
+  expect text(netball.plan(week, tally)) == """
+    Week of 2027-03-01
+
+    Monday 2027-03-01
+      17:00-18:00  Park 1, near half  practice  Ants         partly rained off
+      17:00-18:00  Park 1, far half   practice  Bees         partly rained off
+      18:00-19:00  Park 1             match     Emus v Owls  rained off
+
+    Matches that couldn't be placed
+      Ants v Owls
+
+    Teams with no practice
+      Cubs  the courts or the people that it needs are busy
+      Dogs  displaced by a match or a closure
+      Emus  no open court suits its requests and its curfew
+
+    Tally, in minutes of a whole court (daylight/floodlit)
+      Team  Practised  Was owed  Repaid  Rain   Displaced  Now owed
+      Ants  22.5/0     -         -       7.5/0  -          7.5/0
+      Bees  22.5/0     -         -       7.5/0  -          7.5/0
+      Cubs  -          -         -       -      -          -
+      Dogs  -          -         -       -      0/60       0/60
+      Emus  -          -         -       0/30   -          0/30
+      Owls  -          -         -       0/30   -          0/30
+      Yaks  -          0/10      -       -      -          0/10
+
+    """
+}
