@@ -18,14 +18,14 @@ Teams with no practice
   Masters  displaced by a match or a closure
 
 Tally, in minutes of a whole court (daylight/floodlit)
-  Team          Practised  Was owed  Repaid  Rain  Displaced  Now owed
-  Hill Primary  -          -         -       60/0  -          60/0
-  Vale High     90/0       -         -       30/0  -          30/0
-  Sparks U13    60/60      -         -       -     -          -
-  Comets        4/116      -         -       -     -          -
-  Swifts        0/60       -         -       -     -          -
-  Owls          0/60       -         -       -     -          -
-  Masters       -          -         -       -     0/60       0/60
+  Team          Practised  Was owed  Repaid  Rain  Displaced  Credited  Now owed
+  Hill Primary  -          -         -       60/0  -          -         60/0
+  Vale High     90/0       -         -       30/0  -          -         30/0
+  Sparks U13    60/60      -         -       -     -          -         -
+  Comets        4/116      -         -       -     -          -         -
+  Swifts        0/60       -         -       -     -          -         -
+  Owls          0/60       -         -       -     -          -         -
+  Masters       -          -         -       -     0/60       -         0/60
 
 Week of 2027-03-08
 
@@ -45,11 +45,11 @@ Thursday 2027-03-11
   20:00-21:00  Park 1, far half   extra     Swifts
 
 Tally, in minutes of a whole court (daylight/floodlit)
-  Team          Practised  Was owed  Repaid  Rain  Displaced  Now owed
-  Hill Primary  120/0      60/0      60/0    -     -          -
-  Vale High     120/0      30/0      30/0    -     -          -
-  Sparks U13    12/48      -         -       -     -          -
-  Comets        16/44      -         -       -     -          -
-  Swifts        0/90       -         -       -     -          -
-  Owls          0/90       -         -       -     -          -
-  Masters       0/60       0/60      -       -     -          0/60
+  Team          Practised  Was owed  Repaid  Rain  Displaced  Credited  Now owed
+  Hill Primary  120/0      60/0      60/0    -     -          -         -
+  Vale High     120/0      30/0      30/0    -     -          -         -
+  Sparks U13    12/48      -         -       -     -          -         -
+  Comets        16/44      -         -       -     -          -         -
+  Swifts        0/90       -         -       -     -          -         -
+  Owls          0/90       -         -       -     -          -         -
+  Masters       0/60       0/60      -       -     -          -         0/60

@@ -55,6 +55,11 @@ pub fn check_week(week: Week) {
   }
 
   for period in week.closures + week.rain { check_period(week, period) }
+
+  for credit in week.credits {
+    check_team(week, credit.team)
+    check_date(week, credit.date)
+  }
 }
 
 fn check_unique(names: [Name]) {
@@ -94,7 +99,11 @@ fn check_places(week: Week, places: [Name]) {
   }
 }
 
+fn check_date(week: Week, date: Date) {
+  if not week.dates().has(date) { fail Mistake.outside_week(date) }
+}
+
 fn check_period(week: Week, period: Period) {
-  if not week.dates().has(period.date) { fail Mistake.outside_week(period.date) }
+  check_date(week, period.date)
   check_places(week, period.at)
 }

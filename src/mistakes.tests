@@ -1,5 +1,5 @@
 import ./samples { at, court, date_of, fixture, team, week_of }
-import ./week { Opening, Request, Team }
+import ./week { Credit, Opening, Request, Team }
 
 fn sample() -> Week {
   week_of([court("Park 1", [:mon], "16:00", "20:00")], [team("Ants"), team("Bees")])
@@ -20,6 +20,8 @@ test "a court may be named after its venue only if it's alone there" {
 }
 
 test "a misspelled name is refused" {
+  credit = Credit { date: date_of(:mon), team: "Ant" }
+  expect check_week(Week { ..sample(), credits: [credit] }) fails :unknown_team("Ant")
   expect check_week(week_of([], [Team { ..team("Ants"), coaches: ["jo"] }])) fails :unknown_coach(
     "jo"
   )
@@ -49,6 +51,11 @@ test "only a day with an open court needs a sunset" {
 
 test "an entry left over from another week is refused" {
   date = each(Date { year: 2027, month: 2, day: 28 }, Date { year: 2027, month: 3, day: 8 })
+  expect check_week(Week {
+    ..sample(),
+    credits: [Credit { date, team: "Ants" }],
+  }) fails :outside_week(date)
+
   expect check_week(Week { ..sample(), rain: [Period { date }] }) fails :outside_week(date)
   expect check_week(Week { ..sample(), closures: [Period { date }] }) fails :outside_week(date)
   expect check_week(Week {

@@ -1,5 +1,5 @@
 import ./samples { court, date_of, fixture, period, request, team, week_of }
-import ./week { Team }
+import ./week { Credit, Team }
 
 // One court, on Monday from 17:00. Its first hour is in daylight.
 fn monday(until: Str, teams: [Team]) -> Week {
@@ -84,4 +84,13 @@ test "a week can't be counted twice" {
   tally = plan(week).tally
   expect plan(Week { ..week, starts: date_of(:sun) }, tally) fails :already_planned(date_of(:sun))
   _ = plan(Week { ..week, starts: Date { year: 2027, month: 3, day: 8 } }, tally)
+}
+
+test "a credit leaves its own week's timetable alone, and is repaid in the next" {
+  week = monday("19:00", [team("Ants")])
+  credit = Credit { date: date_of(:mon), team: "Ants", daylight: 10, floodlit: 20 }
+  first = plan(Week { ..week, credits: [credit, credit] })
+  expect first.practices("Ants") == 1
+    and first.owed("Ants") == CourtTime { daylight: 20, floodlit: 40 }
+  expect first.then(week).practices("Ants") == 2 and first.then(week).owed("Ants") == CourtTime {}
 }

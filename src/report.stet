@@ -4,6 +4,7 @@ import ./booking { Booking }
 import ./clock
 import ./court_time { CourtTime }
 import ./netball { Plan }
+import ./tally { Statement }
 import ./week { Week }
 
 pub fn text(plan: Plan) -> Text {
@@ -66,29 +67,25 @@ fn booking_row(week: Week, booking: Booking) -> List<Text> {
   row
 }
 
+const tally_headings: List<Text> = [
+  "Team", "Practised", "Was owed", "Repaid", "Rain", "Displaced", "Credited", "Now owed",
+]
+
 fn tally_rows(plan: Plan) -> List<List<Text>> {
-  var rows: List<List<Text>> = [
-    ["Team", "Practised", "Was owed", "Repaid", "Rain", "Displaced", "Now owed"],
-  ]
-  for s in plan.statements {
-    rows.push(tally_row(s.team, [
-      s.practised,
-      s.brought_forward,
-      s.repaid,
-      s.rain,
-      s.displaced,
-      s.owed,
-    ]))
+  var rows: List<List<Text>> = [tally_headings]
+  for statement in plan.statements {
+    Statement { practised, brought_forward, repaid, rain, displaced, credited, owed, .. } =
+      statement
+    times = [practised, brought_forward, repaid, rain, displaced, credited, owed]
+    rows.push(tally_row(statement.team, times))
   }
 
   // A team that isn't listed this week is still owed.
-  nothing = CourtTime {}
+  zero = CourtTime {}
   for name, account in plan.tally.accounts {
-    if account.owed == nothing or plan.statements.any(statement => statement.team == name) {
-      continue
+    if account.owed != zero and not plan.statements.any(statement => statement.team == name) {
+      rows.push(tally_row(name, [zero, account.owed, zero, zero, zero, zero, account.owed]))
     }
-
-    rows.push(tally_row(name, [nothing, account.owed, nothing, nothing, nothing, account.owed]))
   }
 
   rows

@@ -1,6 +1,6 @@
-import ./samples { court, fixture, period, request, team, week_of }
+import ./samples { court, date_of, fixture, period, request, team, week_of }
 import ./tally { Account, Tally }
-import ./week { Team }
+import ./week { Credit, Team }
 
 test "a report has the timetable, who missed out and why, and the tally" {
   monday = [request(:mon, "17:00", "18:00")]
@@ -19,6 +19,7 @@ test "a report has the timetable, who missed out and why, and the tally" {
       fixture("Ants", "Owls", [period(:mon, "18:00", "19:00")]),
     ],
     rain: [period(:mon, "17:45", "19:00")],
+    credits: [Credit { date: date_of(:mon), team: "Cubs", floodlit: 5 }],
   }
 
   tally = Tally { accounts: Map.of_pairs([("Yaks", Account { owed: CourtTime { floodlit: 10 } })]) }
@@ -39,14 +40,14 @@ test "a report has the timetable, who missed out and why, and the tally" {
       Emus  no open court suits its requests and its curfew
 
     Tally, in minutes of a whole court (daylight/floodlit)
-      Team  Practised  Was owed  Repaid  Rain   Displaced  Now owed
-      Ants  22.5/0     -         -       7.5/0  -          7.5/0
-      Bees  22.5/0     -         -       7.5/0  -          7.5/0
-      Cubs  -          -         -       -      -          -
-      Dogs  -          -         -       -      0/60       0/60
-      Emus  -          -         -       0/30   -          0/30
-      Owls  -          -         -       0/30   -          0/30
-      Yaks  -          0/10      -       -      -          0/10
+      Team  Practised  Was owed  Repaid  Rain   Displaced  Credited  Now owed
+      Ants  22.5/0     -         -       7.5/0  -          -         7.5/0
+      Bees  22.5/0     -         -       7.5/0  -          -         7.5/0
+      Cubs  -          -         -       -      -          0/5       0/5
+      Dogs  -          -         -       -      0/60       -         0/60
+      Emus  -          -         -       0/30   -          -         0/30
+      Owls  -          -         -       0/30   -          -         0/30
+      Yaks  -          0/10      -       -      -          -         0/10
 
     """
 }

@@ -1,7 +1,7 @@
 // What's carried from one week to the next.
 import json { Json }
 import time { Date }
-import ./court_time { CourtTime, exact_worth }
+import ./court_time { CourtTime, Tenths, exact_worth }
 import ./timetable { Timetable }
 import ./week { Team, Values, Week }
 
@@ -27,6 +27,7 @@ pub data Statement is Json {
   repaid: CourtTime,
   rain: CourtTime,
   displaced: CourtTime,
+  credited: CourtTime,
   owed: CourtTime,
 }
 
@@ -63,19 +64,30 @@ pub fn Tally.settle(
   edit account = @accounts.get_or_insert(team.name, Account {})
   brought_forward = account.owed
   repaid = court_time.repayment(brought_forward, made_up, week.values)
-  owed = brought_forward.minus(repaid).plus(rain).plus(displaced)
+  credited = credits(week, team)
+  owed = brought_forward.minus(repaid).plus(rain).plus(displaced).plus(credited)
   account.owed = owed
   account.practised = account.practised.plus(practised)
   if team.practices > 0 { account.count_week(team, timetable.has(:basic(number))) }
 
-  Statement { team: team.name, practised, made_up, brought_forward, repaid, rain, displaced, owed }
+  Statement {
+    team: team.name,
+    practised,
+    made_up,
+    brought_forward,
+    repaid,
+    rain,
+    displaced,
+    credited,
+    owed,
+  }
 }
 
-spec fn adds_up(s: Statement) -> Bool {
-  s.owed.daylight
-      == s.brought_forward.daylight - s.repaid.daylight + s.rain.daylight + s.displaced.daylight
-    and s.owed.floodlit
-      == s.brought_forward.floodlit - s.repaid.floodlit + s.rain.floodlit + s.displaced.floodlit
+spec fn adds_up(statement: Statement) -> Bool {
+  Statement { brought_forward, repaid, rain, displaced, credited, owed, .. } = statement
+  due = [brought_forward, rain, displaced, credited]
+  owed.daylight + repaid.daylight == due.sum(time => time.daylight)
+    and owed.floodlit + repaid.floodlit == due.sum(time => time.floodlit)
 }
 
 // What became of a team's bookings.
@@ -102,6 +114,14 @@ fn outcome(timetable: Timetable, team: Team) -> Outcome {
   }
 
   total
+}
+
+fn credits(week: Week, team: Team) -> CourtTime {
+  own = week.credits.filter(credit => credit.team == team.name)
+  CourtTime {
+    daylight: Tenths(own.sum(credit => Int(credit.daylight))),
+    floodlit: Tenths(own.sum(credit => Int(credit.floodlit))),
+  }
 }
 
 fn Account.count_week(edit self, team: Team, had_session: Bool) {

@@ -18,6 +18,7 @@ pub data Week is Json {
   fixtures: List<Fixture> = [],
   closures: List<Period> = [],
   rain: List<Period> = [],  // entered afterward
+  credits: List<Credit> = [],
   values: Values = Values {},
   practice_minutes: Length = 60,
   twilight_minutes: Minutes = 0,     // from sunset to dusk
@@ -53,6 +54,10 @@ pub data Fixture is Json {
   minutes: Length = 60,
   when: List<Period> = [],  // best first, or none if any time will do
 }
+
+// Minutes that the secretary adds to a team's tally by hand, such as for rain that came to light
+// after the next timetable went out. The date stops it being copied into later weeks unnoticed.
+pub data Credit is Json { date: Date, team: Name, daylight: u16 = 0, floodlit: u16 = 0 }
 
 // In these three, no `days` means every day. `at` names venues or courts, or none for all of them.
 pub data Opening is Json { days: List<Weekday> = [], from: Time, until: Time }
