@@ -5,7 +5,7 @@ import ./court_time { CourtTime }
 import ./mistakes { Mistake }
 import ./schedule
 import ./sharing
-import ./tally { Statement, Tally }
+import ./tally { Statement, Tally, forgets_no_debt }
 import ./timetable { Timetable }
 import ./week { Fixture, Week }
 
@@ -19,6 +19,7 @@ pub data Plan {
 pub fn plan(week: Week, tally: Tally = Tally {}) -> Plan {
   // So the timetable's promises are about the week that was given.
   claim if succeeds { identical(result.timetable.week, week) }
+  claim if succeeds { forgets_no_debt(result.timetable, tally, result.tally) }
 
   mistakes.check_week(week)
   if tally.last_day is some(last_day) and week.starts <= last_day {
@@ -30,9 +31,12 @@ pub fn plan(week: Week, tally: Tally = Tally {}) -> Plan {
   sharing.book_extras(edit timetable, tally)
   displaced = schedule.displaced(timetable, tally)
   var next = Tally { ..tally, last_day: week.dates().last() }
-  statements = List.filled_by(week.teams.size, number => {
-    next.settle(timetable, number, displaced.get(number) else CourtTime {})
-  })
+  var statements = List<Statement>()
+  for number in 0..week.teams.size {
+    invariant forgets_no_debt(timetable, tally, next)
+
+    statements.push(next.settle(timetable, number, displaced.get(number) else CourtTime {}))
+  }
 
   Plan { timetable, statements, tally: next }
 }

@@ -60,7 +60,7 @@ pub fn Use.is_in(self, slot: Slot) -> Bool {
   slot == Slot { court: @court.name, venue: @court.venue, span }
 }
 
-fn Use.is_during(self, period: Period) -> Bool {
+pub fn Use.is_during(self, period: Period) -> Bool {
   period.date == date_of(@day)
     and period.from.minutes <= @hour * 60 < period.until.minutes
     and (period.at.has(@court.name) or period.at.has(@court.venue))

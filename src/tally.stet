@@ -55,6 +55,8 @@ pub fn Tally.settle(
     other == name or @account(other) == (old self).account(other)
   }
 
+  claim forgets_no_debt(timetable, old self, self)
+
   // Nothing is written off without make-up time that's worth as much.
   claim exact_worth(result.repaid, values) <= exact_worth(result.made_up, values)
 
@@ -83,6 +85,21 @@ pub fn Tally.settle(
   }
 }
 
+// A team that wasn't given a make-up is owed at least as much of each light as before.
+pub spec fn forgets_no_debt(timetable: Timetable, before: Tally, after: Tally) -> Bool {
+  every team: Text {
+    has_make_up(timetable, team)
+      or (after.account(team).owed.daylight >= before.account(team).owed.daylight
+        and after.account(team).owed.floodlit >= before.account(team).owed.floodlit)
+  }
+}
+
+spec fn has_make_up(timetable: Timetable, team: Text) -> Bool {
+  any booking in timetable.bookings {
+    booking.purpose is :make_up(_, _) and booking.teams.has(team)
+  }
+}
+
 spec fn adds_up(statement: Statement) -> Bool {
   Statement { brought_forward, repaid, rain, displaced, credited, owed, .. } = statement
   due = [brought_forward, rain, displaced, credited]
@@ -98,6 +115,8 @@ data Outcome {
 }
 
 fn outcome(timetable: Timetable, team: Team) -> Outcome {
+  claim has_make_up(timetable, team.name) or result.made_up == CourtTime {}
+
   var total = Outcome {}
   for booking in timetable.bookings {
     if not booking.teams.has(team.name) { continue }
