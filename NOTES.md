@@ -17,3 +17,28 @@
 4. Nobody finds their court taken. Only two willing teams ever share one, a half each.
 5. No team gets a second practice in a slot that a team with none could use.
 6. Time lost to rain or displacement stays in the tally until it has been given back.
+
+## Other rules
+- Practices run end to end from the time that a court opens. A request has to contain a whole one.
+- A match starts when a practice would, or else end to end from the start of its period or the
+  court's opening. It can't span two entries in a court's hours.
+- Matches come before all practices. If they don't all fit, those listed first are placed.
+- One more team with a session counts for more than another's first choice, or a match's.
+- For basic sessions, the team that has gone longest without one chooses first, and the one that has
+  had one for longest chooses last. Ties go to the least practice per player, and then by the list.
+- A willing team takes an empty court at a later choice before half of one at its first.
+- A basic session or a make-up is never moved or halved for an extra.
+- A coach can take several courts at one venue at once.
+- Extras go in rounds of one for each team, on days when it has no other practice. A team's share is
+  the worth of all its dry practice this season, per player and per week. Matches don't count.
+- A team gets make-ups while it's owed at least half a session. Less than that stays in the tally,
+  and a make-up that's longer than the debt leaves the team owing nothing.
+- A make-up can be on the same day as the basic session, but only at a time that the team asked for.
+  So a team that asks for just one slot stays owed until it asks for more.
+- A make-up is in the light that's owed where possible. Otherwise it repays by the week's `values`.
+- Only a make-up's dry minutes repay anything, and rain on one adds no new debt.
+- A team isn't displaced by its own match.
+- Half a court counts as half the time. All the time before dusk is daylight, as there's no sunrise.
+- A team that's left out of a week keeps its tally. One that's renamed starts afresh.
+- Weeks can be skipped, but can't overlap. A fixture, closure, shower or credit that's dated outside
+  its week is refused.
