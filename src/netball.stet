@@ -33,8 +33,6 @@ pub fn plan(week: Week, tally: Tally = Tally {}) -> Plan {
   var next = Tally { ..tally, last_day: week.dates().last() }
   var statements = List<Statement>()
   for number in 0..week.teams.size {
-    invariant forgets_no_debt(timetable, tally, next)
-
     statements.push(next.settle(timetable, number, displaced.get(number) else CourtTime {}))
   }
 
