@@ -112,7 +112,7 @@ These are proved too:
 - A statement never repays more than its make-up time is worth. Counting that time, and the
   minutes lost to rain or displacement, is only tested.
 
-The rest is only tested, including who chooses first, reading the files and printing the plan. So is
-how many teams get a session. On a thousand small, crowded weeks, the search fits in the same teams
-as an exhaustive one. But its effort is limited, so in a large week with tangled coaches, half courts
-or match lengths, it can miss an arrangement that would have fitted one more.
+The rest is only tested: reading and checking the files, finding a date's weekday, who chooses first,
+how many teams get a session, and printing the plan. On a thousand small, crowded weeks, the search
+fits in the same teams as an exhaustive one. But its effort is limited, so in a large week with
+tangled coaches, half courts or match lengths, it can miss a way to fit in one more.
