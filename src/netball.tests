@@ -94,3 +94,43 @@ test "a credit leaves its own week's timetable alone, and is repaid in the next"
     and first.owed("Ants") == CourtTime { daylight: 20, floodlit: 40 }
   expect first.then(week).practices("Ants") == 2 and first.then(week).owed("Ants") == CourtTime {}
 }
+
+test "each of a team's credits counts, and nobody else's does" {
+  date = date_of(:mon)
+  credits = [
+    Credit { date, team: "Ants", daylight: 10 },
+    Credit { date, team: "Bees", daylight: 1, floodlit: 2 },
+    Credit { date: date_of(:fri), team: "Ants", daylight: 5, floodlit: 20 },
+  ]
+  planned = plan(Week { ..monday("19:00", [team("Ants"), team("Bees"), team("Cubs")]), credits })
+  expect planned.owed("Ants") == CourtTime { daylight: 15, floodlit: 20 }
+  expect planned.owed("Bees") == CourtTime { daylight: 1, floodlit: 2 }
+  expect planned.owed("Cubs") == CourtTime {}
+}
+
+test "a closure is owed to the team whose turn it was" {
+  week = monday("18:00", [team("Ants"), team("Bees")])
+  second = plan(week).then(Week { ..week, closures: [period(:mon, "17:00", "18:00")] })
+  expect second.owed("Ants") == CourtTime {}
+  expect second.owed("Bees") == CourtTime { daylight: 60 }
+}
+
+test "a team that has just missed out chooses first, however long it had a session before" {
+  teams = [team("Ants"), team("Bees")]
+  var planned = plan(monday("18:00", [team("Ants")]))
+  for _ in 0..3 { planned = planned.then(monday("18:00", [team("Ants")])) }
+
+  planned = planned.then(monday("18:00", teams))
+  expect planned.practices("Ants") == 0
+  expect planned.then(monday("18:00", teams)).practices("Ants") == 1
+}
+
+test "a team that has just had a session chooses last, however long it waited for it" {
+  teams = [team("Ants"), team("Bees")]
+  var planned = plan(week_of([], [team("Ants")]))
+  for _ in 0..3 { planned = planned.then(week_of([], [team("Ants")])) }
+
+  planned = planned.then(monday("18:00", teams))
+  expect planned.practices("Ants") == 1
+  expect planned.then(monday("18:00", teams)).practices("Ants") == 0
+}

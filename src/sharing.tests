@@ -37,6 +37,13 @@ test "a team has no more than it wants, and no two on one day" {
   expect seconds(plan(with_spare([:tue], "20:00", [keen("Ants")]))) == ["Ants whole"]
 }
 
+test "with courts to spare, a team has all the practices that it wants, up to one a day" {
+  wanted = each(1..=8)
+  ants = Team { ..team("Ants"), practices: u8(wanted) }
+  planned = plan(week_of([court("Park 1", [], "17:00", "19:00")], [ants]))
+  expect planned.timetable.bookings.size == min(wanted, 7)
+}
+
 test "willing teams pair up so that more of them have a second practice" {
   teams = ["Ants", "Bees"].map(name => Team { ..keen(name), shares: true }) + [keen("Cubs")]
   expect seconds(plan(with_spare([:tue], "19:00", teams)))
