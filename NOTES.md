@@ -37,7 +37,7 @@
   So a team that asks for just one slot stays owed until it asks for more.
 - A make-up is in the light that's owed where possible. Otherwise it repays by the week's `values`.
 - Only a make-up's dry minutes repay anything, and rain on one adds no new debt.
-- A team isn't displaced by its own match.
+- A team isn't displaced by its own match, or by the time that it needs to travel to or from it.
 - Half a court counts as half the time. All the time before dusk is daylight, as there's no sunrise.
 - A team that's left out of a week keeps its tally. One that's renamed starts afresh.
 - Weeks can be skipped, but can't overlap. A fixture, closure, shower or credit that's dated outside

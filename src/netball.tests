@@ -68,6 +68,18 @@ test "a team isn't owed for its own match, or for being moved" {
   expect plan(each(own, moved)).owed("Ants") == CourtTime {}
 }
 
+test "a team isn't owed for a practice that it couldn't reach from its own match" {
+  courts = [court("Park 1", [:mon], "17:00", "18:00"), court("Hill 1", [:mon], "18:00", "19:00")]
+  week = Week {
+    ..week_of(courts, [team("Ants", [request(:mon, "18:00", "19:00")])] + visitors()),
+    fixtures: [fixture("Ants", "Owls", [period(:mon, "17:00", "18:00")])],
+    travel_minutes: 15,
+  }
+
+  expect plan(week).practices("Ants") == 0
+  expect plan(week).owed("Ants") == CourtTime {}
+}
+
 test "when there aren't enough sessions, teams take it in turns to miss out" {
   week = monday("19:00", [team("Ants"), Team { ..team("Bees"), players: 20 }, team("Cubs")])
   var planned = plan(week), missed = List<Text>()

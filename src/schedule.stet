@@ -42,12 +42,12 @@ fn by_need(week: Week, tally: Tally) -> List<Size> {
 // Plans the week again without its matches and closures. A team that has no session, but gets one
 // then, was displaced from it. Returns the time that each such team lost, by its number.
 pub fn displaced(timetable: Timetable, tally: Tally) -> Map<Size, CourtTime> {
-  // Nobody is displaced by a match that they're playing in.
+  // Nobody is displaced by a match that they're playing in, or by the journey to or from it.
   matches = timetable.bookings.filter(booking => not booking.is_practice())
   clear_week = Week { ..timetable.week, fixtures: [], closures: [] }
   undisturbed = book_essentials_where(clear_week, tally, practice => {
     not matches.any(game => {
-      game.slot.span.overlaps(practice.slot.span) and game.teams.has(practice.teams[0])
+      game.teams.has(practice.teams[0]) and game.needs_same_people(clear_week, practice)
     })
   })
 
