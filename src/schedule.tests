@@ -1,5 +1,7 @@
 import ./samples { court, fixture, period, request, team, week_of }
-import ./small_weeks { Use, can_all_fit, match_uses, practice_uses, small_week }
+import ./small_weeks {
+  Use, can_all_fit, crowded_uneven_week, match_uses, practice_uses, small_week,
+}
 import ./week { Request, Team }
 
 fn essentials(week: Week) -> Timetable { book_essentials(week, Tally {}) }
@@ -75,4 +77,8 @@ fn expect_same_as_model(week: Week) {
 
 test "in a thousand crowded weeks, nobody misses out who could have been fitted in" {
   expect_same_as_model(small_week(u32(each(0..1000))))
+}
+
+test "nor does anyone in a thousand weeks whose sessions have odd lengths and times" {
+  expect_same_as_model(crowded_uneven_week(u32(each(0..1000))))
 }

@@ -99,7 +99,7 @@ test "the tally matches a count of the hours lost and made up" {
         if not booking.teams.has(team.name) { continue }
         use = as_use(week, booking)
         minutes = if booking.portion == :whole { 60 / use.teams.size } else { 30 }
-        is_wet = week.rain.any(shower => use.is_during(shower))
+        is_wet = week.rain.any(shower => use.is_during(shower, use.from))
         is_make_up = booking.purpose is :make_up(_, _)
         if is_wet and not is_make_up { lost += minutes }
         if is_make_up and not is_wet { made_up += minutes }

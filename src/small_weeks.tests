@@ -1,11 +1,13 @@
 // Crowded weeks that are small enough to search exhaustively, and a model of the rules to search
 // them by. The model is written from the spec, and calls none of the library's functions.
 import random
+import time { Date }
 import ./clock { Span, Time, Weekday }
-import ./samples { court, date_of, fixture, team, week_of }
-import ./week { Court, Period, Request, Slot, Team, Week }
+import ./samples { at, court, date_of, fixture, team, week_of }
+import ./week {
+  Court, Credit, Fixture, Kind, Name, Opening, Period, Request, Slot, Team, Values, Week,
+}
 
-// All three courts are open for the hours that start at 17:00, 18:00 and 19:00 on two days.
 const court_names: List<Text> = ["Park 1", "Park 2", "Hill 1"]
 const days: List<Weekday> = [:mon, :tue]
 
@@ -33,10 +35,12 @@ fn random_team(edit rng: random.Rng, name: Str) -> Team {
 }
 
 pub fn random_period(edit rng: random.Rng) -> Period {
-  Request { days: [day], from, until, at } = random_request(edit rng) else panic("it has one day")
-  Period { date: date_of(day), from, until, at }
+  Request { days: [day], from, until, at: places } =
+    random_request(edit rng) else panic("it has one day")
+  Period { date: date_of(day), from, until, at: places }
 }
 
+// All three courts are open for the hours that start at 17:00, 18:00 and 19:00 on two days.
 pub fn small_week(seed: u32) -> Week {
   var rng = random.new(seed)
   courts =
@@ -52,65 +56,226 @@ pub fn small_week(seed: u32) -> Week {
   }
 }
 
-// An hour on a court for one team's practice, or for two teams' match.
-pub data Use { court: Court, day: Weekday, hour: Int, teams: List<Team> }
+// One of `count` times that are five minutes apart.
+fn random_time(edit rng: random.Rng, earliest: Str, count: Int) -> Time {
+  Time { minutes: at(earliest).minutes + 5 * rng.below(count) }
+}
+
+// From `shortest` to twice as long, on one of these days.
+fn uneven_period(edit rng: random.Rng, open_days: [Weekday], shortest: Int) -> Period {
+  from = random_time(edit rng, "16:00", 36)
+  places: List<List<Name>> = [[], ["Park"], ["Park 1"], ["Park 1", "Hill 1"], ["Hill"]]
+  Period {
+    date: date_of(open_days[rng.below(open_days.size)]),
+    from,
+    until: Time { minutes: from.minutes + rng.between(shortest, 2 * shortest) },
+    at: places[rng.below(places.size)],
+  }
+}
+
+fn uneven_court(edit rng: random.Rng, name: Str, open_days: [Weekday]) -> Court {
+  from = random_time(edit rng, "16:30", 7)
+  until = random_time(edit rng, "19:15", 10)
+  open: List<Opening> = if rng.below(4) > 0 {
+    [Opening { days: open_days, from, until }]
+  } else {
+    [
+      Opening { days: open_days, from, until: at("18:00") },
+      Opening { days: open_days[..1], from: random_time(edit rng, "18:00", 3), until },
+    ]
+  }
+
+  Court { name, venue: name.cut(' ').0, lit: rng.below(3) > 0, open }
+}
+
+fn uneven_team(edit rng: random.Rng, name: Str, open_days: [Weekday]) -> Team {
+  requests = List.filled_by(rng.below(2 * open_days.size), _ => {
+    Period { date, from, until, at: places } = uneven_period(edit rng, open_days, 75)
+    Request { days: if rng.below(6) == 0 { [] } else { [day_of(date)] }, from, until, at: places }
+  })
+
+  Team {
+    ..random_team(edit rng, name),
+    kind: Kind.all[rng.below(3)],
+    curfew: if rng.below(5) == 0 { random_time(edit rng, "18:00", 24) } else { none },
+    practices: if rng.below(8) == 0 { 0 } else { u8(rng.between(1, open_days.size + 1)) },
+    requests,
+  }
+}
+
+// Sessions have several lengths and start at odd times, dusk and showers come in the middle of
+// them, and the two lights have different values.
+fn uneven_week(edit rng: random.Rng, open_days: [Weekday], team_count: Size) -> Week {
+  courts = court_names.map(name => uneven_court(edit rng, name, open_days))
+  teams = List.filled_by(team_count, number => uneven_team(edit rng, "Team {number}", open_days))
+  Week {
+    ..week_of(courts, teams),
+    junior_curfew: random_time(edit rng, "18:30", 12),
+    sunsets: Map.of(open_days, day => (date_of(day), Time { minutes: rng.between(1020, 1140) })),
+    fixtures: List.filled_by(rng.below(3), number => Fixture {
+      home: "Team {number}",
+      away: "Team {number + 1}",
+      minutes: [40, 60, 75, 75][rng.below(4)],
+      when: List.filled_by(rng.below(3), _ => uneven_period(edit rng, open_days, 75)),
+    }),
+    closures: List.filled_by(rng.below(3), _ => uneven_period(edit rng, open_days, 40)),
+    rain: List.filled_by(rng.below(5), _ => {
+      uneven_period(edit rng, open_days, [5, 20, 90][rng.below(3)])
+    }),
+    credits: List.filled_by(rng.below(4), _ => Credit {
+      date: date_of(:sun),
+      team: "Team {rng.below(3)}",
+      daylight: u16(rng.below(40)),
+      floodlit: u16(rng.below(40)),
+    }),
+    values: Values { daylight: u16(rng.between(1, 3)), floodlit: u16(rng.between(1, 3)) },
+    practice_minutes: [45, 45, 50, 60][rng.below(4)],
+    twilight_minutes: rng.below(25),
+    travel_minutes: 10 * rng.below(3),
+    half_court_players: u16(rng.between(10, 13)),
+  }
+}
+
+pub fn crowded_uneven_week(seed: u32) -> Week {
+  var rng = random.new(seed)
+  uneven_week(edit rng, days[..1 + rng.below(2)], Size(rng.between(4, 9)))
+}
+
+fn day_of(date: Date) -> Weekday { Weekday.all[date.day - 1] }
+
+// A stretch of time on a court, in minutes from midnight, for one team's practice or for two teams'
+// match.
+pub data Use { court: Court, day: Weekday, from: Int, until: Int, teams: List<Team> }
 
 pub fn Use.is_in(self, slot: Slot) -> Bool {
-  span = Span { date: date_of(@day), from: on_the_hour(@hour), until: on_the_hour(@hour + 1) }
+  span = Span {
+    date: date_of(@day),
+    from: Time { minutes: @from },
+    until: Time { minutes: @until },
+  }
+
   slot == Slot { court: @court.name, venue: @court.venue, span }
 }
 
-pub fn Use.is_during(self, period: Period) -> Bool {
+pub fn Use.minutes(self) -> List<Int> { List.filled_by(@until - @from, passed => @from + passed) }
+
+// Whether the period takes in this minute of the use.
+pub fn Use.is_during(self, period: Period, minute: Int) -> Bool {
   period.date == date_of(@day)
-    and period.from.minutes <= @hour * 60 < period.until.minutes
-    and (period.at.has(@court.name) or period.at.has(@court.venue))
+    and period.from.minutes <= minute < period.until.minutes
+    and (period.at.is_empty() or period.at.has(@court.name) or period.at.has(@court.venue))
 }
 
-fn Use.can_halve(self) -> Bool { @teams is [only] and only.shares and only.players <= 12 }
+fn Use.is_within(self, period: Period) -> Bool {
+  @is_during(period, @from) and @is_during(period, @until - 1)
+}
 
-// The hours within `periods` that these teams could play in, if nobody else were playing.
-fn uses_in(week: Week, teams: [Team], periods: [Period]) -> List<Use> {
-  every_hour = week.courts.flat_map(court => {
-    days.flat_map(day => [17, 18, 19].map(hour => Use { court, day, hour, teams }))
-  })
+pub fn Use.is_daylight(self, week: Week, minute: Int) -> Bool {
+  minute < week.sunsets[date_of(@day)].minutes + week.twilight_minutes
+}
 
-  every_hour.filter(use => {
-    periods.any(period => use.is_during(period))
-      and not week.closures.any(closure => use.is_during(closure))
-      and (use.court.lit or use.hour < 18)
-      and (use.hour < 19 or teams.all(side => side.kind == :senior_club))
-  })
+pub fn Use.can_halve(self, week: Week) -> Bool {
+  @teams is [only] and only.shares and only.players <= week.half_court_players
+}
+
+// The minutes between the two, which are negative if they overlap.
+fn Use.gap_to(self, other: Use) -> Int { max(@from - other.until, other.from - @until) }
+
+pub fn Use.is_on_court_with(self, other: Use) -> Bool {
+  @day == other.day and @court.name == other.court.name and @gap_to(other) < 0
+}
+
+// Whether the teams could play then, if nobody else were playing.
+fn Use.is_playable(self, week: Week) -> Bool {
+  (@court.lit or @is_daylight(week, @until - 1))
+    and not week.closures.any(closure => @minutes().any(minute => @is_during(closure, minute)))
+    and @teams.all(side => match side.curfew {
+      some(own) => @until <= own.minutes
+      none => side.kind == :senior_club or @until <= week.junior_curfew.minutes
+    })
+}
+
+// Tries every minute of the courts' hours as a start, and keeps those that `may_start` accepts.
+fn uses_of(
+  week: Week,
+  teams: [Team],
+  length: Int,
+  may_start: fn(Use, Opening) -> Bool,
+) -> List<Use> {
+  var found = List<Use>()
+  for court in week.courts {
+    for hours in court.open {
+      for day in hours.days {
+        var use = Use {
+          court,
+          day,
+          from: hours.from.minutes,
+          until: hours.from.minutes + length,
+          teams,
+        }
+
+        while use.until <= hours.until.minutes {
+          if may_start(use, hours) and use.is_playable(week) { found.push(use) }
+          use.from += 1
+          use.until += 1
+        }
+      }
+    }
+  }
+
+  found
+}
+
+fn Use.starts_with_a_practice(self, week: Week, hours: Opening) -> Bool {
+  (@from - hours.from.minutes) % week.practice_minutes == 0
+    and @from + week.practice_minutes <= hours.until.minutes
 }
 
 pub fn practice_uses(week: Week, number: Size) -> List<Use> {
-  periods = week.teams[number].requests.map(asked => {
-    Period { date: date_of(asked.days[0]), from: asked.from, until: asked.until, at: asked.at }
-  })
+  side = week.teams[number]
+  if side.practices == 0 { return [] }
+  uses_of(week, [side], week.practice_minutes, (use, hours) => {
+    use.starts_with_a_practice(week, hours)
+      and (side.requests.is_empty() or side.requests.any(asked => {
+        period = Period {
+          date: date_of(use.day),
+          from: asked.from,
+          until: asked.until,
+          at: asked.at,
+        }
 
-  uses_in(week, [week.teams[number]], periods)
+        (asked.days.is_empty() or asked.days.has(use.day)) and use.is_within(period)
+      }))
+  })
 }
 
 pub fn match_uses(week: Week, number: Size) -> List<Use> {
   game = week.fixtures[number]
-  uses_in(
-    week,
-    week.teams.filter(side => side.name == game.home or side.name == game.away),
-    game.when,
-  )
+  sides = week.teams.filter(side => side.name == game.home or side.name == game.away)
+  any_time = Weekday.all.map(day => Period { date: date_of(day) })
+  periods = if game.when.is_empty() { any_time } else { game.when }
+  uses_of(week, sides, game.minutes, (use, hours) => {
+    periods.any(period => {
+      earliest = max(period.from.minutes, hours.from.minutes)
+      (use.starts_with_a_practice(week, hours) or (use.from - earliest) % game.minutes == 0)
+        and use.is_within(period)
+    })
+  })
+}
+
+// Whether somebody would have to be at both.
+pub fn Use.needs_people_of(self, week: Week, other: Use) -> Bool {
+  if @day != other.day or @gap_to(other) >= week.travel_minutes { return false }
+  same_team = @teams.any(side => other.teams.has(side))
+  if @court.venue == other.court.venue { return same_team and @gap_to(other) < 0 }
+  same_team or @teams.any(a => other.teams.any(b => a.coaches.any(name => b.coaches.has(name))))
 }
 
 pub fn fits(week: Week, use: Use, others: [Use]) -> Bool {
-  same_day = others.filter(other => other.day == use.day)
-  on_court = same_day.filter(other => other.hour == use.hour and other.court.name == use.court.name)
-  has_room = on_court.is_empty() or (on_court is [other] and other.can_halve() and use.can_halve())
-  has_room and same_day.all(other => {
-    same_team = use.teams.any(side => other.teams.has(side))
-    same_coach =
-      use.teams.any(a => other.teams.any(b => a.coaches.any(name => b.coaches.has(name))))
-    if use.court.venue == other.court.venue { return not (same_team and use.hour == other.hour) }
-    hours_needed = if week.travel_minutes > 0 { 2 } else { 1 }
-    not (same_team or same_coach) or (use.hour - other.hour).abs() >= hours_needed
-  })
+  on_court = others.filter(other => use.is_on_court_with(other))
+  has_room =
+    on_court.is_empty() or (on_court is [other] and other.can_halve(week) and use.can_halve(week))
+  has_room and not others.any(other => use.needs_people_of(week, other))
 }
 
 // Whether one use can be taken from each list, beside those that are already chosen.
