@@ -113,6 +113,7 @@ These are proved too:
   minutes lost to rain or displacement, is only tested.
 
 The rest is only tested: reading and checking the files, finding a date's weekday, who chooses first,
-how many teams get a session, and printing the plan. On a thousand small, crowded weeks, the search
-fits in the same teams as an exhaustive one. But its effort is limited, so in a large week with
-tangled coaches, half courts or match lengths, it can miss a way to fit in one more.
+how many teams get a session, and printing the plan. On two thousand small, crowded weeks, the
+search fits in the same teams as an exhaustive one. But its effort is limited, so with tangled
+coaches, half courts or match lengths it can miss a way to fit in one more. That's likelier in a large
+week, but it also happened in 22 of 200,000 small ones with uneven hours.

@@ -1,7 +1,5 @@
 import ./samples { court, fixture, period, request, team, week_of }
-import ./small_weeks {
-  Use, can_all_fit, crowded_uneven_week, match_uses, practice_uses, small_week,
-}
+import ./small_weeks { crowded_uneven_week, essential_wishes, grant_in_order, small_week }
 import ./week { Request, Team }
 
 fn essentials(week: Week) -> Timetable { book_essentials(week, Tally {}) }
@@ -62,23 +60,28 @@ test "a shared coach's teams at two venues take turns" {
   expect lines(essentials(week_of(courts, [ants, bees]))) == ["Ants 1 18:00", "Bees 1 17:00"]
 }
 
-// Going by priority, the model books each one that can fit beside those that it has booked.
-fn expect_same_as_model(week: Week) {
-  timetable = essentials(week)
-  wanted = List.filled_by(week.fixtures.size, n => (Purpose.fixture(n), match_uses(week, n)))
-    + List.filled_by(week.teams.size, n => (Purpose.basic(n), practice_uses(week, n)))
-  var booked = List<List<Use>>()
-  for (purpose, possible) in wanted {
-    can_fit = can_all_fit(week, (booked + [possible]).sorted_by(each_list => each_list.size))
-    expect timetable.has(purpose) == can_fit
-    if can_fit { booked.push(possible) }
-  }
+fn expect_same_as_model(timetable: Timetable) {
+  week = timetable.week
+  expect Set.of(timetable.bookings.map(booking => booking.purpose))
+    == grant_in_order(week, essential_wishes(week, List.filled_by(week.teams.size, n => Size(n))))
 }
 
 test "in a thousand crowded weeks, nobody misses out who could have been fitted in" {
-  expect_same_as_model(small_week(u32(each(0..1000))))
+  expect_same_as_model(essentials(small_week(u32(each(0..1000)))))
 }
 
 test "nor does anyone in a thousand weeks whose sessions have odd lengths and times" {
-  expect_same_as_model(crowded_uneven_week(u32(each(0..1000))))
+  expect_same_as_model(essentials(crowded_uneven_week(u32(each(0..1000)))))
+}
+
+// Of the first 40,000 uneven weeks, these are the ones in which the usual effort misses a team.
+test "only the limit on its retries keeps the search from a tangled week's answer" {
+  week = crowded_uneven_week(each(20470, 22063, 24120, 33297))
+  var wanted = Map<Purpose, Choices>()
+  for n in 0..week.fixtures.size { wanted[:fixture(n)] = choices.for_fixture(week, n) }
+  for n, side in week.teams {
+    wanted[:basic(n)] = choices.for_practice(week, choices.practice_slots(week), side, :basic(n))
+  }
+
+  expect_same_as_model(search.book_in_order(Timetable.new(week), wanted, retries: 10_000))
 }

@@ -22,14 +22,18 @@ pub spec fn keeps_everyone(before: Timetable, after: Timetable) -> Bool {
 }
 
 // Books as many as it can. If there isn't room for all, those earlier in `wanted` get it.
-pub fn book_in_order(timetable: Timetable, wanted: Wanted) -> Timetable {
+pub fn book_in_order(
+  timetable: Timetable,
+  wanted: Wanted,
+  retries: Int = retries_per_attempt,
+) -> Timetable {
   claim keeps_everyone(timetable, result)
 
   var booked = timetable
   loop {
     count_before = booked.bookings.size
     for purpose, _ in wanted {
-      if not booked.has(purpose) and fit_in(booked, wanted, purpose) is some(fuller) {
+      if not booked.has(purpose) and fit_in(booked, wanted, purpose, retries) is some(fuller) {
         booked = fuller
       }
     }
@@ -43,9 +47,9 @@ pub fn book_in_order(timetable: Timetable, wanted: Wanted) -> Timetable {
 }
 
 // Short chains of moves are tried first, since each move may cost a team a better choice.
-fn fit_in(timetable: Timetable, wanted: Wanted, purpose: Purpose) -> Timetable? {
+fn fit_in(timetable: Timetable, wanted: Wanted, purpose: Purpose, retries: Int) -> Timetable? {
   for max_moves in [1, 2, wanted.size] {
-    var attempt = Attempt { wanted }
+    var attempt = Attempt { wanted, retries }
     if attempt.place(timetable, [purpose], max_moves) is some(fuller) { return fuller }
   }
 
@@ -57,7 +61,7 @@ type Attempt {
   // Those placed by the chain of moves that's being tried, which it mustn't move again.
   settled: List<Purpose> = [],
   tried: Set<Purpose> = Set(),
-  retries: Int = retries_per_attempt,
+  retries: Int,
 }
 
 fn Attempt.may_try(self, purpose: Purpose) -> Bool {

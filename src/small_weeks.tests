@@ -2,6 +2,7 @@
 // them by. The model is written from the spec, and calls none of the library's functions.
 import random
 import time { Date }
+import ./booking { Purpose }
 import ./clock { Span, Time, Weekday }
 import ./samples { at, court, date_of, fixture, team, week_of }
 import ./week {
@@ -279,7 +280,30 @@ pub fn fits(week: Week, use: Use, others: [Use]) -> Bool {
 }
 
 // Whether one use can be taken from each list, beside those that are already chosen.
-pub fn can_all_fit(week: Week, wishes: [List<Use>], chosen: [Use] = []) -> Bool {
+fn can_all_fit(week: Week, wishes: [List<Use>], chosen: [Use] = []) -> Bool {
   first = wishes.first() else return true
   first.any(use => fits(week, use, chosen) and can_all_fit(week, wishes[1..], chosen + [use]))
+}
+
+// Going by priority, grants each wish that can fit beside the fixed uses and those granted so far.
+pub fn grant_in_order(
+  week: Week,
+  wishes: [(Purpose, List<Use>)],
+  fixed: [Use] = [],
+) -> Set<Purpose> {
+  var granted = Set<Purpose>(), booked = List<List<Use>>()
+  for (purpose, possible) in wishes {
+    if can_all_fit(week, (booked + [possible]).sorted_by(each_list => each_list.size), fixed) {
+      granted.add(purpose)
+      booked.push(possible)
+    }
+  }
+
+  granted
+}
+
+// Every match, and then a basic session for each of these teams.
+pub fn essential_wishes(week: Week, team_order: [Size]) -> List<(Purpose, List<Use>)> {
+  List.filled_by(week.fixtures.size, n => (Purpose.fixture(n), match_uses(week, n)))
+    + team_order.map(n => (Purpose.basic(n), practice_uses(week, n)))
 }
