@@ -1,31 +1,37 @@
-// Plans seasons of small, crowded weeks, and holds each plan against the model.
+// Plans seasons of small weeks, and holds each plan against the model.
+import json
 import random
-import ./booking { Booking }
-import ./court_time { CourtTime }
+import ./ledger { Entry, Ledger, amount, entry }
 import ./netball { Plan, plan }
-import ./small_weeks { Use, fits, match_uses, practice_uses, random_period, small_week }
+import ./small_weeks { Shape, Use, as_use, fits, match_uses, practice_uses, week_with_rain }
 import ./tally { Tally }
 import ./week { Week }
 
 // Calls `examine` with each week's plan and the tally that it started from. A team's name is all
 // that stays the same from week to week.
 fn each_week_of_season(seed: Int, examine: fn(Plan, Tally)) {
+  shape = each(Shape.all)
   var rng = random.new(u32(seed)), tally = Tally {}
   for _ in 0..4 {
-    rain = List.filled_by(rng.below(5), _ => random_period(edit rng))
-    planned = plan(Week { ..small_week(u32(rng.below(1_000_000))), rain }, tally)
+    planned = plan(week_with_rain(edit rng, shape), tally)
     examine(planned, tally)
     tally = Tally { ..planned.tally, last_day: none }
   }
 }
 
-fn as_use(week: Week, booking: Booking) -> Use {
-  possible = match booking.purpose {
-    :fixture(number) => match_uses(week, number)
-    :basic(number) | :make_up(number, _) | :extra(number, _) => practice_uses(week, number)
-  }
+// The same, with the model's own books as they were before the week and after it.
+fn each_week_with_ledger(seed: Int, examine: fn(Plan, Ledger, Ledger)) {
+  var books = Ledger {}
+  each_week_of_season(seed, (planned, _) => {
+    before = books
+    week = planned.timetable.week
+    for number, team in week.teams {
+      displaced = amount(planned.statements[number].displaced)
+      books.enter(week, planned.timetable.bookings, team, displaced)
+    }
 
-  possible.first_where(use => use.is_in(booking.slot)) else panic("the model doesn't allow it")
+    examine(planned, before, books)
+  })
 }
 
 fn uses(planned: Plan) -> List<Use> {
@@ -42,10 +48,17 @@ const seasons = 300
 
 test "every booking fits the model, and a court is halved only if it's shared" {
   each_week_of_season(each(0..seasons), (planned, _) => {
+    week = planned.timetable.week
     all = uses(planned)
     bookings = planned.timetable.bookings
     for i, booking in bookings {
-      expect fits(planned.timetable.week, all[i], without(all, i))
+      possible = match booking.purpose {
+        :fixture(number) => match_uses(week, number)
+        :basic(number) | :make_up(number, _) | :extra(number, _) => practice_uses(week, number)
+      }
+
+      expect possible.any(use => use.is_in(booking.slot))
+      expect fits(week, all[i], without(all, i))
       expect (booking.portion == :whole)
         == (bookings.count(other => other.slot == booking.slot) == 1)
     }
@@ -74,7 +87,7 @@ test "no court stands empty while a team could have another practice on it" {
     for number, team in week.teams {
       if practices(all, team.name) >= team.practices { continue }
       for use in practice_uses(week, number) {
-        expect planned.timetable.bookings.any(booking => use.is_in(booking.slot))
+        expect all.any(other => use.is_on_court_with(other))
           or all.any(other => other.day == use.day and other.teams == [team])
           or not fits(week, use, all)
       }
@@ -89,28 +102,37 @@ test "entering rain never changes the timetable that it fell on" {
   })
 }
 
-// In these weeks both lights are worth the same, and a session is wholly wet or wholly dry.
-test "the tally matches a count of the hours lost and made up" {
-  each_week_of_season(each(0..seasons), (planned, tally) => {
+test "the tally and its statements match the model's count of each minute lost and made up" {
+  each_week_with_ledger(each(0..seasons), (planned, before, after) => {
     week = planned.timetable.week
+    expect planned.statements.map(statement => statement.team) == week.teams.map(team => team.name)
     for number, team in week.teams {
-      var lost = 0, made_up = 0
-      for booking in planned.timetable.bookings {
-        if not booking.teams.has(team.name) { continue }
-        use = as_use(week, booking)
-        minutes = if booking.portion == :whole { 60 / use.teams.size } else { 30 }
-        is_wet = week.rain.any(shower => use.is_during(shower, use.from))
-        is_make_up = booking.purpose is :make_up(_, _)
-        if is_wet and not is_make_up { lost += minutes }
-        if is_make_up and not is_wet { made_up += minutes }
+      statement = planned.statements[number]
+      expect entry(week, planned.timetable.bookings, team) == Entry {
+        practised: amount(statement.practised),
+        made_up: amount(statement.made_up),
+        rain: amount(statement.rain),
+        credited: amount(statement.credited),
       }
 
-      displaced = whole_minutes(planned.statements[number].displaced)
-      expect displaced == 0 or practices(uses(planned), team.name) == 0
-      expect whole_minutes(planned.tally.account(team.name).owed)
-        == max(whole_minutes(tally.account(team.name).owed) - made_up, 0) + lost + displaced
+      expect amount(statement.brought_forward) == before.of(team).owed
+      expect amount(statement.owed) == after.of(team).owed
+      expect statement.displaced.minutes() == 0 or practices(uses(planned), team.name) == 0
+    }
+
+    // This takes in the teams that were left out of the week.
+    expect planned.tally.accounts.keys() == after.records.keys()
+    for name, account in planned.tally.accounts {
+      expect amount(account.owed) == after.records[name].owed
+      expect amount(account.practised) == after.records[name].practised
     }
   })
 }
 
-fn whole_minutes(time: CourtTime) -> Int { (time.daylight.units + time.floodlit.units) / 10 }
+test "a week and a tally read back from JSON as they were written" {
+  each_week_of_season(each(0..30), (planned, _) => {
+    expect json.decode_strict<Tally>(json.encode(planned.tally)) == planned.tally
+    week: Week = planned.timetable.week
+    expect json.decode_strict<Week>(json.encode(week)) == week
+  })
+}

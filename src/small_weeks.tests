@@ -2,7 +2,7 @@
 // them by. The model is written from the spec, and calls none of the library's functions.
 import random
 import time { Date }
-import ./booking { Purpose }
+import ./booking { Booking, Purpose }
 import ./clock { Span, Time, Weekday }
 import ./samples { at, court, date_of, fixture, team, week_of }
 import ./week {
@@ -35,7 +35,7 @@ fn random_team(edit rng: random.Rng, name: Str) -> Team {
   }
 }
 
-pub fn random_period(edit rng: random.Rng) -> Period {
+fn random_period(edit rng: random.Rng) -> Period {
   Request { days: [day], from, until, at: places } =
     random_request(edit rng) else panic("it has one day")
   Period { date: date_of(day), from, until, at: places }
@@ -140,6 +140,24 @@ fn uneven_week(edit rng: random.Rng, open_days: [Weekday], team_count: Size) -> 
 pub fn crowded_uneven_week(seed: u32) -> Week {
   var rng = random.new(seed)
   uneven_week(edit rng, days[..1 + rng.below(2)], Size(rng.between(4, 9)))
+}
+
+// A roomy week has a few teams and many days, so it has several rounds of make-ups and extras.
+pub type Shape = on_the_hour | uneven | roomy
+
+pub fn week_with_rain(edit rng: random.Rng, shape: Shape) -> Week {
+  match shape {
+    :on_the_hour => {
+      rain = List.filled_by(rng.below(5), _ => random_period(edit rng))
+      Week { ..small_week(u32(rng.below(1_000_000))), rain }
+    }
+    :uneven => crowded_uneven_week(u32(rng.below(1_000_000)))
+    :roomy => {
+      open_days = Weekday.all[..rng.between(3, 7)]
+      team_count = Size(rng.between(3, 6))
+      uneven_week(edit rng, open_days, team_count)
+    }
+  }
 }
 
 fn day_of(date: Date) -> Weekday { Weekday.all[date.day - 1] }
@@ -262,6 +280,17 @@ pub fn match_uses(week: Week, number: Size) -> List<Use> {
         and use.is_within(period)
     })
   })
+}
+
+pub fn as_use(week: Week, booking: Booking) -> Use {
+  Slot { court: name, span, .. } = booking.slot
+  Use {
+    court: week.courts.first_where(listed => listed.name == name) else panic("no such court"),
+    day: day_of(span.date),
+    from: span.from.minutes,
+    until: span.until.minutes,
+    teams: week.teams.filter(side => booking.teams.has(side.name)),
+  }
 }
 
 // Whether somebody would have to be at both.

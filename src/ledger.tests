@@ -1,0 +1,103 @@
+// A model of the tally, which keeps its own books from week to week and counts minute by minute.
+// Like the model of the timetable, it calls none of the library's functions.
+import ./booking { Booking }
+import ./court_time { CourtTime }
+import ./small_weeks { Use, as_use }
+import ./week { Period, Team, Values, Week }
+
+// Tenths of a minute on a whole court.
+pub data Amount { daylight: Int = 0, floodlit: Int = 0 }
+
+pub fn amount(time: CourtTime) -> Amount {
+  Amount { daylight: time.daylight.units, floodlit: time.floodlit.units }
+}
+
+pub fn total(amounts: [Amount]) -> Amount {
+  Amount {
+    daylight: amounts.sum(part => part.daylight),
+    floodlit: amounts.sum(part => part.floodlit),
+  }
+}
+
+pub fn Amount.worth(self, values: Values) -> Int {
+  @daylight * values.daylight + @floodlit * values.floodlit
+}
+
+// What's still owed once some time has been given back.
+pub fn Amount.after(self, given: Amount, values: Values) -> Amount {
+  var left = Amount {
+    daylight: max(@daylight - given.daylight, 0),
+    floodlit: max(@floodlit - given.floodlit, 0),
+  }
+
+  var spare = given.worth(values) - (@worth(values) - left.worth(values))
+  while left.daylight > 0 and spare >= values.daylight {
+    left.daylight -= 1
+    spare -= values.daylight
+  }
+
+  while left.floodlit > 0 and spare >= values.floodlit {
+    left.floodlit -= 1
+    spare -= values.floodlit
+  }
+
+  left
+}
+
+// What each of its teams has of a use, apart from the minutes that are in `rain`.
+pub fn dry_time(week: Week, use: Use, is_half: Bool, rain: [Period] = []) -> Amount {
+  tenths = if is_half or use.teams.size == 2 { 5 } else { 10 }
+  dry = use.minutes().filter(minute => not rain.any(shower => use.is_during(shower, minute)))
+  Amount {
+    daylight: tenths * dry.count(minute => use.is_daylight(week, minute)),
+    floodlit: tenths * dry.count(minute => not use.is_daylight(week, minute)),
+  }
+}
+
+pub fn time_in(week: Week, bookings: [Frozen<Booking>], rain: [Period] = []) -> Amount {
+  total(bookings.map(booking => {
+    dry_time(week, as_use(week, booking), booking.portion != :whole, rain)
+  }))
+}
+
+// One team's season so far.
+pub data Record { owed: Amount = Amount {}, practised: Amount = Amount {} }
+
+pub data Ledger { records: Map<Text, Record> = Map() }
+
+pub fn Ledger.of(self, team: Team) -> Record { @records.get(team.name) else Record {} }
+
+// One team's week.
+pub data Entry { practised: Amount, made_up: Amount, rain: Amount, credited: Amount }
+
+pub fn entry(week: Week, bookings: [Frozen<Booking>], team: Team) -> Entry {
+  own = bookings.filter(booking => booking.teams.has(team.name))
+  insured = own.filter(booking => booking.purpose is not :make_up(_, _))
+  booked = time_in(week, insured)
+  played = time_in(week, insured, week.rain)
+  credits = week.credits.filter(credit => credit.team == team.name)
+  Entry {
+    practised: time_in(week, own.filter(booking => booking.teams.size == 1), week.rain),
+    made_up: time_in(week, own.filter(booking => booking.purpose is :make_up(_, _)), week.rain),
+    rain: Amount {
+      daylight: booked.daylight - played.daylight,
+      floodlit: booked.floodlit - played.floodlit,
+    },
+    credited: total(credits.map(credit => {
+      Amount { daylight: 10 * Int(credit.daylight), floodlit: 10 * Int(credit.floodlit) }
+    })),
+  }
+}
+
+pub fn Ledger.enter(
+  edit self,
+  week: Week,
+  bookings: [Frozen<Booking>],
+  team: Team,
+  displaced: Amount,
+) {
+  Entry { practised, made_up, rain, credited } = entry(week, bookings, team)
+  edit record = @records.get_or_insert(team.name, Record {})
+  record.owed = total([record.owed.after(made_up, week.values), rain, displaced, credited])
+  record.practised = total([record.practised, practised])
+}
