@@ -61,11 +61,33 @@ pub fn time_in(week: Week, bookings: [Frozen<Booking>], rain: [Period] = []) -> 
 }
 
 // One team's season so far.
-pub data Record { owed: Amount = Amount {}, practised: Amount = Amount {} }
+pub data Record {
+  owed: Amount = Amount {},
+  practised: Amount = Amount {},
+  // These two have an item for each week in which it wanted practice.
+  squads: List<Int> = [],
+  had_session: List<Bool> = [],
+}
+
+pub fn Record.share(self, week: Week, team: Team, this_week: Amount = Amount {}) -> F64 {
+  F64(total([@practised, this_week]).worth(week.values)) / F64(@squads.sum() + team.players)
+}
 
 pub data Ledger { records: Map<Text, Record> = Map() }
 
 pub fn Ledger.of(self, team: Team) -> Record { @records.get(team.name) else Record {} }
+
+// The teams' numbers, in the order in which they choose basic sessions.
+pub fn Ledger.turns(self, week: Week) -> List<Size> {
+  List.filled_by(week.teams.size, number => Size(number)).sorted_by(number => {
+    team = week.teams[number]
+    record = @of(team)
+    latest_first = record.had_session.reversed()
+    weeks_without = latest_first.find(true) else latest_first.size
+    weeks_with = latest_first.find(false) else latest_first.size
+    (-weeks_without, weeks_with, record.share(week, team))
+  })
+}
 
 // One team's week.
 pub data Entry { practised: Amount, made_up: Amount, rain: Amount, credited: Amount }
@@ -100,4 +122,8 @@ pub fn Ledger.enter(
   edit record = @records.get_or_insert(team.name, Record {})
   record.owed = total([record.owed.after(made_up, week.values), rain, displaced, credited])
   record.practised = total([record.practised, practised])
+  if team.practices > 0 {
+    record.squads.push(team.players)
+    record.had_session.push(bookings.any(booking => booking.teams == [team.name]))
+  }
 }

@@ -1,9 +1,13 @@
 // Plans seasons of small weeks, and holds each plan against the model.
 import json
 import random
-import ./ledger { Entry, Ledger, amount, entry }
+import ./booking { Purpose }
+import ./ledger { Amount, Entry, Ledger, amount, dry_time, entry, time_in }
 import ./netball { Plan, plan }
-import ./small_weeks { Shape, Use, as_use, fits, match_uses, practice_uses, week_with_rain }
+import ./small_weeks {
+  Shape, Use, as_use, essential_wishes, fits, grant_in_order, match_uses, practice_uses,
+  week_with_rain,
+}
 import ./tally { Tally }
 import ./week { Week }
 
@@ -125,6 +129,56 @@ test "the tally and its statements match the model's count of each minute lost a
     for name, account in planned.tally.accounts {
       expect amount(account.owed) == after.records[name].owed
       expect amount(account.practised) == after.records[name].practised
+    }
+  })
+}
+
+test "when there aren't enough sessions, they go to the teams whose turn it is" {
+  each_week_with_ledger(each(0..seasons), (planned, before, _) => {
+    week = planned.timetable.week
+    booked = planned.timetable.bookings.map(booking => booking.purpose)
+    expect Set.of(booked.filter(purpose => purpose is :fixture(_) | :basic(_)))
+      == grant_in_order(week, essential_wishes(week, before.turns(week)))
+  })
+}
+
+test "a team is owed for displacement just when the model would have had a session for it" {
+  each_week_with_ledger(each(0..seasons), (planned, before, _) => {
+    week = planned.timetable.week
+    clear_week = Week { ..week, fixtures: [], closures: [] }
+    all = uses(planned)
+    wishes = before.turns(week).map(number => {
+      own_matches = all.filter(use => use.teams.size == 2 and use.teams.has(week.teams[number]))
+      possible = practice_uses(clear_week, number)
+        .filter(use => not own_matches.any(game => use.needs_people_of(week, game)))
+      (Purpose.basic(number), possible)
+    })
+
+    would_have = grant_in_order(clear_week, wishes)
+    for (purpose, possible) in wishes {
+      :basic(number) = purpose else panic("only basic sessions are wished for")
+      displaced = amount(planned.statements[number].displaced)
+      if would_have.has(purpose) and practices(all, week.teams[number].name) == 0 {
+        expect possible.any(use => {
+          displaced == dry_time(week, use, false)
+            or displaced == dry_time(week, use, use.can_halve(week))
+        })
+      } else {
+        expect displaced == Amount {}
+      }
+    }
+  })
+}
+
+test "a team that a closure leaves with nothing is owed the very session that it would have had" {
+  each_week_of_season(each(0..seasons), (planned, tally) => {
+    week = Week { ..planned.timetable.week, fixtures: [] }
+    closed = plan(week, tally)
+    open = plan(Week { ..week, closures: [] }, tally)
+    for number, statement in closed.statements {
+      if practices(uses(closed), statement.team) > 0 { continue }
+      lost = open.timetable.bookings.filter(booking => booking.purpose == :basic(number))
+      expect amount(statement.displaced) == time_in(week, lost)
     }
   })
 }
