@@ -1,7 +1,8 @@
 // Plans seasons of small weeks, and holds each plan against the model.
 import json
 import random
-import ./booking { Purpose }
+import ./booking { Booking, Purpose }
+import ./court_time { CourtTime }
 import ./ledger { Amount, Entry, Ledger, amount, dry_time, entry, time_in }
 import ./netball { Plan, plan }
 import ./small_weeks {
@@ -180,6 +181,96 @@ test "a team that a closure leaves with nothing is owed the very session that it
       lost = open.timetable.bookings.filter(booking => booking.purpose == :basic(number))
       expect amount(statement.displaced) == time_in(week, lost)
     }
+  })
+}
+
+// The uses that would leave every earlier booking as it is.
+fn still_open(week: Week, earlier: [Use], number: Size) -> List<Use> {
+  practice_uses(week, number).filter(use => not earlier.any(other => use.is_on_court_with(other)))
+}
+
+fn with_sessions(week: Week, earlier: [Use]) -> List<Size> {
+  List
+    .filled_by(week.teams.size, number => Size(number))
+    .filter(number => practices(earlier, week.teams[number].name) > 0)
+}
+
+fn make_ups_due(
+  week: Week,
+  books: Ledger,
+  earlier: [Frozen<Booking>],
+  round: Size,
+) -> Set<Purpose> {
+  taken = earlier.map(booking => as_use(week, booking))
+  debts = with_sessions(week, taken).map(number => {
+    given = earlier.filter(booking => booking.purpose is :make_up(team, _) and team == number)
+    (number, books.of(week.teams[number]).owed.after(time_in(week, given), week.values))
+  })
+
+  wishes = debts
+    .filter(((_, owed)) => owed.daylight + owed.floodlit >= week.practice_minutes * 10 / 2)
+    .sorted_by(((_, owed)) => -owed.worth(week.values))
+    .map(((number, _)) => (Purpose.make_up(number, round), still_open(week, taken, number)))
+  grant_in_order(week, wishes, taken)
+}
+
+fn extras_due(week: Week, books: Ledger, earlier: [Frozen<Booking>], round: Size) -> Set<Purpose> {
+  taken = earlier.map(booking => as_use(week, booking))
+  wishes = with_sessions(week, taken)
+    .filter(number => week.teams[number].practices > round)
+    .sorted_by(number => {
+      team = week.teams[number]
+      own = earlier.filter(booking => booking.teams == [team.name])
+      books.of(team).share(week, team, time_in(week, own))
+    })
+    .map(number => {
+      busy_days = taken.filter(use => use.teams == [week.teams[number]]).map(use => use.day)
+      possible = still_open(week, taken, number).filter(use => not busy_days.has(use.day))
+      (Purpose.extra(number, round), possible)
+    })
+
+  grant_in_order(week, wishes, taken)
+}
+
+// Where each one goes is left to the plan, so every round starts from the plan's earlier rounds.
+test "round by round, make-ups and then extras go to the teams that the model gives them to" {
+  each_week_with_ledger(each(0..seasons), (planned, before, _) => {
+    week = planned.timetable.week
+    bookings = planned.timetable.bookings
+    var earlier = bookings.filter(booking => booking.purpose is :fixture(_) | :basic(_))
+    for is_make_up in [true, false] {
+      var round = 1
+      loop {
+        due = if is_make_up {
+          make_ups_due(week, before, earlier, round)
+        } else {
+          extras_due(week, before, earlier, round)
+        }
+
+        if due.is_empty() { break }
+        given = bookings.filter(booking => due.has(booking.purpose))
+        expect Set.of(given.map(booking => booking.purpose)) == due
+        earlier += given
+        round += 1
+      }
+    }
+
+    expect earlier.size == bookings.size
+  })
+}
+
+test "nothing is moved or halved for an extra, and no match or basic session for a make-up" {
+  each_week_of_season(each(0..seasons), (planned, tally) => {
+    var week: Week = planned.timetable.week
+    for edit team in week.teams { team.practices = min(team.practices, 1) }
+    bookings = planned.timetable.bookings
+    expect plan(week, tally).timetable.bookings
+      == bookings.filter(booking => booking.purpose is not :extra(_, _))
+
+    var debt_free = copy tally
+    for _, edit account in debt_free.accounts { account.owed = CourtTime {} }
+    expect plan(week, debt_free).timetable.bookings
+      == bookings.filter(booking => booking.purpose is :fixture(_) | :basic(_))
   })
 }
 
