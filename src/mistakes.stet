@@ -1,6 +1,7 @@
 // Finds entries that contradict each other. A misspelled coach would otherwise count as a second
 // person, and be sent to two venues at once.
 import time { Date }
+import ./consistency
 import ./week { Court, Name, Period, Week }
 
 pub type Mistake =
@@ -34,6 +35,8 @@ pub Mistake is Shown {
 
 // Fails with the first mistake in the week.
 pub fn check_week(week: Week) {
+  claim succeeds == consistency.is_consistent(week)
+
   check_unique(week.courts.map(court => court.name))
   check_unique(week.teams.map(team => team.name))
   check_unique(week.coaches)
@@ -54,7 +57,8 @@ pub fn check_week(week: Week) {
     for period in fixture.when { check_period(week, period) }
   }
 
-  for period in week.closures + week.rain { check_period(week, period) }
+  for closure in week.closures { check_period(week, closure) }
+  for shower in week.rain { check_period(week, shower) }
 
   for credit in week.credits {
     check_team(week, credit.team)
@@ -63,24 +67,41 @@ pub fn check_week(week: Week) {
 }
 
 fn check_unique(names: [Name]) {
+  claim succeeds == consistency.are_distinct(names)
+
   var seen = Set<Text>()
-  for name in names {
+  for i, name in names {
+    invariant consistency.are_distinct(names[..i])
+    invariant every listed: Text {
+      seen.has(listed) == any k in 0..i { names[k] == listed }
+    }
+
     if seen.has(name) { fail Mistake.repeated_name(name) }
     seen.add(name)
   }
 }
 
 fn check_court(week: Week, court: Court) {
+  claim succeeds == consistency.is_sound_court(week, court)
+
   if week.courts.any(other => other.venue == court.name and other.name != court.name) {
     fail Mistake.ambiguous_place(court.name)
   }
 
   for date in week.dates() {
-    openings =
-      court.open.filter(opening => opening.is_on(date)).sorted_by(opening => opening.from.minutes)
-    if not openings.is_empty() and not week.sunsets.has(date) { fail Mistake.no_sunset(date) }
-    for i in 1..openings.size {
-      if openings[i].from.minutes < openings[i - 1].until.minutes {
+    is_open = court.open.any(opening => opening.is_on(date))
+    if is_open and not week.sunsets.has(date) { fail Mistake.no_sunset(date) }
+    check_hours(court, date)
+  }
+}
+
+fn check_hours(court: Court, date: Date) {
+  claim succeeds == consistency.has_separate_hours(court, date)
+
+  for i, opening in court.open {
+    for j, other in court.open {
+      if i == j or not opening.is_on(date) or not other.is_on(date) { continue }
+      if opening.from.minutes < other.until.minutes and other.from.minutes < opening.until.minutes {
         fail Mistake.overlapping_hours(court.name, date)
       }
     }
@@ -88,10 +109,14 @@ fn check_court(week: Week, court: Court) {
 }
 
 fn check_team(week: Week, name: Str) {
+  claim succeeds == consistency.is_team(week, name)
+
   if not week.teams.any(team => team.name == name) { fail Mistake.unknown_team(name) }
 }
 
 fn check_places(week: Week, places: [Name]) {
+  claim succeeds == consistency.are_places(week, places)
+
   for place in places {
     if not week.courts.any(court => court.name == place or court.venue == place) {
       fail Mistake.unknown_place(place)
@@ -104,6 +129,8 @@ fn check_date(week: Week, date: Date) {
 }
 
 fn check_period(week: Week, period: Period) {
+  claim succeeds == consistency.is_in_week(week, period)
+
   check_date(week, period.date)
   check_places(week, period.at)
 }

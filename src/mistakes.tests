@@ -63,3 +63,16 @@ test "an entry left over from another week is refused" {
     fixtures: [fixture("Ants", "Bees", [Period { date }])],
   }) fails :outside_week(date)
 }
+
+fn message(mistake: Mistake) -> Text { "{mistake}" }
+
+test message {
+  :repeated_name("Jo")                      => `"Jo" is listed twice`
+  :unknown_team("Ant")                      => `"Ant" isn't one of the teams`
+  :unknown_place("Prak")                    => `"Prak" isn't a venue or a court`
+  :ambiguous_place("Park")                  => `"Park" names both a court and a venue that has other courts`
+  :plays_itself("Ants")                     => `"Ants" can't play itself`
+  :overlapping_hours("Park", date_of(:mon)) => `the hours of "Park" overlap on 2027-03-01`
+  :no_sunset(date_of(:mon))                 => "a court is open on 2027-03-01, which has no sunset time"
+  :outside_week(date_of(:mon))              => "2027-03-01 isn't in this week"
+}

@@ -1,6 +1,7 @@
 // The library's entry point: plans one week, given the tally from the week before.
 import time { Date }
 import ./choices
+import ./consistency { is_consistent }
 import ./court_time { CourtTime }
 import ./mistakes { Mistake }
 import ./schedule
@@ -17,6 +18,10 @@ pub data Plan {
 
 // Fails with a Mistake if the week's entries contradict each other.
 pub fn plan(week: Week, tally: Tally = Tally {}) -> Plan {
+  // A week is planned unless its entries contradict each other, or it has been counted already.
+  claim succeeds
+    == (is_consistent(week) and not (tally.last_day is some(day) and week.starts <= day))
+
   // So the timetable's promises are about the week that was given.
   claim if succeeds { identical(result.timetable.week, week) }
   claim if succeeds { forgets_no_debt(result.timetable, tally, result.tally) }
