@@ -1,6 +1,7 @@
 // Amounts of court time, with daylight and floodlit minutes kept apart.
 import json { Json }
 import ./booking { Booking }
+import ./dues { Light, tenths }
 import ./week { Slot, Values, Week }
 
 // Minutes of a whole court, so a minute on half of one is 0.5.
@@ -54,17 +55,32 @@ pub spec fn exact_worth(time: CourtTime, values: Values) -> Int {
 }
 
 // What each team in the booking has of it. The two sides of a match have half each.
-pub fn booked(week: Week, booking: Booking) -> CourtTime { count_minutes(week, booking, _ => true) }
+pub fn booked(week: Week, booking: Booking) -> CourtTime {
+  claim every light: Light { tenths(result, light) == dues.booked(week, booking, light) }
+
+  count_minutes(week, booking, _ => true)
+}
 
 // The part of that which was rained off. A minute counts once, however many entries cover it.
 pub fn rained_off(week: Week, booking: Booking) -> CourtTime {
+  claim every light: Light { tenths(result, light) == dues.wet(week, booking, light) }
+
   showers = week.rain.filter(period => period.overlaps(booking.slot))
+  prove every minute in booking.slot.span.from.minutes..booking.slot.span.until.minutes {
+    showers.any(shower => shower.from.minutes <= minute < shower.until.minutes)
+      == dues.is_raining(week, booking.slot, minute)
+  }
+
   count_minutes(week, booking, minute => {
     showers.any(shower => shower.from.minutes <= minute < shower.until.minutes)
   })
 }
 
 fn count_minutes(week: Week, booking: Booking, counts: fn(Int) -> Bool) -> CourtTime {
+  claim every light: Light {
+    tenths(result, light) == dues.counted(week, booking, light, counts)
+  }
+
   span = booking.slot.span
   dusk = week.dusk(span.date) else panic("a day with an open court has a sunset")
   share: CourtMinutes = if booking.is_practice() and booking.portion == :whole { 1 } else { 0.5 }

@@ -45,7 +45,7 @@ spec fn ends_by_dusk(week: Week, span: Span) -> Bool {
     and span.until.minutes <= sunset.minutes + week.twilight_minutes
 }
 
-spec fn names_place(places: [Name], slot: Slot) -> Bool {
+pub spec fn names_place(places: [Name], slot: Slot) -> Bool {
   places.is_empty() or any place in places { place == slot.court or place == slot.venue }
 }
 
