@@ -14,12 +14,57 @@ pub spec fn tenths(time: CourtTime, light: Light) -> Int {
   }
 }
 
+// Rain on a make-up isn't a new loss, since the debt that it was to repay still stands.
+pub spec fn lost_to_rain(week: Week, bookings: [Frozen<Booking>], team: Str, light: Light) -> Int {
+  bookings.sum(booking => {
+    if booking.teams.has(team) and booking.purpose is not :make_up(_, _) {
+      wet(week, booking, light)
+    } else {
+      0
+    }
+  })
+}
+
+pub spec fn made_up(week: Week, bookings: [Frozen<Booking>], team: Str, light: Light) -> Int {
+  bookings.sum(booking => {
+    if booking.teams.has(team) and booking.purpose is :make_up(_, _) {
+      dry(week, booking, light)
+    } else {
+      0
+    }
+  })
+}
+
+pub spec fn practised(week: Week, bookings: [Frozen<Booking>], team: Str, light: Light) -> Int {
+  bookings.sum(booking => {
+    if booking.teams.has(team) and booking.purpose is not :fixture(_) {
+      dry(week, booking, light)
+    } else {
+      0
+    }
+  })
+}
+
+pub spec fn credited(week: Week, team: Str, light: Light) -> Int {
+  own = week.credits.filter(credit => credit.team == team)
+  10 * match light {
+    :daylight => own.sum(credit => Int(credit.daylight))
+    :floodlit => own.sum(credit => Int(credit.floodlit))
+  }
+}
+
+spec fn dry(week: Week, booking: Booking, light: Light) -> Int {
+  booked(week, booking, light) - wet(week, booking, light)
+}
+
 // What each of the booking's teams has of it, wet or dry.
 pub spec fn booked(week: Week, booking: Booking, light: Light) -> Int {
+  opaque
   counted(week, booking, light, _ => true)
 }
 
 pub spec fn wet(week: Week, booking: Booking, light: Light) -> Int {
+  opaque
   counted(week, booking, light, minute => is_raining(week, booking.slot, minute))
 }
 

@@ -2,8 +2,10 @@
 import json { Json }
 import time { Date }
 import ./court_time { CourtTime, Tenths, exact_worth }
+import ./dues { Light, tenths }
 import ./timetable { Timetable }
 import ./week { Team, Values, Week }
+import ./booking { Booking }
 
 // A season starts with `Tally {}`.
 pub data Tally is Json {
@@ -56,6 +58,7 @@ pub fn Tally.settle(
   }
 
   claim forgets_no_debt(timetable, old self, self)
+  claim is_true_to(timetable, result)
 
   // Nothing is written off without make-up time that's worth as much.
   claim exact_worth(result.repaid, values) <= exact_worth(result.made_up, values)
@@ -100,6 +103,18 @@ spec fn has_make_up(timetable: Timetable, team: Text) -> Bool {
   }
 }
 
+// Its time is just what the team's bookings, the rain and the credits come to.
+pub spec fn is_true_to(timetable: Timetable, statement: Statement) -> Bool {
+  Statement { team, practised, made_up, rain, credited, .. } = statement
+  week = timetable.week
+  every light: Light {
+    tenths(practised, light) == dues.practised(week, timetable.bookings, team, light)
+      and tenths(made_up, light) == dues.made_up(week, timetable.bookings, team, light)
+      and tenths(rain, light) == dues.lost_to_rain(week, timetable.bookings, team, light)
+      and tenths(credited, light) == dues.credited(week, team, light)
+  }
+}
+
 spec fn adds_up(statement: Statement) -> Bool {
   Statement { brought_forward, repaid, rain, displaced, credited, owed, .. } = statement
   due = [brought_forward, rain, displaced, credited]
@@ -114,11 +129,22 @@ data Outcome {
   rain: CourtTime = CourtTime {},
 }
 
+spec fn is_outcome_of(week: Week, bookings: [Frozen<Booking>], team: Str, total: Outcome) -> Bool {
+  every light: Light {
+    tenths(total.practised, light) == dues.practised(week, bookings, team, light)
+      and tenths(total.made_up, light) == dues.made_up(week, bookings, team, light)
+      and tenths(total.rain, light) == dues.lost_to_rain(week, bookings, team, light)
+  }
+}
+
 fn outcome(timetable: Timetable, team: Team) -> Outcome {
   claim has_make_up(timetable, team.name) or result.made_up == CourtTime {}
+  claim is_outcome_of(timetable.week, timetable.bookings, team.name, result)
 
   var total = Outcome {}
-  for booking in timetable.bookings {
+  for i, booking in timetable.bookings {
+    invariant is_outcome_of(timetable.week, timetable.bookings[..i], team.name, total)
+
     if not booking.teams.has(team.name) { continue }
     wet = court_time.rained_off(timetable.week, booking)
     dry = court_time.booked(timetable.week, booking).minus(wet)
@@ -136,6 +162,10 @@ fn outcome(timetable: Timetable, team: Team) -> Outcome {
 }
 
 fn credits(week: Week, team: Team) -> CourtTime {
+  claim every light: Light {
+    tenths(result, light) == dues.credited(week, team.name, light)
+  }
+
   own = week.credits.filter(credit => credit.team == team.name)
   CourtTime {
     daylight: Tenths(own.sum(credit => Int(credit.daylight))),
