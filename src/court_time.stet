@@ -32,12 +32,7 @@ pub fn CourtTime.worth(self, values: Values) -> Int {
 // How much of a debt is cleared by giving the team some time. Each light repays its own kind first.
 // What's left repays the other by worth, or a daylight debt would have to wait for spring.
 pub fn repayment(owed: CourtTime, given: CourtTime, values: Values) -> CourtTime {
-  claim min(owed.daylight, given.daylight) <= result.daylight <= owed.daylight
-  claim min(owed.floodlit, given.floodlit) <= result.floodlit <= owed.floodlit
-
-  // No team is short-changed, and time that's worth the whole debt clears it.
-  claim exact_worth(result, values) <= exact_worth(given, values)
-  claim if exact_worth(given, values) >= exact_worth(owed, values) { result == owed }
+  claim is_fair_repayment(owed, given, values, result)
 
   in_kind = owed.in_common(given)
   spare = given.minus(in_kind).worth(values)
@@ -48,6 +43,23 @@ pub fn repayment(owed: CourtTime, given: CourtTime, values: Values) -> CourtTime
 
   // If anything is spare, at most one light is still owed, so it isn't spent twice.
   in_kind.plus(owed.minus(in_kind).in_common(exchanged))
+}
+
+pub spec fn is_fair_repayment(
+  owed: CourtTime,
+  given: CourtTime,
+  values: Values,
+  repaid: CourtTime,
+) -> Bool {
+  unspent = exact_worth(given, values) - exact_worth(repaid, values)
+  min(owed.daylight, given.daylight) <= repaid.daylight <= owed.daylight
+    and min(owed.floodlit, given.floodlit) <= repaid.floodlit <= owed.floodlit
+    // No team is short-changed, and time that's worth the whole debt clears it.
+    and unspent >= 0
+    and (exact_worth(given, values) < exact_worth(owed, values) or repaid == owed)
+    // Short of that, what's left over wouldn't pay for another tenth of a minute.
+    and (repaid.daylight == owed.daylight or unspent < values.daylight)
+    and (repaid.floodlit == owed.floodlit or unspent < values.floodlit)
 }
 
 pub spec fn exact_worth(time: CourtTime, values: Values) -> Int {

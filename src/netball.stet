@@ -6,7 +6,7 @@ import ./court_time { CourtTime }
 import ./mistakes { Mistake }
 import ./schedule
 import ./sharing
-import ./tally { Statement, Tally, forgets_no_debt }
+import ./tally { Statement, Tally, explains, forgets_no_debt, is_true_to }
 import ./timetable { Timetable }
 import ./week { Fixture, Week }
 
@@ -26,6 +26,24 @@ pub fn plan(week: Week, tally: Tally = Tally {}) -> Plan {
   claim if succeeds { identical(result.timetable.week, week) }
   claim if succeeds { forgets_no_debt(result.timetable, tally, result.tally) }
 
+  // Each team has a true statement, and nothing else changes the tally.
+  claim if succeeds {
+    result.statements.size == week.teams.size and every number, statement in result.statements {
+      name = week.teams[number].name
+      statement.team == name
+        and is_true_to(result.timetable, statement)
+        and explains(statement, tally.account(name), result.tally.account(name), week.values)
+    }
+  }
+
+  claim if succeeds {
+    every name: Text {
+      week.teams.any(team => team.name == name) or result.tally.account(name) == tally.account(name)
+    }
+  }
+
+  claim if succeeds { result.tally.last_day == week.dates().last() }
+
   mistakes.check_week(week)
   if tally.last_day is some(last_day) and week.starts <= last_day {
     fail Mistake.already_planned(week.starts)
@@ -38,6 +56,19 @@ pub fn plan(week: Week, tally: Tally = Tally {}) -> Plan {
   var next = Tally { ..tally, last_day: week.dates().last() }
   var statements = List<Statement>()
   for number in 0..week.teams.size {
+    invariant statements.size == number
+    invariant every i, statement in statements {
+      name = week.teams[i].name
+      statement.team == name
+        and is_true_to(timetable, statement)
+        and explains(statement, tally.account(name), next.account(name), week.values)
+    }
+
+    invariant every name: Text {
+      (any i in 0..number { week.teams[i].name == name })
+        or next.account(name) == tally.account(name)
+    }
+
     statements.push(next.settle(timetable, number, displaced.get(number) else CourtTime {}))
   }
 

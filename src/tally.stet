@@ -1,7 +1,7 @@
 // What's carried from one week to the next.
 import json { Json }
 import time { Date }
-import ./court_time { CourtTime, Tenths, exact_worth }
+import ./court_time { CourtTime, Tenths, is_fair_repayment }
 import ./dues { Light, tenths }
 import ./timetable { Timetable }
 import ./week { Team, Values, Week }
@@ -48,20 +48,16 @@ pub fn Tally.settle(
   displaced: CourtTime,
 ) -> Statement {
   spec name = timetable.week.teams[number].name
-  spec values = timetable.week.values
 
-  claim result.team == name and result.displaced == displaced and adds_up(result)
-  claim result.brought_forward == (old self).account(name).owed
-  claim result.owed == @account(name).owed
+  claim result.team == name and result.displaced == displaced
+  claim is_true_to(timetable, result)
+  claim explains(result, (old self).account(name), @account(name), timetable.week.values)
   claim every other: Text {
     other == name or @account(other) == (old self).account(other)
   }
 
   claim forgets_no_debt(timetable, old self, self)
-  claim is_true_to(timetable, result)
-
-  // Nothing is written off without make-up time that's worth as much.
-  claim exact_worth(result.repaid, values) <= exact_worth(result.made_up, values)
+  claim @last_day == old @last_day
 
   week = timetable.week
   team = week.teams[number]
@@ -113,6 +109,23 @@ pub spec fn is_true_to(timetable: Timetable, statement: Statement) -> Bool {
       and tenths(rain, light) == dues.lost_to_rain(week, timetable.bookings, team, light)
       and tenths(credited, light) == dues.credited(week, team, light)
   }
+}
+
+// The statement leads from the one account to the other, and only its make-ups repay anything.
+pub spec fn explains(
+  statement: Statement,
+  before: Account,
+  after: Account,
+  values: Values,
+) -> Bool {
+  statement.brought_forward == before.owed
+    and is_fair_repayment(before.owed, statement.made_up, values, statement.repaid)
+    and adds_up(statement)
+    and statement.owed == after.owed
+    and every light: Light {
+      tenths(after.practised, light)
+        == tenths(before.practised, light) + tenths(statement.practised, light)
+    }
 }
 
 spec fn adds_up(statement: Statement) -> Bool {
