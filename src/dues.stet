@@ -14,6 +14,10 @@ pub spec fn tenths(time: CourtTime, light: Light) -> Int {
   }
 }
 
+pub spec fn worth(week: Week, time_in: fn(Light) -> Int) -> Int {
+  time_in(:daylight) * week.values.daylight + time_in(:floodlit) * week.values.floodlit
+}
+
 // Rain on a make-up isn't a new loss, since the debt that it was to repay still stands.
 pub spec fn lost_to_rain(week: Week, bookings: [Frozen<Booking>], team: Str, light: Light) -> Int {
   bookings.sum(booking => {

@@ -4,9 +4,12 @@ import ./choices
 import ./consistency { is_consistent }
 import ./court_time { CourtTime }
 import ./mistakes { Mistake }
-import ./schedule
+import ./schedule { may_be_displaced_from }
 import ./sharing
-import ./tally { Statement, Tally, explains, forgets_no_debt, is_true_to }
+import ./tally {
+  Statement, Tally, explains, forgets_no_debt, is_true_to, true_statement_writes_nothing_off,
+  writes_nothing_off,
+}
 import ./timetable { Timetable }
 import ./week { Fixture, Week }
 
@@ -42,6 +45,18 @@ pub fn plan(week: Week, tally: Tally = Tally {}) -> Plan {
     }
   }
 
+  claim if succeeds {
+    every number, statement in result.statements {
+      may_be_displaced_from(result.timetable, number, statement.displaced)
+    }
+  }
+
+  claim if succeeds {
+    every statement in result.statements {
+      writes_nothing_off(result.timetable, tally, result.tally, statement.team, statement.displaced)
+    }
+  }
+
   claim if succeeds { result.tally.last_day == week.dates().last() }
 
   mistakes.check_week(week)
@@ -58,6 +73,10 @@ pub fn plan(week: Week, tally: Tally = Tally {}) -> Plan {
   for number in 0..week.teams.size {
     invariant statements.size == number
     invariant every i, statement in statements {
+      may_be_displaced_from(timetable, i, statement.displaced)
+    }
+
+    invariant every i, statement in statements {
       name = week.teams[i].name
       statement.team == name
         and is_true_to(timetable, statement)
@@ -70,6 +89,12 @@ pub fn plan(week: Week, tally: Tally = Tally {}) -> Plan {
     }
 
     statements.push(next.settle(timetable, number, displaced.get(number) else CourtTime {}))
+  }
+
+  prove every statement in statements {
+    writes_nothing_off(timetable, tally, next, statement.team, statement.displaced)
+  } by {
+    true_statement_writes_nothing_off(timetable, tally, next, statement)
   }
 
   Plan { timetable, statements, tally: next }

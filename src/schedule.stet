@@ -42,6 +42,8 @@ fn by_need(week: Week, tally: Tally) -> List<Size> {
 // Plans the week again without its matches and closures. A team that has no session, but gets one
 // then, was displaced from it. Returns the time that each such team lost, by its number.
 pub fn displaced(timetable: Timetable, tally: Tally) -> Map<Size, CourtTime> {
+  claim every number, time in result { may_be_displaced_from(timetable, number, time) }
+
   // Nobody is displaced by a match that they're playing in, or by the journey to or from it.
   matches = timetable.bookings.filter(booking => not booking.is_practice())
   clear_week = Week { ..timetable.week, fixtures: [], closures: [] }
@@ -59,4 +61,18 @@ pub fn displaced(timetable: Timetable, tally: Tally) -> Map<Size, CourtTime> {
   }
 
   lost
+}
+
+// Only a team that wanted a practice and has none loses anything: one session, or half of one if
+// it would have shared the court.
+pub spec fn may_be_displaced_from(timetable: Timetable, number: Int, time: CourtTime) -> Bool {
+  lost = time.daylight.units + time.floodlit.units
+  session = 10 * timetable.week.practice_minutes
+  lost == 0
+    or (timetable.week.teams.get(number) is some(team)
+      and team.practices > 0
+      and (every booking in timetable.bookings {
+        not (booking.purpose is :basic(held) and held == number)
+      })
+      and (lost == session or (team.shares and 2 * lost == session)))
 }

@@ -1,7 +1,7 @@
 // What's carried from one week to the next.
 import json { Json }
 import time { Date }
-import ./court_time { CourtTime, Tenths, is_fair_repayment }
+import ./court_time { CourtTime, Tenths, exact_worth, is_fair_repayment }
 import ./dues { Light, tenths }
 import ./timetable { Timetable }
 import ./week { Team, Values, Week }
@@ -91,6 +91,49 @@ pub spec fn forgets_no_debt(timetable: Timetable, before: Tally, after: Tally) -
       or (after.account(team).owed.daylight >= before.account(team).owed.daylight
         and after.account(team).owed.floodlit >= before.account(team).owed.floodlit)
   }
+}
+
+// A team's debt rises by all that it lost or was credited, and falls by no more than the worth of
+// the make-up time that it really had. Unlike `explains`, this doesn't go by any statement.
+pub spec fn writes_nothing_off(
+  timetable: Timetable,
+  before: Tally,
+  after: Tally,
+  team: Str,
+  displaced: CourtTime,
+) -> Bool {
+  week = timetable.week
+  due = exact_worth(before.account(team).owed, week.values)
+    + exact_worth(displaced, week.values)
+    + dues.worth(week, light => dues.lost_to_rain(week, timetable.bookings, team, light))
+    + dues.worth(week, light => dues.credited(week, team, light))
+  given = dues.worth(week, light => dues.made_up(week, timetable.bookings, team, light))
+  exact_worth(after.account(team).owed, week.values) >= due - given
+}
+
+pub proof fn true_statement_writes_nothing_off(
+  timetable: Timetable,
+  before: Tally,
+  after: Tally,
+  statement: Statement,
+) {
+  require is_true_to(timetable, statement)
+  require explains(
+    statement,
+    before.account(statement.team),
+    after.account(statement.team),
+    timetable.week.values,
+  )
+  claim writes_nothing_off(timetable, before, after, statement.team, statement.displaced)
+
+  week = timetable.week
+  team = statement.team
+  prove exact_worth(statement.rain, week.values)
+    == dues.worth(week, light => dues.lost_to_rain(week, timetable.bookings, team, light))
+  prove exact_worth(statement.credited, week.values)
+    == dues.worth(week, light => dues.credited(week, team, light))
+  prove exact_worth(statement.made_up, week.values)
+    == dues.worth(week, light => dues.made_up(week, timetable.bookings, team, light))
 }
 
 spec fn has_make_up(timetable: Timetable, team: Text) -> Bool {
