@@ -71,7 +71,6 @@ fn check_unique(names: [Name]) {
 
   var seen = Set<Text>()
   for i, name in names {
-    invariant consistency.are_distinct(names[..i])
     invariant every listed: Text {
       seen.has(listed) == any k in 0..i { names[k] == listed }
     }

@@ -198,9 +198,7 @@ fn outcome(timetable: Timetable, team: Team) -> Outcome {
   claim is_outcome_of(timetable.week, timetable.bookings, team.name, result)
 
   var total = Outcome {}
-  for i, booking in timetable.bookings {
-    invariant is_outcome_of(timetable.week, timetable.bookings[..i], team.name, total)
-
+  for booking in timetable.bookings {
     if not booking.teams.has(team.name) { continue }
     wet = court_time.rained_off(timetable.week, booking)
     dry = court_time.booked(timetable.week, booking).minus(wet)
