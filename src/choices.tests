@@ -36,3 +36,24 @@ test "long matches start on the hour, or else run end to end" {
   expect match_starts(Fixture { ..fixture("Ants", "Bees"), minutes: 75 })
     == ["09:00 whole", "10:00 whole", "11:00 whole", "10:15 whole", "11:30 whole"]
 }
+
+test "every rank counts, for a practice and for a match" {
+  hours = [("19:00", "20:00"), ("17:00", "18:00"), ("18:00", "19:00")]
+  expect practice_starts(team("Ants", hours.map(((from, until)) => request(:mon, from, until))))
+    == ["19:00 whole", "17:00 whole", "18:00 whole"]
+
+  when = [
+    period(:sat, "12:00", "13:00"),
+    period(:sat, "09:00", "10:00"),
+    period(:sat, "10:00", "11:00"),
+  ]
+  expect match_starts(fixture("Ants", "Bees", when))
+    == ["12:00 whole", "09:00 whole", "10:00 whole"]
+}
+
+test "within one rank, the earliest in the week comes first" {
+  courts = [court("Park 1", [:tue], "16:00", "17:00"), court("Hill 1", [:mon], "18:00", "20:00")]
+  week = week_of(courts, [team("Ants")])
+  expect starts(for_practice(week, practice_slots(week), team("Ants"), :basic(0)))
+    == ["18:00 whole", "19:00 whole", "16:00 whole"]
+}

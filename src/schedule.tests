@@ -1,5 +1,7 @@
 import ./samples { court, fixture, period, request, team, week_of }
-import ./small_weeks { crowded_uneven_week, essential_wishes, grant_in_order, small_week }
+import ./small_weeks {
+  as_use, crowded_uneven_week, essential_wishes, fits, grant_in_order, small_week,
+}
 import ./week { Request, Team }
 
 fn essentials(week: Week) -> Timetable { book_essentials(week, Tally {}) }
@@ -35,6 +37,16 @@ test "a chain of teams moves along to let in one with a single choice" {
     team("Dogs", [request(:mon, "17:00", "18:00")]),
   ])
   expect lines(essentials(week)) == ["Ants 1 18:00", "Bees 1 19:00", "Cubs 1 20:00", "Dogs 1 17:00"]
+}
+
+test "one team is moved where that will do, rather than two" {
+  week = monday("22:00", [
+    team("Ants", [request(:mon, "17:00", "19:00")]),
+    team("Bees", [request(:mon, "18:00", "20:00")]),
+    team("Cubs", [request(:mon, "20:00", "22:00")]),
+    team("Dogs", [request(:mon, "17:00", "18:00"), request(:mon, "20:00", "21:00")]),
+  ])
+  expect lines(essentials(week)) == ["Ants 1 17:00", "Bees 1 18:00", "Cubs 1 21:00", "Dogs 1 20:00"]
 }
 
 test "a match moves for a practice if it can, but is never dropped for one" {
@@ -74,14 +86,28 @@ test "nor does anyone in a thousand weeks whose sessions have odd lengths and ti
   expect_same_as_model(essentials(crowded_uneven_week(u32(each(0..1000)))))
 }
 
-// Of the first 40,000 uneven weeks, these are the ones in which the usual effort misses a team.
-test "only the limit on its retries keeps the search from a tangled week's answer" {
-  week = crowded_uneven_week(each(20470, 22063, 24120, 33297))
+fn search_with(week: Week, retries: Int) -> Timetable {
   var wanted = Map<Purpose, Choices>()
   for n in 0..week.fixtures.size { wanted[:fixture(n)] = choices.for_fixture(week, n) }
   for n, side in week.teams {
     wanted[:basic(n)] = choices.for_practice(week, choices.practice_slots(week), side, :basic(n))
   }
 
-  expect_same_as_model(search.book_in_order(Timetable.new(week), wanted, retries: 10_000))
+  search.book_in_order(Timetable.new(week), wanted, retries)
+}
+
+// Of the first 40,000 uneven weeks, these are the ones in which the usual effort misses a team.
+test "only the limit on its retries keeps the search from a tangled week's answer" {
+  expect_same_as_model(search_with(crowded_uneven_week(each(20470, 22063, 24120, 33297)), 10_000))
+}
+
+// Otherwise the timetable would refuse that slot to a second practice, and sharing would panic. The
+// last three are weeks in which a later move frees a slot for a team that was turned down.
+test "a search that runs out of retries still leaves nobody waiting for a free slot" {
+  week = crowded_uneven_week(u32(each(List.filled_by(1000, seed => seed) + [2974, 4276, 4928])))
+  timetable = search_with(week, 0)
+  booked = timetable.bookings.map(booking => as_use(week, booking))
+  for (purpose, possible) in essential_wishes(week, week.team_numbers()) {
+    expect timetable.has(purpose) or not possible.any(use => fits(week, use, booked))
+  }
 }

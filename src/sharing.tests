@@ -101,6 +101,12 @@ test "the team that's owed most has the only spare hour" {
   expect seconds(plan(week, tally)) == ["Bees whole"]
 }
 
+test "the most that's owed goes by worth, and not by minutes" {
+  week = week_of([court("Park 1", [:mon], "15:00", "18:00")], [team("Ants"), team("Bees")])
+  tally = owing([("Ants", CourtTime { floodlit: 60 }), ("Bees", CourtTime { daylight: 45 })])
+  expect seconds(plan(Week { ..week, values: Values { daylight: 2 } }, tally)) == ["Bees whole"]
+}
+
 test "a debt earns a make-up for each session that it's at least half of" {
   (minutes, make_ups, left) = each((29, 0, 29), (30, 1, 0), (89, 1, 29), (90, 2, 0))
   tally = owing([("Ants", CourtTime { daylight: Tenths(minutes) })])
@@ -113,6 +119,15 @@ test "a make-up is in the light that's owed, if there is any" {
   owed = each(hour_of_daylight, CourtTime { floodlit: 60 })
   planned = plan(with_spare([:tue], "19:00", [team("Ants")]), owing([("Ants", owed)]))
   expect planned.statements[0].made_up == owed
+}
+
+test "a make-up takes an empty court in the other light before half of one in its own" {
+  teams = ["Ants", "Bees"].map(name => Team { ..team(name), shares: true })
+  courts = [court("Hill 1", [:mon], "09:00", "11:00"), court("Park 1", [:tue], "17:00", "19:00")]
+  tally = owing([("Ants", hour_of_daylight), ("Bees", hour_of_daylight)])
+  planned = plan(week_of(courts, teams), tally)
+  expect planned.statements.map(statement => statement.made_up)
+    == [hour_of_daylight, CourtTime { floodlit: 60 }]
 }
 
 test "a make-up that's rained off is still owed, once" {
