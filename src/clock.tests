@@ -13,6 +13,13 @@ test "each date has its weekday" {
   expect weekday(date_of(day)) == day
 }
 
+test weekday {
+  Date { year: 2027, month: 1, day: 1 }  => :fri
+  Date { year: 2027, month: 8, day: 1 }  => :sun
+  Date { year: 2028, month: 2, day: 29 } => :tue
+  Date { year: 2100, month: 3, day: 1 }  => :mon
+}
+
 test "spans that only touch don't overlap" {
   first = span(:mon, "17:00", "18:00")
   expect first.overlaps(span(:mon, "17:59", "19:00"))

@@ -22,6 +22,17 @@ test "the last week is printed, with the tally that the others left" with scenar
   })
 }
 
+test "the tally is passed through every week, and not just from the first" with scenarios {
+  with_tool(() => {
+    write_file(
+      "0.json",
+      `{"starts": "2027-02-22", "junior_curfew": "19:00",`
+        + `"sunsets": {}, "courts": [], "teams": []}`,
+    )
+    expect run_command("0.json 1.json 2.json") == run_command("1.json 2.json")
+  })
+}
+
 test "a mistake in a file is named, and nothing is printed" with scenarios {
   (right, wrong, message) = each(
     (`"19:00",`, `"7pm",`, `x.json: "junior_curfew": must be a time such as 17:30`),

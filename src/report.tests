@@ -51,3 +51,52 @@ test "a report has the timetable, who missed out and why, and the tally" {
 
     """
 }
+
+test "a report has make-ups, extras and every unplaced match, and no absent team that's paid up" {
+  monday = [request(:mon, "17:00", "18:00")]
+  teams = [
+    Team {
+      ..team("Ants", [request(:tue, "15:00", "17:00"), request(:wed, "17:00", "18:00")]),
+      practices: 2,
+    },
+    team("Bees", monday),
+    Team { ..team("Owls"), practices: 0 },
+  ]
+  closed = period(:mon, "17:00", "18:00")
+  week = Week {
+    ..week_of([court("Park 1", [:mon, :tue, :wed], "15:00", "18:00")], teams),
+    fixtures: [fixture("Ants", "Owls", [closed]), fixture("Owls", "Bees", [closed])],
+    closures: [closed],
+  }
+
+  accounts: Map<Text, Account> = Map.of_pairs([
+    ("Ants", Account { owed: CourtTime { daylight: 70 } }),
+    ("Yaks", Account { owed: CourtTime { daylight: 5 } }),
+    ("Zebus", Account { practised: CourtTime { daylight: 60 } }),
+  ])
+  expect text(netball.plan(week, Tally { accounts })) == """
+    Week of 2027-03-01
+
+    Tuesday 2027-03-02
+      15:00-16:00  Park 1  practice  Ants
+      16:00-17:00  Park 1  make-up   Ants
+
+    Wednesday 2027-03-03
+      17:00-18:00  Park 1  extra  Ants
+
+    Matches that couldn't be placed
+      Ants v Owls
+      Owls v Bees
+
+    Teams with no practice
+      Bees  displaced by a match or a closure
+
+    Tally, in minutes of a whole court (daylight/floodlit)
+      Team  Practised  Was owed  Repaid  Rain  Displaced  Credited  Now owed
+      Ants  180/0      70/0      60/0    -     -          -         10/0
+      Bees  -          -         -       -     60/0       -         60/0
+      Owls  -          -         -       -     -          -         -
+      Yaks  -          5/0       -       -     -          -         5/0
+
+    """
+}

@@ -21,6 +21,25 @@ test "a request covers the slots that are wholly inside it" {
   expect not ants.asks_for(slot("Park 1", :mon, "16:30", "17:30"))
 }
 
+test "a week can start on any day, and run into a new year" {
+  week = Week { ..week_of([], []), starts: Date { year: 2027, month: 12, day: 29 } }
+  expect week.dates().map(date => "{date} {weekday(date).name}").join(", ")
+    == "2027-12-29 wed, 2027-12-30 thu, 2027-12-31 fri, 2028-01-01 sat, 2028-01-02 sun, "
+      + "2028-01-03 mon, 2028-01-04 tue"
+}
+
+test "a field that's left out has the value that the README gives" {
+  week = json.decode_strict<Week>("""
+    \{"starts": "2027-03-01", "junior_curfew": "19:00", "sunsets": \{}, "courts": [],
+     "teams": [\{"name": "Ants", "kind": "school", "players": 9}],
+     "fixtures": [\{"home": "Ants", "away": "Bees"}]}
+    """)
+  expect week.values == Values { daylight: 1, floodlit: 1 }
+  expect week.practice_minutes == 60 and week.fixtures[0].minutes == 60
+  expect week.twilight_minutes == 0 and week.travel_minutes == 0 and week.half_court_players == 12
+  expect week.teams[0].practices == 2 and not week.teams[0].shares and week.teams[0].curfew is none
+}
+
 test "a period that ends before it starts isn't read" {
   expect json.decode<Period>(`{"date": "2027-03-01", "from": "17:00", "until": "18:00"}`)
     == period(:mon, "17:00", "18:00")
