@@ -3,6 +3,8 @@
 ## Open questions
 - **What is displacement?** Taken to mean that a team has no practice, and would have had one but
   for the week's matches and closures. Being moved to a later choice isn't counted.
+- **Who is owed when a team's own match takes the slot that it would have practised in?** The next
+  team in line is, though with no match at all it would have had no practice either.
 - **Who is owed for a match that's rained off?** Each side is owed half of the court time. Whether
   it's replayed is up to the league, and a replay is entered as a new fixture.
 - **Which hours are prime?** All those for which the secretary enters a court as open.
@@ -26,6 +28,7 @@
 - One more team with a session counts for more than another's first choice, or a match's.
 - For basic sessions, the team that has gone longest without one chooses first, and the one that has
   had one for longest chooses last. Ties go to the least practice per player, and then by the list.
+- Among the slots of one request, the earliest in the week comes first.
 - A willing team takes an empty court at a later choice before half of one at its first.
 - A basic session or a make-up is never moved or halved for an extra.
 - A coach can take several courts at one venue at once.
@@ -33,6 +36,7 @@
   the worth of all its dry practice this season, per player and per week. Matches don't count.
 - A team gets make-ups while it's owed at least half a session. Less than that stays in the tally,
   and a make-up that's longer than the debt leaves the team owing nothing.
+- In each round of make-ups, the team whose debt is worth most chooses first.
 - A make-up can be on the same day as the basic session, but only at a time that the team asked for.
   So a team that asks for just one slot stays owed until it asks for more.
 - A make-up is in the light that's owed where possible. Otherwise it repays by the week's `values`.

@@ -105,15 +105,34 @@ that no code gets around them, so in any timetable that's returned (src/promises
 - Every match and practice is at a time and place that was asked for.
 - No make-up or extra is in a slot that a team with no practice could use.
 
-These are proved too:
+These are proved of the tally and the statements that `netball.plan` returns (src/dues.stet):
 
+- Each team's practice, make-ups, rain and credits are exactly what its bookings and the week's
+  entries come to, minute by minute, in daylight and under lights.
+- What it's owed is last week's debt, less what was repaid, plus rain, displacement and credits. Its
+  statement and the new tally agree, and a team that's left out of the week keeps its account.
+- Only dry make-up time repays a debt. It repays its own light first and then the other, by what it's
+  worth, to a tenth of a minute. So no lost time is ever written off.
+- A team is owed for displacement only if it wanted a practice and has no basic session, and then
+  for one session, or half of one if it's willing to share. Which of those teams are owed, and how
+  much in which light, is only tested.
+
+And these:
+
+- A week is refused just when its entries contradict each other (src/consistency.stet), or it doesn't
+  come after the last one in the tally.
 - Rearranging the timetable to make room never drops a match or a basic session.
-- What a team is owed goes down only in a week when it has a make-up, and each statement adds up.
-- A statement never repays more than its make-up time is worth. Counting that time, and the
-  minutes lost to rain or displacement, is only tested.
 
-The rest is only tested: reading and checking the files, finding a date's weekday, who chooses first,
-how many teams get a session, and printing the plan. On two thousand small, crowded weeks, the
-search fits in the same teams as an exhaustive one. But its effort is limited, so with tangled
-coaches, half courts or match lengths it can miss a way to fit in one more. That's likelier in a large
-week, but it also happened in 22 of 200,000 small ones with uneven hours.
+The proofs stop there. They're about calls that return, so they don't rule out a panic, and an empty
+timetable would meet them. They take on trust which seven dates are in a week, and their weekdays.
+
+Who gets court time is only tested, against a separate model that searches exhaustively and keeps its
+own tally. Over 900 four-week seasons, the two agree on which matches are placed, whose turn it is,
+who is displaced, who gets each make-up and extra, and every minute that's owed. A third of those
+seasons are on the hour. The rest have practices of 45 to 60 minutes, matches of 40 to 75, dusk in
+mid-session, short showers, credits, and lights of unequal worth. Examples test which of its choices
+a team gets, dates and weekdays, reading the files, which mistake is named, and printing the plan.
+
+The search's effort is limited, so with tangled coaches, half courts or match lengths it can miss a
+way to fit in one more team. That's likelier in a large week, but it also happened in 22 of 200,000
+small, crowded ones with uneven hours.

@@ -51,12 +51,14 @@ pub fn plan(week: Week, tally: Tally = Tally {}) -> Plan {
     }
   }
 
+  // No lost time drops out of the tally until it has been given back.
   claim if succeeds {
     every statement in result.statements {
       writes_nothing_off(result.timetable, tally, result.tally, statement.team, statement.displaced)
     }
   }
 
+  // So this week can't be counted again.
   claim if succeeds { result.tally.last_day == week.dates().last() }
 
   mistakes.check_week(week)

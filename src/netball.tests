@@ -80,6 +80,13 @@ test "a team isn't owed for a practice that it couldn't reach from its own match
   expect plan(week).owed("Ants") == CourtTime {}
 }
 
+test "when a team plays through its own turn, the next in line is owed for the court" {
+  teams = [team("Ants"), team("Bees")] + visitors()
+  planned = plan(Week { ..monday("18:00", teams), fixtures: [fixture("Ants", "Owls")] })
+  expect planned.owed("Ants") == CourtTime {}
+  expect planned.owed("Bees") == CourtTime { daylight: 60 }
+}
+
 test "when there aren't enough sessions, teams take it in turns to miss out" {
   week = monday("19:00", [team("Ants"), Team { ..team("Bees"), players: 20 }, team("Cubs")])
   var planned = plan(week), missed = List<Text>()
