@@ -65,6 +65,24 @@ test "willing teams pair up only when courts are short" {
     == ["Ants 1 18:00 half", "Bees 1 18:00 half", "Cubs 1 17:00"]
 }
 
+test "two teams don't share a court while one of them could have an empty one" {
+  bees = Team { ..willing("Bees"), requests: [request(:mon, "17:00", "18:00")] }
+  expect lines(essentials(monday("19:00", [willing("Ants"), bees])))
+    == ["Ants 1 18:00", "Bees 1 17:00"]
+}
+
+test "a team gets its first choice back when the team that it moved for moves on" {
+  courts = [court("Park 1", [], "17:00", "18:00"), court("Hill 1", [], "17:00", "18:00")]
+  monday_first = [Request { days: [:mon], at: ["Park"] }, Request { days: [:tue], at: ["Park"] }]
+  week = week_of(courts, [
+    Team { ..team("Ants", monday_first), coaches: ["Jo"] },
+    team("Bees", [Request { days: [:wed, :thu], at: ["Hill"] }]),
+    Team { ..team("Cubs", [Request { days: [:mon, :wed], at: ["Hill"] }]), coaches: ["Jo"] },
+    team("Dogs", [Request { days: [:mon], at: ["Hill"] }]),
+  ])
+  expect lines(essentials(week)) == ["Ants 1 17:00", "Bees 4 17:00", "Cubs 3 17:00", "Dogs 1 17:00"]
+}
+
 test "a shared coach's teams at two venues take turns" {
   courts = [court("Park 1", [:mon], "17:00", "19:00"), court("Hill 1", [:mon], "17:00", "18:00")]
   ants = Team { ..team("Ants", [Request { at: ["Park"] }]), coaches: ["Jo"] }
