@@ -49,6 +49,13 @@ fn practices(all: [Use], name: Str) -> Int {
   all.count(use => use.teams is [only] and only.name == name)
 }
 
+fn possible_uses(week: Week, purpose: Purpose) -> List<Use> {
+  match purpose {
+    :fixture(number) => match_uses(week, number)
+    :basic(number) | :make_up(number, _) | :extra(number, _) => practice_uses(week, number)
+  }
+}
+
 const seasons = 300
 
 test "every booking fits the model, and a court is halved only if it's shared" {
@@ -57,15 +64,46 @@ test "every booking fits the model, and a court is halved only if it's shared" {
     all = uses(planned)
     bookings = planned.timetable.bookings
     for i, booking in bookings {
-      possible = match booking.purpose {
-        :fixture(number) => match_uses(week, number)
-        :basic(number) | :make_up(number, _) | :extra(number, _) => practice_uses(week, number)
-      }
-
-      expect possible.any(use => use.is_in(booking.slot))
+      expect possible_uses(week, booking.purpose).any(use => use.is_in(booking.slot))
       expect fits(week, all[i], without(all, i))
       expect (booking.portion == :whole)
         == (bookings.count(other => other.slot == booking.slot) == 1)
+    }
+  })
+}
+
+// Bookings are made in this order, and none gives way to one of a later stage.
+fn stage(purpose: Purpose) -> (Int, Int) {
+  match purpose {
+    :fixture(_) | :basic(_) => (0, 0)
+    :make_up(_, round) => (1, round)
+    :extra(_, round) => (2, round)
+  }
+}
+
+test "nobody has half a court, or a later choice, while a court that they'd rather have is empty" {
+  each_week_of_season(each(0..seasons), (planned, _) => {
+    week = planned.timetable.week
+    bookings = planned.timetable.bookings
+    for booking in bookings {
+      purpose = booking.purpose
+      others = bookings
+        .filter(other => other.purpose != purpose and stage(other.purpose) <= stage(purpose))
+        .map(other => as_use(week, other))
+      held_rank = as_use(week, booking).rank(week, purpose) else panic("it was asked for")
+      for use in possible_uses(week, purpose) {
+        if others.any(other => use.is_on_court_with(other)) or not fits(week, use, others) {
+          continue
+        }
+
+        is_busy_day = others.any(other => other.day == use.day and other.teams == use.teams)
+        if purpose is :extra(_, _) and is_busy_day { continue }
+        expect booking.portion == :whole
+
+        // For a make-up, the light that's owed counts for more than the rank.
+        expect purpose is :make_up(_, _)
+          or (use.rank(week, purpose) is some(rank) and rank >= held_rank)
+      }
     }
   })
 }

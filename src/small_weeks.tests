@@ -250,21 +250,30 @@ fn Use.starts_with_a_practice(self, week: Week, hours: Opening) -> Bool {
     and @from + week.practice_minutes <= hours.until.minutes
 }
 
+// The position of the first of the team's requests, or the match's periods, that takes in the use.
+pub fn Use.rank(self, week: Week, purpose: Purpose) -> Int? {
+  match purpose {
+    :fixture(number) => {
+      periods = week.fixtures[number].when
+      if periods.is_empty() { return 0 }
+      periods.find_where(period => @is_within(period))
+    }
+    :basic(number) | :make_up(number, _) | :extra(number, _) => {
+      requests = week.teams[number].requests
+      if requests.is_empty() { return 0 }
+      requests.find_where(asked => {
+        period = Period { date: date_of(@day), from: asked.from, until: asked.until, at: asked.at }
+        (asked.days.is_empty() or asked.days.has(@day)) and @is_within(period)
+      })
+    }
+  }
+}
+
 pub fn practice_uses(week: Week, number: Size) -> List<Use> {
   side = week.teams[number]
   if side.practices == 0 { return [] }
   uses_of(week, [side], week.practice_minutes, (use, hours) => {
-    use.starts_with_a_practice(week, hours)
-      and (side.requests.is_empty() or side.requests.any(asked => {
-        period = Period {
-          date: date_of(use.day),
-          from: asked.from,
-          until: asked.until,
-          at: asked.at,
-        }
-
-        (asked.days.is_empty() or asked.days.has(use.day)) and use.is_within(period)
-      }))
+    use.starts_with_a_practice(week, hours) and use.rank(week, :basic(number)) is not none
   })
 }
 
