@@ -1,6 +1,6 @@
 // Fits in matches and basic sessions. When all of one's choices are taken, it moves other bookings
 // to other choices of theirs, but it never drops one.
-import ./booking { Purpose }
+import ./booking { Booking, Purpose }
 import ./choices { Choices }
 import ./timetable { Timetable }
 
@@ -38,12 +38,39 @@ pub fn book_in_order(
       }
     }
 
-    // A move may have freed a coach for someone who was turned down before it.
+    // A move may have freed a court or a coach, for someone who was turned down or moved before it.
     if booked.bookings.size == count_before { break }
+    move_up(edit booked, wanted)
   }
 
   booked.widen_lone_halves()
   booked
+}
+
+// Moves each booking to the best empty court that it can have, until none can do better.
+fn move_up(edit timetable: Timetable, wanted: Wanted) {
+  claim keeps_everyone(old timetable, timetable)
+
+  loop {
+    var has_moved = false
+    for purpose, choices in wanted {
+      held = timetable.bookings.first_where(booking => booking.purpose == purpose) else continue
+      best = choices.first_where(choice => could_have_alone(timetable, choice)) else continue
+      if best.slot == held.slot { continue }
+      timetable.cancel(purpose)  // allow(slow-guard): it costs no more than finding the booking
+      if not timetable.add(best) { panic("a choice is allowed, and nothing else is in its way") }
+      has_moved = true
+    }
+
+    if not has_moved { return }
+  }
+}
+
+fn could_have_alone(timetable: Timetable, choice: Booking) -> Bool {
+  timetable.bookings.all(other => {
+    not (choice.is_on_court_with(other) or choice.needs_same_people(timetable.week, other))
+      or other.purpose == choice.purpose
+  })
 }
 
 // Short chains of moves are tried first, since each move may cost a team a better choice.

@@ -73,6 +73,13 @@ pub fn Timetable.make_room_for(edit self, booking: Booking) {
   @bookings.retain(other => not booking.clashes(@week, other))
 }
 
+pub fn Timetable.cancel(edit self, purpose: Purpose) {
+  // As above, a match or a basic session has to stay once there are second practices.
+  require purpose is not (:fixture(_) | :basic(_)) or @bookings.all(other => not other.is_second())
+
+  @bookings.retain(other => other.purpose != purpose)
+}
+
 // Gives the whole court to each team that has half of one and no neighbour.
 pub fn Timetable.widen_lone_halves(edit self) {
   for i in 0..@bookings.size {
