@@ -104,6 +104,10 @@ test "nor does anyone in a thousand weeks whose sessions have odd lengths and ti
   expect_same_as_model(essentials(crowded_uneven_week(u32(each(0..1000)))))
 }
 
+test "nor does anyone in four small weeks that take many moves to untangle" {
+  expect_same_as_model(essentials(crowded_uneven_week(each(20470, 22063, 24120, 33297))))
+}
+
 fn search_with(week: Week, retries: Int) -> Timetable {
   var wanted = Map<Purpose, Choices>()
   for n in 0..week.fixtures.size { wanted[:fixture(n)] = choices.for_fixture(week, n) }
