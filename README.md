@@ -134,5 +134,5 @@ mid-session, short showers, credits, and lights of unequal worth. Examples test 
 a team gets, dates and weekdays, reading the files, which mistake is named, and printing the plan.
 
 The search's effort is limited, so with tangled coaches, half courts or match lengths it can miss a
-way to fit in one more team. That's likelier in a large week, but it also happened in 22 of 200,000
-small, crowded ones with uneven hours.
+way to fit in one more team. That happened in none of 200,000 small, crowded weeks, and in one of
+1,500 full ones, of two to four courts, that were made to have just enough room for everyone.

@@ -86,9 +86,13 @@ pub fn Booking.is_on_court_with(self, other: Booking) -> Bool {
   @slot.span.overlaps(other.slot.span) and @slot.court == other.slot.court
 }
 
-fn Booking.needs_same_ground(self, other: Booking) -> Bool {
+pub fn Booking.needs_same_ground(self, other: Booking) -> Bool {
   @is_on_court_with(other)
     and (@portion == :whole or other.portion == :whole or @portion == other.portion)
+}
+
+pub fn Booking.has_people_of(self, other: Booking) -> Bool {
+  @teams.any(team => other.teams.has(team)) or @coaches.any(coach => other.coaches.has(coach))
 }
 
 // A coach can watch several courts at one venue.

@@ -47,7 +47,7 @@ fn fill(edit rng: random.Rng, edit week: Week, edit taken: List<Use>, hour: Use,
 }
 
 // Two to four courts at two venues, for five hours on two to five days, with every hour taken.
-fn full_week(seed: u32) -> Week {
+pub fn full_week(seed: u32) -> Week {
   var rng = random.new(seed)
   days = Weekday.all[..rng.between(2, 5)]
   names = ["Park 1", "Hill 1", "Park 2", "Hill 2"]

@@ -1,3 +1,4 @@
+import ./full_weeks { full_week }
 import ./samples { court, fixture, period, request, team, week_of }
 import ./small_weeks {
   as_use, crowded_uneven_week, essential_wishes, fits, grant_in_order, small_week,
@@ -108,24 +109,26 @@ test "nor does anyone in four small weeks that take many moves to untangle" {
   expect_same_as_model(essentials(crowded_uneven_week(each(20470, 22063, 24120, 33297))))
 }
 
-fn search_with(week: Week, retries: Int) -> Timetable {
+fn search_with(week: Week, moves_per_booking: Size) -> Timetable {
   var wanted = Map<Purpose, Choices>()
   for n in 0..week.fixtures.size { wanted[:fixture(n)] = choices.for_fixture(week, n) }
   for n, side in week.teams {
     wanted[:basic(n)] = choices.for_practice(week, choices.practice_slots(week), side, :basic(n))
   }
 
-  search.book_in_order(Timetable.new(week), wanted, retries)
+  search.book_in_order(Timetable.new(week), wanted, moves_per_booking)
 }
 
-// Of the first 40,000 uneven weeks, these are the ones in which the usual effort misses a team.
-test "only the limit on its retries keeps the search from a tangled week's answer" {
-  expect_same_as_model(search_with(crowded_uneven_week(each(20470, 22063, 24120, 33297)), 10_000))
+// Of the first 1,500 full weeks, this is the one in which the usual effort misses a team.
+test "only the limit on its moves keeps the search from a tangled week's answer" {
+  week = full_week(833)
+  expect search_with(week, 1000).bookings.size
+    == week.fixtures.size + week.teams.count(side => side.practices > 0)
 }
 
 // Otherwise the timetable would refuse that slot to a second practice, and sharing would panic. The
 // last three are weeks in which a later move frees a slot for a team that was turned down.
-test "a search that runs out of retries still leaves nobody waiting for a free slot" {
+test "a search that runs out of moves still leaves nobody waiting for a free slot" {
   week = crowded_uneven_week(u32(each(List.filled_by(1000, seed => seed) + [2974, 4276, 4928])))
   timetable = search_with(week, 0)
   booked = timetable.bookings.map(booking => as_use(week, booking))

@@ -3,11 +3,10 @@
 import ./booking { Booking, Purpose }
 import ./choices { Choices }
 import ./timetable { Timetable }
+import ./untangle
 
-// An exhaustive search could take years. So each attempt tries to move every booking once, which
-// is enough when teams compete only for whole courts, and has this many more tries to untangle
-// coaches and half courts.
-const retries_per_attempt = 200
+// An exhaustive search could take years, so untangling gives up after this much effort.
+const usual_moves_per_booking = 50
 
 pub type Wanted = Map<Purpose, Choices>
   where every purpose, choices in it {
@@ -25,7 +24,7 @@ pub spec fn keeps_everyone(before: Timetable, after: Timetable) -> Bool {
 pub fn book_in_order(
   timetable: Timetable,
   wanted: Wanted,
-  retries: Int = retries_per_attempt,
+  moves_per_booking: Size = usual_moves_per_booking,
 ) -> Timetable {
   claim keeps_everyone(timetable, result)
 
@@ -33,7 +32,8 @@ pub fn book_in_order(
   loop {
     count_before = booked.bookings.size
     for purpose, _ in wanted {
-      if not booked.has(purpose) and fit_in(booked, wanted, purpose, retries) is some(fuller) {
+      if not booked.has(purpose)
+          and fit_in(booked, wanted, purpose, moves_per_booking) is some(fuller) {
         booked = fuller
       }
     }
@@ -74,26 +74,27 @@ fn could_have_alone(timetable: Timetable, choice: Booking) -> Bool {
 }
 
 // Short chains of moves are tried first, since each move may cost a team a better choice.
-fn fit_in(timetable: Timetable, wanted: Wanted, purpose: Purpose, retries: Int) -> Timetable? {
+fn fit_in(
+  timetable: Timetable,
+  wanted: Wanted,
+  purpose: Purpose,
+  moves_per_booking: Size,
+) -> Timetable? {
   for max_moves in [1, 2, wanted.size] {
-    var attempt = Attempt { wanted, retries }
+    var attempt = Attempt { wanted }
     if attempt.place(timetable, [purpose], max_moves) is some(fuller) { return fuller }
   }
 
-  none
+  // Untangling wanders, so only those that are really in the way go where it proposes.
+  proposal = try untangle.propose(timetable, wanted, purpose, moves_per_booking)
+  proposed: Wanted = proposal.group_by(choice => choice.purpose)
+  var attempt = Attempt { wanted: proposed }
+  attempt.place(timetable, [purpose], wanted.size) else panic("a proposal has no clashes")
 }
 
-type Attempt {
-  wanted: read Wanted,
-  // Those placed by the chain of moves that's being tried, which it mustn't move again.
-  settled: List<Purpose> = [],
-  tried: Set<Purpose> = Set(),
-  retries: Int,
-}
-
-fn Attempt.may_try(self, purpose: Purpose) -> Bool {
-  (@retries > 0 or not @tried.has(purpose)) and not @settled.has(purpose)
-}
+// An attempt tries to move each booking once, which is enough when teams compete only for whole
+// courts.
+type Attempt { wanted: read Wanted, tried: Set<Purpose> = Set() }
 
 // Finds a place for all that's pending, and for whatever that pushes out.
 fn Attempt.place(
@@ -110,9 +111,7 @@ fn Attempt.place(
   }
 
   next = pending.first() else return timetable
-  if @tried.has(next) { @retries -= 1 }
   @tried.add(next)
-  @settled.push(next)
 
   choices = @wanted.get(next) else panic("only what's wanted is booked")
   var options = choices.map(choice => (choice, timetable.in_the_way_of(choice)))
@@ -120,7 +119,7 @@ fn Attempt.place(
   for (choice, in_the_way) in options {
     if in_the_way.size > max_moves { break }
     still_pending = pending[1..] + in_the_way
-    if not still_pending.all(purpose => @may_try(purpose)) { continue }
+    if still_pending.any(purpose => @tried.has(purpose)) { continue }
 
     var trial = copy timetable
     trial.make_room_for(choice)  // allow(slow-guard): it costs no more than the copy above
@@ -128,6 +127,5 @@ fn Attempt.place(
     if @place(trial, still_pending, max_moves - in_the_way.size) is some(done) { return done }
   }
 
-  _ = @settled.pop()
   none
 }
