@@ -1,5 +1,5 @@
 import ./samples { court, date_of, fixture, period, request, team, week_of }
-import ./week { Credit, Team }
+import ./week { Credit, Period, Request, Team }
 
 // One court, on Monday from 17:00. Its first hour is in daylight.
 fn monday(until: Str, teams: [Team]) -> Week {
@@ -74,6 +74,28 @@ test "a team isn't owed for a practice that it couldn't reach from its own match
     ..week_of(courts, [team("Ants", [request(:mon, "18:00", "19:00")])] + visitors()),
     fixtures: [fixture("Ants", "Owls", [period(:mon, "17:00", "18:00")])],
     travel_minutes: 15,
+  }
+
+  expect plan(week).practices("Ants") == 0
+  expect plan(week).owed("Ants") == CourtTime {}
+}
+
+test "a team is owed for a closure, even if its own match is then put at the time that it lost" {
+  courts = [court("Park 1", [:mon], "17:00", "18:00"), court("Hill 1", [], "17:00", "18:00")]
+  open = Week {
+    ..week_of(courts, [team("Ants", [Request { at: ["Park"] }])] + visitors()),
+    fixtures: [fixture("Ants", "Owls")],
+  }
+
+  closed = plan(Week { ..open, closures: [Period { date: date_of(:mon), at: ["Park"] }] })
+  expect plan(open).practices("Ants") == 1 and closed.practices("Ants") == 0
+  expect closed.owed("Ants") == CourtTime { daylight: 60 }
+}
+
+test "a team isn't owed when its own match pushes another team into its slot" {
+  week = Week {
+    ..monday("19:00", [team("Bees"), team("Ants")] + visitors()),
+    fixtures: [fixture("Ants", "Owls")],
   }
 
   expect plan(week).practices("Ants") == 0
