@@ -222,6 +222,24 @@ test "a team that a closure leaves with nothing is owed the very session that it
   })
 }
 
+// This compares two real plans, so it doesn't depend on how the code or the model finds who's owed.
+test "a team with the only match is owed just when a closure is why it has no practice" {
+  each_week_of_season(each(0..seasons), (planned, tally) => {
+    for game in planned.timetable.week.fixtures {
+      week = Week { ..planned.timetable.week, fixtures: [game] }
+      closed = plan(week, tally)
+      if not closed.unplaced_fixtures().is_empty() { continue }
+      open = plan(Week { ..week, closures: [] }, tally)
+      for statement in closed.statements {
+        name = statement.team
+        if name != game.home and name != game.away { continue }
+        expect (statement.displaced.minutes() > 0)
+          == (practices(uses(closed), name) == 0 and practices(uses(open), name) > 0)
+      }
+    }
+  })
+}
+
 // The uses that would leave every earlier booking as it is.
 fn still_open(week: Week, earlier: [Use], number: Size) -> List<Use> {
   practice_uses(week, number).filter(use => not earlier.any(other => use.is_on_court_with(other)))
