@@ -2,7 +2,7 @@
 
 ## Open questions
 - **What is displacement?** Taken to mean that a team has no practice, and would have had one but
-  for the week's matches and closures. Being moved to a later choice isn't counted.
+  for closures and other teams' matches. Being moved to a later choice isn't counted.
 - **Who is owed when a team's own match takes the slot that it would have practised in?** The next
   team in line is, though with no match at all it would have had no practice either.
 - **Who is owed for a match that's rained off?** Each side is owed half of the court time. Whether
@@ -41,7 +41,8 @@
   So a team that asks for just one slot stays owed until it asks for more.
 - A make-up is in the light that's owed where possible. Otherwise it repays by the week's `values`.
 - Only a make-up's dry minutes repay anything, and rain on one adds no new debt.
-- A team isn't displaced by its own match, or by the time that it needs to travel to or from it.
+- A team isn't displaced by its own match, or by the time that it needs to travel to or from it. It's
+  owed if it would have had a practice in a week with its own matches, but no others and no closures.
 - Half a court counts as half the time. All the time before dusk is daylight, as there's no sunrise.
 - A team that's left out of a week keeps its tally. One that's renamed starts afresh.
 - Weeks can be skipped, but can't overlap. A fixture, closure, shower or credit that's dated outside

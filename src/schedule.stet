@@ -5,25 +5,25 @@ import ./court_time { CourtTime }
 import ./search
 import ./tally { Tally }
 import ./timetable { Timetable }
-import ./week { Week }
+import ./week { Team, Week }
 
 // Places the matches, and then a basic session for each team.
 pub fn book_essentials(week: Week, tally: Tally) -> Timetable {
   book_essentials_where(week, tally, _ => true)
 }
 
-fn book_essentials_where(week: Week, tally: Tally, can_attend: fn(Booking) -> Bool) -> Timetable {
+fn book_essentials_where(week: Week, tally: Tally, is_possible: fn(Booking) -> Bool) -> Timetable {
   claim identical(result.week, week)
 
   var wanted = Map<Purpose, Choices>()
   for number in 0..week.fixtures.size {
-    wanted[:fixture(number)] = choices.for_fixture(week, number)
+    wanted[:fixture(number)] = choices.for_fixture(week, number).filter(game => is_possible(game))
   }
 
   slots = choices.practice_slots(week)
   for number in by_need(week, tally) {
     practices = choices.for_practice(week, slots, week.teams[number], :basic(number))
-    wanted[:basic(number)] = practices.filter(practice => can_attend(practice))
+    wanted[:basic(number)] = practices.filter(practice => is_possible(practice))
   }
 
   search.book_in_order(Timetable.new(week), wanted)
@@ -39,28 +39,46 @@ fn by_need(week: Week, tally: Tally) -> List<Size> {
   })
 }
 
-// Plans the week again without its matches and closures. A team that has no session, but gets one
-// then, was displaced from it. Returns the time that each such team lost, by its number.
+// A team with no session was displaced if it would have had one, but for the closures and other
+// teams' matches. Returns the time that each such team lost, by its number.
 pub fn displaced(timetable: Timetable, tally: Tally) -> Map<Size, CourtTime> {
   claim every number, time in result { may_be_displaced_from(timetable, number, time) }
 
-  // Nobody is displaced by a match that they're playing in, or by the journey to or from it.
-  matches = timetable.bookings.filter(booking => not booking.is_practice())
-  clear_week = Week { ..timetable.week, fixtures: [], closures: [] }
-  undisturbed = book_essentials_where(clear_week, tally, practice => {
-    not matches.any(game => {
-      game.teams.has(practice.teams[0]) and game.needs_same_people(clear_week, practice)
-    })
-  })
-
+  week = timetable.week
+  by_own_matches = week.team_numbers()
+    .filter(number => week.teams[number].practices > 0 and not timetable.has(:basic(number)))
+    .group_by(number => matches_of(timetable, week.teams[number]))
   var lost = Map<Size, CourtTime>()
-  for practice in undisturbed.bookings {
-    if practice.purpose is :basic(number) and not timetable.has(practice.purpose) {
-      lost[number] = court_time.booked(clear_week, practice)
+  for own_matches, numbers in by_own_matches {
+    prove every number in numbers { not timetable.has(:basic(number)) }
+    undisturbed = replan_with_only(timetable, tally, own_matches)
+    for practice in undisturbed.bookings {
+      if practice.purpose is :basic(number) and numbers.has(number) {
+        lost[number] = court_time.booked(undisturbed.week, practice)
+      }
     }
   }
 
   lost
+}
+
+fn matches_of(timetable: Timetable, team: Team) -> List<Purpose> {
+  timetable.bookings
+    .filter(booking => not booking.is_practice() and booking.teams.has(team.name))
+    .map(game => game.purpose)
+}
+
+// Plans the week again with no closures, and only the kept matches, which are free to move. The
+// others give up their courts, but their teams still can't practise while they play or travel.
+fn replan_with_only(timetable: Timetable, tally: Tally, kept: [Purpose]) -> Timetable {
+  claim identical(result.week, Week { ..timetable.week, closures: [] })
+
+  week = Week { ..timetable.week, closures: [] }
+  others = timetable.bookings.filter(game => not game.is_practice() and not kept.has(game.purpose))
+  book_essentials_where(week, tally, choice => {
+    if not choice.is_practice() { return kept.has(choice.purpose) }
+    not others.any(game => game.teams.has(choice.teams[0]) and game.needs_same_people(week, choice))
+  })
 }
 
 // Only a team that wanted a practice and has none loses anything: one session, or half of one if

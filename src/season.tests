@@ -181,24 +181,30 @@ test "when there aren't enough sessions, they go to the teams whose turn it is" 
   })
 }
 
+// What would be wished for if no court were closed, or taken by a match that the team isn't in.
+fn undisturbed_wishes(planned: Plan, turns: [Size], name: Str) -> List<(Purpose, List<Use>)> {
+  week = Week { ..planned.timetable.week, closures: [] }
+  games = planned.timetable.bookings.filter(booking => booking.teams.size == 2)
+  own = games.filter(game => game.teams.has(name))
+  others = games.filter(game => not game.teams.has(name)).map(game => as_use(week, game))
+  own.map(game => (game.purpose, possible_uses(week, game.purpose))) + turns.map(number => {
+    playing = others.filter(game => game.teams.has(week.teams[number]))
+    possible = practice_uses(week, number)
+      .filter(use => not playing.any(game => use.needs_people_of(week, game)))
+    (Purpose.basic(number), possible)
+  })
+}
+
 test "a team is owed for displacement just when the model would have had a session for it" {
   each_week_with_ledger(each(0..seasons), (planned, before, _) => {
     week = planned.timetable.week
-    clear_week = Week { ..week, fixtures: [], closures: [] }
-    all = uses(planned)
-    wishes = before.turns(week).map(number => {
-      own_matches = all.filter(use => use.teams.size == 2 and use.teams.has(week.teams[number]))
-      possible = practice_uses(clear_week, number)
-        .filter(use => not own_matches.any(game => use.needs_people_of(week, game)))
-      (Purpose.basic(number), possible)
-    })
-
-    would_have = grant_in_order(clear_week, wishes)
-    for (purpose, possible) in wishes {
-      :basic(number) = purpose else panic("only basic sessions are wished for")
+    clear_week = Week { ..week, closures: [] }
+    for number, team in week.teams {
       displaced = amount(planned.statements[number].displaced)
-      if would_have.has(purpose) and practices(all, week.teams[number].name) == 0 {
-        expect possible.any(use => {
+      if practices(uses(planned), team.name) == 0
+          and grant_in_order(clear_week, undisturbed_wishes(planned, before.turns(week), team.name))
+            .has(:basic(number)) {
+        expect practice_uses(clear_week, number).any(use => {
           displaced == dry_time(week, use, false)
             or displaced == dry_time(week, use, use.can_halve(week))
         })
