@@ -1,0 +1,48 @@
+#!/bin/sh
+# Adds the library to a project of its own, as README.md says to, and plans the example weeks there.
+# It starts in an empty folder.
+set -eu
+top=$(cd "$(dirname "$0")/.." && pwd)
+
+stet new caller tool empty
+cd caller
+stet add "$top/src" club/netball
+cp "$top"/examples/week?.json src
+cat > src/main.stet <<'END'
+import json
+import club/netball
+import club/netball/booking { Booking }
+import club/netball/clock { Time }
+import club/netball/court_time { CourtTime }
+import club/netball/mistakes { Mistake }
+import club/netball/report
+import club/netball/tally { Tally }
+import club/netball/timetable { Timetable }
+import club/netball/week { Week }
+
+const week1: [u8] = embed "week1.json"
+const week2: [u8] = embed "week2.json"
+
+fn starts_at(booking: Booking) -> Time { booking.slot.span.from }
+
+fn first_start(timetable: Timetable) -> Time { starts_at(timetable.bookings[0]) }
+
+test "a caller can name all that a plan holds, and a mistake" {
+  entered = json.decode_strict<Week>(week1)
+  first = netball.plan(entered)
+  expect first_start(first.timetable) == Time { minutes: 19 * 60 }
+  expect first.tally.account("Masters").owed == CourtTime { floodlit: 60 }
+  expect netball.plan(entered, first.tally) fails Mistake.already_planned(_)
+}
+
+fn main() {
+  first = netball.plan(json.decode_strict<Week>(week1))
+  saved = json.encode(first.tally)
+  second = netball.plan(json.decode_strict<Week>(week2), json.decode_strict<Tally>(saved))
+  Console.print("{report.text(first)}\n{report.text(second).trim_end()}")
+}
+END
+
+stet test src/main.stet
+stet run src/main.stet > out
+diff "$top/examples/plans.txt" out
