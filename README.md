@@ -74,6 +74,9 @@ A period has a `date`, [`from`], [`until`] and [`at`]. `at` lists venues or cour
 
 ## The library
 
+To use it in another project, run `stet add DIR/src club/netball` there, where DIR is this folder.
+The imports below are then `club/netball`, `club/netball/report` and `club/netball/week`.
+
 `netball.plan` takes a `Week` and last week's `Tally`, and does no input or output. Both types can
 be read and written as JSON.
 

@@ -1,4 +1,6 @@
 // One use of a court, and the rules on where it can go.
+pub module
+
 import json { Json }
 import ./week { Court, Slot, Team, Week }
 

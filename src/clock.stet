@@ -1,4 +1,6 @@
 // Times of day, and stretches of one day. All of them are on the association's own clock.
+pub module
+
 import json { Json }
 import time { Date }
 
@@ -9,8 +11,8 @@ pub type Minutes = Int where 0 <= it <= minutes_per_day
 // A time from 00:00 to 24:00, as the minutes since midnight.
 pub data Time { minutes: Minutes }
 
-pub const start_of_day = Time { minutes: 0 }
-pub const end_of_day = Time { minutes: minutes_per_day }
+pub const start_of_day: Time = Time { minutes: 0 }
+pub const end_of_day: Time = Time { minutes: minutes_per_day }
 
 pub Time is Shown {
   fn text(self) -> Text {

@@ -1,4 +1,6 @@
 // Amounts of court time, with daylight and floodlit minutes kept apart.
+pub module
+
 import json { Json }
 import ./booking { Booking }
 import ./dues { Light, tenths }

@@ -1,5 +1,7 @@
 // Finds entries that contradict each other. A misspelled coach would otherwise count as a second
 // person, and be sent to two venues at once.
+pub module
+
 import time { Date }
 import ./consistency
 import ./week { Court, Name, Period, Week }
@@ -34,7 +36,7 @@ pub Mistake is Shown {
 }
 
 // Fails with the first mistake in the week.
-pub fn check_week(week: Week) {
+pub fn check_week(week: Week) fails Mistake {
   claim succeeds == consistency.is_consistent(week)
 
   check_unique(week.courts.map(court => court.name))

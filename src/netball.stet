@@ -1,4 +1,6 @@
 // The library's entry point: plans one week, given the tally from the week before.
+pub module
+
 import time { Date }
 import ./choices
 import ./consistency { is_consistent }
@@ -20,7 +22,7 @@ pub data Plan {
 }
 
 // Fails with a Mistake if the week's entries contradict each other.
-pub fn plan(week: Week, tally: Tally = Tally {}) -> Plan {
+pub fn plan(week: Week, tally: Tally = Tally {}) -> Plan fails Mistake {
   // A week is planned unless its entries contradict each other, or it has been counted already.
   claim succeeds
     == (is_consistent(week) and not (tally.last_day is some(day) and week.starts <= day))

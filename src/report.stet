@@ -1,4 +1,6 @@
 // Lays out a plan as text for the noticeboard.
+pub module
+
 import unicode
 import ./booking { Booking }
 import ./clock

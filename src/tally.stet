@@ -1,4 +1,6 @@
 // What's carried from one week to the next.
+pub module
+
 import json { Json }
 import time { Date }
 import ./court_time { CourtTime, Tenths, exact_worth, is_fair_repayment }
@@ -41,7 +43,7 @@ pub fn Account.share_per_player(self, team: Team, this_week: CourtTime, values: 
 }
 
 // Returns the team's statement for the week, and brings its account up to date.
-pub fn Tally.settle(
+internal fn Tally.settle(
   edit self,
   timetable: Timetable,
   number: Size,

@@ -1,4 +1,6 @@
 // A week's bookings. Only this module can change them, so no search can break the rules below.
+pub module
+
 import ./booking { Booking, Purpose }
 import ./promises
 import ./week { Slot, Week }
@@ -26,14 +28,16 @@ pub type Timetable { pub readonly week: Frozen<Week>, pub readonly bookings: Lis
       or promises.no_team_with_none_could_use(@week, @bookings, booking.slot)
   }
 
-pub fn Timetable.new(week: Week) -> Timetable { Timetable { week: Frozen.of(week), bookings: [] } }
+internal fn Timetable.new(week: Week) -> Timetable {
+  Timetable { week: Frozen.of(week), bookings: [] }
+}
 
 pub fn Timetable.has(self, purpose: Purpose) -> Bool {
   @bookings.any(booking => booking.purpose == purpose)
 }
 
 // Returns false, and changes nothing, if the booking would break a rule.
-pub fn Timetable.add(edit self, booking: Frozen<Booking>) -> Bool {
+internal fn Timetable.add(edit self, booking: Frozen<Booking>) -> Bool {
   claim @bookings == if result { old @bookings + [booking] } else { old @bookings }
 
   if @bookings.any(other => booking.clashes(@week, other)) { return false }
@@ -60,12 +64,12 @@ fn Timetable.is_awaited(self, slot: Slot) -> Bool {
   false
 }
 
-pub fn Timetable.in_the_way_of(self, booking: Booking) -> List<Purpose> {
+internal fn Timetable.in_the_way_of(self, booking: Booking) -> List<Purpose> {
   @bookings.filter_map(other => if booking.clashes(@week, other) { other.purpose } else { none })
 }
 
 // Removes the bookings that are in this one's way.
-pub fn Timetable.make_room_for(edit self, booking: Booking) {
+internal fn Timetable.make_room_for(edit self, booking: Booking) {
   // Second practices were allowed on the strength of the other bookings, which then have to stay.
   require @bookings.all(other => not other.is_second())
     or @bookings.all(other => other.is_second() or not booking.clashes(@week, other))
@@ -73,7 +77,7 @@ pub fn Timetable.make_room_for(edit self, booking: Booking) {
   @bookings.retain(other => not booking.clashes(@week, other))
 }
 
-pub fn Timetable.cancel(edit self, purpose: Purpose) {
+internal fn Timetable.cancel(edit self, purpose: Purpose) {
   // As above, a match or a basic session has to stay once there are second practices.
   require purpose is not (:fixture(_) | :basic(_)) or @bookings.all(other => not other.is_second())
 
@@ -81,7 +85,7 @@ pub fn Timetable.cancel(edit self, purpose: Purpose) {
 }
 
 // Gives the whole court to each team that has half of one and no neighbour.
-pub fn Timetable.widen_lone_halves(edit self) {
+internal fn Timetable.widen_lone_halves(edit self) {
   for i in 0..@bookings.size {
     if @bookings[i].portion != :whole { @widen_if_alone(i) }
   }

@@ -1,4 +1,6 @@
 // What the secretary enters for one week. A Week is also the layout of a week's JSON file.
+pub module
+
 import json { Json }
 import time { Date }
 import ./clock { Minutes, Span, Time, Weekday, end_of_day, start_of_day, weekday }
