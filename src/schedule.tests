@@ -84,6 +84,19 @@ test "a team gets its first choice back when the team that it moved for moves on
   expect lines(essentials(week)) == ["Ants 1 17:00", "Bees 4 17:00", "Cubs 3 17:00", "Dogs 1 17:00"]
 }
 
+test "a team that moves up leaves its court to one that chose before it" {
+  courts = [court("Park 1", [], "17:00", "18:00"), court("Hill 1", [], "17:00", "18:00")]
+  week = week_of(courts, [
+    team("Ants", [Request { days: [:tue, :sun], at: ["Park"] }]),
+    Team { ..team("Bees", [Request { days: [:mon, :tue], at: ["Park"] }]), coaches: ["Jo"] },
+    team("Cubs", [Request { days: [:wed, :thu], at: ["Hill"] }]),
+    team("Dogs", [Request { days: [:thu, :fri], at: ["Hill"] }]),
+    Team { ..team("Emus", [Request { days: [:mon, :wed], at: ["Hill"] }]), coaches: ["Jo"] },
+    team("Owls", [Request { days: [:mon], at: ["Hill"] }]),
+  ])
+  expect lines(essentials(week))[..2] == ["Ants 2 17:00", "Bees 1 17:00"]
+}
+
 test "a shared coach's teams at two venues take turns" {
   courts = [court("Park 1", [:mon], "17:00", "19:00"), court("Hill 1", [:mon], "17:00", "18:00")]
   ants = Team { ..team("Ants", [Request { at: ["Park"] }]), coaches: ["Jo"] }
