@@ -57,3 +57,12 @@ test "within one rank, the earliest in the week comes first" {
   expect starts(for_practice(week, practice_slots(week), team("Ants"), :basic(0)))
     == ["18:00 whole", "19:00 whole", "16:00 whole"]
 }
+
+test "a match's slot has the rank of the best period that it's in, whichever gave it its start" {
+  courts = [court("Hill 1", [:sat], "09:00", "11:00"), court("Park 1", [:sat], "09:00", "11:00")]
+  when = [Period { ..period(:sat, "09:00", "10:30"), at: ["Park"] }, period(:sat, "09:30", "10:30")]
+  week = week_of(courts, [team("Ants"), team("Bees")])
+  ranked = for_fixture(Week { ..week, fixtures: [fixture("Ants", "Bees", when)] }, 0)
+  expect ranked.map(choice => "{choice.slot.venue} {choice.slot.span.from}")
+    == ["Park 09:00", "Park 09:30", "Hill 09:30"]
+}

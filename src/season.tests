@@ -81,8 +81,9 @@ fn stage(purpose: Purpose) -> (Int, Int) {
   }
 }
 
+// The last season has a match whose periods overlap.
 test "nobody has half a court, or a later choice, while a court that they'd rather have is empty" {
-  each_week_of_season(each(0..seasons), (planned, _) => {
+  each_week_of_season(each(List.filled_by(seasons, seed => seed) + [1280]), (planned, _) => {
     week = planned.timetable.week
     bookings = planned.timetable.bookings
     for booking in bookings {
