@@ -60,7 +60,8 @@ pub fn for_fixture(week: Week, number: Size) -> Choices {
     fixture.when
   }
 
-  ranked = in_rank_order(periods.map(period => match_slots(week, fixture, period)))
+  slots = periods.flat_map(period => match_slots(week, fixture, period))
+  ranked = in_rank_order(periods.map(period => slots.filter(slot => period.covers(slot))))
   allowed(week, ranked.map(slot => Booking { slot, purpose: :fixture(number), teams, coaches }))
 }
 
