@@ -1,4 +1,5 @@
 import ./samples { court, date_of, fixture, period, request, team, week_of }
+import ./tally { Account }
 import ./week { Credit, Period, Request, Team }
 
 // One court, on Monday from 17:00. Its first hour is in daylight.
@@ -174,4 +175,11 @@ test "a team that has just had a session chooses last, however long it waited fo
   planned = planned.then(monday("18:00", teams))
   expect planned.practices("Ants") == 1
   expect planned.then(monday("18:00", teams)).practices("Ants") == 0
+}
+
+fn with_account(account: Account) -> Tally { Tally { accounts: Map.of_pairs([("Ants", account)]) } }
+
+test "a damaged tally is refused" {
+  account = Account { owed: CourtTime { daylight: 0.2, floodlit: 922337203685477580.6 } }
+  expect plan(monday("20:00", [team("Ants")]), with_account(account)) fails _
 }
