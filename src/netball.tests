@@ -1,6 +1,6 @@
 import ./samples { court, date_of, fixture, period, request, team, week_of }
 import ./tally { Account }
-import ./week { Credit, Period, Request, Team }
+import ./week { Credit, Period, Request, Team, Values }
 
 // One court, on Monday from 17:00. Its first hour is in daylight.
 fn monday(until: Str, teams: [Team]) -> Week {
@@ -182,4 +182,16 @@ fn with_account(account: Account) -> Tally { Tally { accounts: Map.of_pairs([("A
 test "a damaged tally is refused" {
   account = Account { owed: CourtTime { daylight: 0.2, floodlit: 922337203685477580.6 } }
   expect plan(monday("20:00", [team("Ants")]), with_account(account)) fails _
+}
+
+test "a week is planned or refused, whatever its tally and values" (
+  account: Account,
+  values: Values,
+) {
+  week = week_of(
+    [court("Park 1", [], "17:00", "19:00")],
+    [Team { ..team("Ants"), practices: 2 }, team("Bees")],
+  )
+  planned = plan(Week { ..week, values }, with_account(account)) catch _ { return }
+  expect planned.practices("Ants") >= 2 and planned.practices("Bees") == 1
 }
