@@ -122,8 +122,9 @@ These are proved of the tally and the statements that `netball.plan` returns (sr
 
 And these:
 
-- A week is refused just when its entries contradict each other (src/consistency.stet), or it doesn't
-  come after the last one in the tally.
+- A week is refused just when its entries contradict each other (src/consistency.stet), it doesn't
+  come after the last one in the tally, or the tally is found to be damaged. That this means a number
+  beyond a trillion is only tested.
 - Rearranging the timetable to make room never drops a match or a basic session.
 
 The proofs stop there. They're about calls that return, so they don't rule out a panic, and an empty

@@ -17,6 +17,7 @@ pub type Mistake =
   | no_sunset(date: Date)
   | outside_week(date: Date)
   | already_planned(date: Date)
+  | damaged_account(team: Text)
 
 pub Mistake is Shown {
   fn text(self) -> Text {
@@ -31,6 +32,7 @@ pub Mistake is Shown {
       :no_sunset(date) => "a court is open on {date}, which has no sunset time"
       :outside_week(date) => "{date} isn't in this week"
       :already_planned(date) => "the week of {date} doesn't come after the last one planned"
+      :damaged_account(team) => "the tally for \"{team}\" has a number that's beyond a trillion"
     }
   }
 }

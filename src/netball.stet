@@ -23,9 +23,12 @@ pub data Plan {
 
 // Fails with a Mistake if the week's entries contradict each other.
 pub fn plan(week: Week, tally: Tally = Tally {}) -> Plan fails Mistake {
-  // A week is planned unless its entries contradict each other, or it has been counted already.
+  // A week is planned unless its entries contradict each other, it has been counted already, or
+  // the tally is damaged.
   claim succeeds
-    == (is_consistent(week) and not (tally.last_day is some(day) and week.starts <= day))
+    == (is_consistent(week)
+      and not (tally.last_day is some(day) and week.starts <= day)
+      and tally.accounts.all((_, account) => account.is_plausible()))
 
   // So the timetable's promises are about the week that was given.
   claim if succeeds { identical(result.timetable.week, week) }
@@ -66,6 +69,10 @@ pub fn plan(week: Week, tally: Tally = Tally {}) -> Plan fails Mistake {
   mistakes.check_week(week)
   if tally.last_day is some(last_day) and week.starts <= last_day {
     fail Mistake.already_planned(week.starts)
+  }
+
+  for team, account in tally.accounts {
+    if not account.is_plausible() { fail Mistake.damaged_account(team) }
   }
 
   var timetable = schedule.book_essentials(week, tally)

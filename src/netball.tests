@@ -181,7 +181,16 @@ fn with_account(account: Account) -> Tally { Tally { accounts: Map.of_pairs([("A
 
 test "a damaged tally is refused" {
   account = Account { owed: CourtTime { daylight: 0.2, floodlit: 922337203685477580.6 } }
-  expect plan(monday("20:00", [team("Ants")]), with_account(account)) fails _
+  expect plan(monday("20:00", [team("Ants")]), with_account(account)) fails :damaged_account("Ants")
+}
+
+test "the largest account that's accepted can be planned at the highest values" {
+  most = 1_000_000_000_000
+  huge = CourtTime { daylight: court_time.Tenths(most), floodlit: court_time.Tenths(most) }
+  account = Account { owed: huge, practised: huge, player_weeks: most, streak: each(most, -most) }
+  teams = ["Ants", "Bees"].map(name => Team { ..team(name), practices: 2 })
+  week = Week { ..monday("20:00", teams), values: Values { daylight: 65535, floodlit: 65535 } }
+  expect plan(week, with_account(account)).practices("Ants") == 2
 }
 
 test "a week is planned or refused, whatever its tally and values" (

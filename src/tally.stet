@@ -37,6 +37,16 @@ pub data Statement is Json {
 
 pub fn Tally.account(self, team: Str) -> Account { @accounts.get(team) else Account {} }
 
+// No season comes near this, and twice as much still fits in an Int at the highest `values`.
+const largest_count = 1_000_000_000_000
+
+// An account can come from a caller's file, which may be damaged.
+pub fn Account.is_plausible(self) -> Bool {
+  [@owed, @practised].all(time => max(time.daylight, time.floodlit) <= Tenths(largest_count))
+    and @player_weeks <= largest_count
+    and -largest_count <= @streak <= largest_count
+}
+
 // What a week's practice has been worth to each player, on average, with `this_week` counted in.
 pub fn Account.share_per_player(self, team: Team, this_week: CourtTime, values: Values) -> F64 {
   F64(@practised.plus(this_week).worth(values)) / F64(@player_weeks + team.players)
