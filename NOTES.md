@@ -1,6 +1,16 @@
 # Notes
 
 ## Open questions
+- **How is rain repaid when there's no hour to spare?** It isn't. A debt only earns a make-up, and a
+  session that's rained off still counts as the team's turn. So of two teams with one slot, one can
+  be rained off on all its turns while the other practises. The owed team could choose first instead.
+- **Should a basic session move for another team's make-up?** It doesn't. So a team can stay owed all
+  season while the team in its other slot has extras, and could have moved to an empty court.
+- **May a session start between the usual times?** No (see the first two of the other rules). A team
+  that asks for just 17:30 to 18:30 gets nothing on an empty court that opens at 17:00, and matches
+  of 75 and 45 minutes don't both get into two hours unless their times are entered.
+- **May a junior team's own `curfew` be later than `junior_curfew`?** Yes, it replaces it. If the
+  week's is a limit for everyone, the earlier of the two should apply.
 - **What is displacement?** Taken to mean that a team has no practice, and would have had one but
   for closures and other teams' matches. Being moved to a later choice isn't counted.
 - **Who is owed when a team's own match takes the slot that it would have practised in?** The next
@@ -30,7 +40,11 @@
   had one for longest chooses last. Ties go to the least practice per player, and then by the list.
 - Among the slots of one request, the earliest in the week comes first.
 - A willing team takes an empty court at a later choice before half of one at its first.
-- A basic session or a make-up is never moved or halved for an extra.
+- Nobody is left on half a court or at a later choice while they could have a better one that's empty.
+- A match, a basic session or a make-up is never moved or halved for a later make-up or an extra.
+- Travel time is only allowed for within a day, and not across midnight.
+- A venue is known by its exact spelling, so "Park" and "park" are two venues.
+- An extra that's rained off is owed, like a basic session.
 - A coach can take several courts at one venue at once.
 - Extras go in rounds of one for each team, on days when it has no other practice. A team's share is
   the worth of all its dry practice this season, per player and per week. Matches don't count.

@@ -34,8 +34,8 @@ week's file. Its timetable stays as it was, and the next week repays the time. O
 timetable has gone out, leave the earlier files alone, and use `credits` for anything that was missed.
 
 It exits with 1 for a mistake in a file, 2 for a wrong option or a file that can't be read, and 3 if
-output was lost. A crowded 26-week season of 80 teams on 4 courts takes about 12 seconds, and one
-week of 240 teams on 12 courts takes 10 to 35.
+output was lost. A crowded 26-week season of 80 teams on 4 courts takes about 8 seconds, and one
+week of 240 teams on 12 courts takes about 20. Most of that goes on the teams that miss out.
 
 ## A week's file
 
@@ -103,7 +103,8 @@ that no code gets around them, so in any timetable that's returned (src/promises
 
 - No junior is on court after their curfew.
 - No court is used while it's shut, or after dusk if it has no lights.
-- No coach or team is needed at two venues without time to travel, and no team twice at once.
+- No coach or team is needed at two venues on one day without time to travel, and no team twice at
+  once.
 - No court is booked twice, except in halves for teams that are willing and small enough.
 - Every match and practice is at a time and place that was asked for.
 - No make-up or extra is in a slot that a team with no practice could use.
@@ -125,18 +126,23 @@ And these:
 - A week is refused just when its entries contradict each other (src/consistency.stet), it doesn't
   come after the last one in the tally, or the tally is found to be damaged. That this means a number
   beyond a trillion is only tested.
-- Rearranging the timetable to make room never drops a match or a basic session.
+- Rearranging the timetable to make room, or to use a better court, never drops a match or a basic
+  session.
 
 The proofs stop there. They're about calls that return, so they don't rule out a panic, and an empty
 timetable would meet them. They take on trust which seven dates are in a week, and their weekdays.
+That every booking is on one of those dates, and that no team has more practices than it wants, is
+only tested.
 
 Who gets court time is only tested, against a separate model that searches exhaustively and keeps its
 own tally. Over 900 four-week seasons, the two agree on which matches are placed, whose turn it is,
 who is displaced, who gets each make-up and extra, and every minute that's owed. A third of those
 seasons are on the hour. The rest have practices of 45 to 60 minutes, matches of 40 to 75, dusk in
-mid-session, short showers, credits, and lights of unequal worth. Examples test which of its choices
-a team gets, dates and weekdays, reading the files, which mistake is named, and printing the plan.
+mid-session, short showers, credits, and lights of unequal worth. In all of them, nobody has half a
+court or a later choice while a better court is empty. Examples test who is moved, dates and
+weekdays, reading the files, which mistake is named, and printing the plan.
 
 The search's effort is limited, so with tangled coaches, half courts or match lengths it can miss a
-way to fit in one more team. That happened in none of 200,000 small, crowded weeks, and in one of
-1,500 full ones, of two to four courts, that were made to have just enough room for everyone.
+way to fit in one more team or match. That happened in none of 200,000 small, crowded weeks, and in
+one of 1,500 full ones, of two to four courts, that were made to have room for everyone. It's likelier
+in a larger week.
