@@ -1,4 +1,4 @@
-import ./samples { court, date_of, fixture, period, request, team, week_of }
+import ./samples { court, date_of, fixture, owls_and_swifts, period, request, team, week_of }
 import ./tally { Account }
 import ./week { Credit, Period, Request, Team, Values }
 
@@ -119,6 +119,46 @@ test "when there aren't enough sessions, teams take it in turns to miss out" {
   }
 
   expect missed == ["Cubs", "Ants", "Bees", "Cubs", "Ants", "Bees"]
+}
+
+// Plans the week once for each list of showers.
+fn season(week: Week, rain_by_week: [List<Period>]) -> List<Plan> {
+  var plans = List<Plan>()
+  for rain in rain_by_week {
+    wet = Week { ..week, rain }
+    plans.push(if plans.last() is some(earlier) { earlier.then(wet) } else { plan(wet) })
+  }
+
+  plans
+}
+
+// The teams that were given basic sessions, week after week.
+fn turns(plans: [Plan]) -> List<Text> {
+  plans
+    .flat_map(planned => planned.timetable.bookings)
+    .filter(booking => booking.purpose is :basic(_))
+    .map(session => session.teams[0])
+}
+
+fn tuesday_until(time: Str) -> List<Period> { [period(:tue, "00:00", time)] }
+
+test "a team that's rained off keeps its turn, and is still owed" {
+  plans = season(owls_and_swifts(), [tuesday_until("24:00"), [], tuesday_until("24:00"), []])
+  expect turns(plans) == ["Owls", "Owls", "Swifts", "Swifts"]
+  expect plans[3].owed(each("Owls", "Swifts")) == CourtTime { daylight: 60 }
+  expect plans[0].teams_without_practice() == [("Swifts", :all_taken)]
+}
+
+test "a team keeps its turn if half of its session is rained off" {
+  plans = season(owls_and_swifts(), [[], tuesday_until("17:30"), []])
+  expect turns(plans) == ["Owls", "Swifts", "Swifts"]
+  expect plans[2].owed("Swifts") == CourtTime { daylight: 30 }
+}
+
+test "a team has had its turn if less than half of its session is rained off" {
+  plans = season(owls_and_swifts(), [[], tuesday_until("17:29"), []])
+  expect turns(plans) == ["Owls", "Swifts", "Owls"]
+  expect plans[2].owed("Swifts") == CourtTime { daylight: 29 }
 }
 
 test "a week can't be counted twice" {

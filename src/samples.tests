@@ -50,3 +50,12 @@ pub fn week_of(courts: [Court], teams: [Team]) -> Week {
     coaches: ["Jo", "Kim"],
   }
 }
+
+// Court 1 at Park has one slot, on Tuesday from 17:00. The sun sets at 20:00.
+pub fn owls_and_swifts() -> Week {
+  only_court = Court { ..court("Court 1", [:tue], "17:00", "18:00"), venue: "Park" }
+  Week {
+    ..week_of([only_court], [team("Owls"), team("Swifts")]),
+    sunsets: Map.of_pairs([(date_of(:tue), at("20:00"))]),
+  }
+}
