@@ -57,6 +57,20 @@ pub spec fn credited(week: Week, team: Str, light: Light) -> Int {
   }
 }
 
+// The team had a basic session, and more than half of it was dry.
+pub spec fn had_turn(week: Week, bookings: [Frozen<Booking>], number: Int) -> Bool {
+  any booking in bookings {
+    booking.purpose is :basic(team) and team == number and not is_half_wet(week, booking.slot)
+  }
+}
+
+// At least half of its minutes were rained off, by the clock.
+pub spec fn is_half_wet(week: Week, slot: Slot) -> Bool {
+  opaque
+  minutes = range_list(slot.span.from.minutes, slot.span.until.minutes)
+  2 * minutes.count(minute => is_raining(week, slot, minute)) >= minutes.size
+}
+
 spec fn dry(week: Week, booking: Booking, light: Light) -> Int {
   booked(week, booking, light) - wet(week, booking, light)
 }

@@ -124,6 +124,14 @@ pub fn Ledger.enter(
   record.practised = total([record.practised, practised])
   if team.practices > 0 {
     record.squads.push(team.players)
-    record.had_session.push(bookings.any(booking => booking.teams == [team.name]))
+    record.had_session.push(bookings.any(booking => {
+      booking.teams == [team.name] and booking.purpose is :basic(_) and is_mostly_dry(week, booking)
+    }))
   }
+}
+
+fn is_mostly_dry(week: Week, booking: Booking) -> Bool {
+  use = as_use(week, booking)
+  wet = use.minutes().count(minute => week.rain.any(shower => use.is_during(shower, minute)))
+  wet < use.minutes().size - wet
 }

@@ -5,12 +5,13 @@ import time { Date }
 import ./choices
 import ./consistency { is_consistent }
 import ./court_time { CourtTime }
+import ./dues
 import ./mistakes { Mistake }
 import ./schedule { may_be_displaced_from }
 import ./sharing
 import ./tally {
-  Statement, Tally, explains, forgets_no_debt, is_true_to, true_statement_writes_nothing_off,
-  writes_nothing_off,
+  Statement, Tally, counts_turn, explains, forgets_no_debt, is_true_to, keeps_place,
+  true_statement_writes_nothing_off, writes_nothing_off,
 }
 import ./timetable { Timetable }
 import ./week { Fixture, Week }
@@ -63,6 +64,27 @@ pub fn plan(week: Week, tally: Tally = Tally {}) -> Plan fails Mistake {
     }
   }
 
+  // Only a basic session that's mostly dry uses up a team's turn.
+  claim if succeeds {
+    every number, team in week.teams {
+      counts_turn(
+        result.timetable,
+        number,
+        tally.account(team.name),
+        result.tally.account(team.name),
+      )
+    }
+  }
+
+  // No team loses its place in the queue for a session that was at least half rained off.
+  claim if succeeds {
+    every booking in result.timetable.bookings {
+      if booking.purpose is :basic(_) and dues.is_half_wet(week, booking.slot) {
+        every team in booking.teams { keeps_place(tally, result.tally, team) }
+      }
+    }
+  }
+
   // So this week can't be counted again.
   claim if succeeds { result.tally.last_day == week.dates().last() }
 
@@ -92,6 +114,11 @@ pub fn plan(week: Week, tally: Tally = Tally {}) -> Plan fails Mistake {
       statement.team == name
         and is_true_to(timetable, statement)
         and explains(statement, tally.account(name), next.account(name), week.values)
+    }
+
+    invariant every i in 0..number {
+      name = week.teams[i].name
+      counts_turn(timetable, i, tally.account(name), next.account(name))
     }
 
     invariant every name: Text {

@@ -5,12 +5,13 @@ import ./booking { Booking, Purpose }
 import ./court_time { CourtTime }
 import ./ledger { Amount, Entry, Ledger, amount, dry_time, entry, time_in }
 import ./netball { Plan, plan }
+import ./samples
 import ./small_weeks {
   Shape, Use, as_use, essential_wishes, fits, grant_in_order, match_uses, practice_uses,
   week_with_rain,
 }
 import ./tally { Tally }
-import ./week { Week }
+import ./week { Team, Week }
 
 // Calls `examine` with each week's plan and the tally that it started from. A team's name is all
 // that stays the same from week to week.
@@ -179,6 +180,21 @@ test "when there aren't enough sessions, they go to the teams whose turn it is" 
     booked = planned.timetable.bookings.map(booking => booking.purpose)
     expect Set.of(booked.filter(purpose => purpose is :fixture(_) | :basic(_)))
       == grant_in_order(week, essential_wishes(week, before.turns(week)))
+  })
+}
+
+// The order only shows in a timetable when sessions are short, so this has each pair compete.
+test "of any two teams, a lone slot in the next week goes to the one whose turn it is" {
+  each_week_with_ledger(each(0..seasons), (planned, _, after) => {
+    week = planned.timetable.week
+    tally = Tally { ..planned.tally, last_day: none }
+    rivals = week.teams.map(side => Team { ..samples.team(side.name), players: side.players })
+    for i, first in rivals {
+      for second in rivals[i + 1..] {
+        contest = Week { ..samples.owls_and_swifts(), teams: [first, second], values: week.values }
+        expect plan(contest, tally).timetable.has(:basic(after.turns(contest)[0]))
+      }
+    }
   })
 }
 

@@ -68,6 +68,7 @@ internal fn Tally.settle(
     other == name or @account(other) == (old self).account(other)
   }
 
+  claim counts_turn(timetable, number, (old self).account(name), @account(name))
   claim forgets_no_debt(timetable, old self, self)
   claim @last_day == old @last_day
 
@@ -151,6 +152,31 @@ pub proof fn true_statement_writes_nothing_off(
 spec fn has_make_up(timetable: Timetable, team: Text) -> Bool {
   any booking in timetable.bookings {
     booking.purpose is :make_up(_, _) and booking.teams.has(team)
+  }
+}
+
+// A week in which the team wants practice adds to its run of weeks with a turn, or without one.
+pub spec fn counts_turn(
+  timetable: Timetable,
+  number: Int,
+  before: Account,
+  after: Account,
+) -> Bool {
+  if timetable.week.teams.get(number) is some(team) and team.practices == 0 {
+    after.streak == before.streak
+  } else if dues.had_turn(timetable.week, timetable.bookings, number) {
+    after.streak == max(before.streak, 0) + 1
+  } else {
+    after.streak == min(before.streak, 0) - 1
+  }
+}
+
+// No team that had waited less than this one, or as long, has now waited longer.
+pub spec fn keeps_place(before: Tally, after: Tally, team: Str) -> Bool {
+  every other: Text {
+    if before.account(team).streak <= before.account(other).streak {
+      after.account(team).streak <= after.account(other).streak
+    }
   }
 }
 
