@@ -1,9 +1,9 @@
 # Notes
 
 ## Open questions
-- **How is rain repaid when there's no hour to spare?** It isn't. A debt only earns a make-up, and a
-  session that's rained off still counts as the team's turn. So of two teams with one slot, one can
-  be rained off on all its turns while the other practises. The owed team could choose first instead.
+- **Should a rained-off team win a tie?** It doesn't: its "place in the queue" is taken to be how long
+  it has waited, and ties are broken as for anyone. So if two new teams want one slot, and the first
+  has half of it rained off, both have waited a week and the second goes next, having practised less.
 - **Should a basic session move for another team's make-up?** It doesn't. So a team can stay owed all
   season while the team in its other slot has extras, and could have moved to an empty court.
 - **May a session start between the usual times?** No (see the first two of the other rules). A team
@@ -29,6 +29,8 @@
 4. Nobody finds their court taken. Only two willing teams ever share one, a half each.
 5. No team gets a second practice in a slot that a team with none could use.
 6. Time lost to rain or displacement stays in the tally until it has been given back.
+7. A team never loses its place in the queue for a session that was at least half rained off.
+8. Entering rain never changes that week's own timetable.
 
 ## Other rules
 - Practices run end to end from the time that a court opens. A request has to contain a whole one.
@@ -38,6 +40,9 @@
 - One more team with a session counts for more than another's first choice, or a match's.
 - For basic sessions, the team that has gone longest without one chooses first, and the one that has
   had one for longest chooses last. Ties go to the least practice per player, and then by the list.
+- A week in which at least half of a team's basic session is rained off, by the clock, counts as a
+  week without one. The lost minutes are still owed, and the team isn't listed as having no practice.
+- A match, a make-up or an extra, wet or dry, has no bearing on how long a team has waited.
 - Among the slots of one request, the earliest in the week comes first.
 - A willing team takes an empty court at a later choice before half of one at its first.
 - Nobody is left on half a court or at a later choice while they could have a better one that's empty.

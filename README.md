@@ -30,8 +30,9 @@ printed, or every week with `--all`, as in [examples/plans.txt](examples/plans.t
       20:00-21:00  Park 1, far half   extra     Swifts
 
 Nothing is saved, since the same files always give the same plans. When it rains, add that to the
-week's file. Its timetable stays as it was, and the next week repays the time. Once the next
-timetable has gone out, leave the earlier files alone, and use `credits` for anything that was missed.
+week's file. Its timetable stays as it was, and later weeks repay the time where there's room. A team
+that lost at least half of its basic session hasn't used up its turn. Once the next timetable has gone
+out, leave the earlier files alone, and use `credits` for anything that was missed.
 
 It exits with 1 for a mistake in a file, 2 for a wrong option or a file that can't be read, and 3 if
 output was lost. A crowded 26-week season of 80 teams on 4 courts takes about 8 seconds, and one
@@ -120,6 +121,9 @@ These are proved of the tally and the statements that `netball.plan` returns (sr
 - A team is owed for displacement only if it wanted a practice and has no basic session, and then
   for one session, or half of one if it's willing to share. Which of those teams are owed, and how
   much in which light, is only tested.
+- A week counts as a team's turn just when it had a basic session that was more than half dry. So a
+  team that's at least half rained off never comes to have waited less than one that it was level with
+  or ahead of. That teams choose by how long they've waited, and how ties go, is only tested.
 
 And these:
 
@@ -139,8 +143,9 @@ own tally. Over 900 four-week seasons, the two agree on which matches are placed
 who is displaced, who gets each make-up and extra, and every minute that's owed. A third of those
 seasons are on the hour. The rest have practices of 45 to 60 minutes, matches of 40 to 75, dusk in
 mid-session, short showers, credits, and lights of unequal worth. In all of them, nobody has half a
-court or a later choice while a better court is empty. Examples test who is moved, dates and
-weekdays, reading the files, which mistake is named, and printing the plan.
+court or a later choice while a better court is empty, and entering rain leaves that week's timetable
+as it was. Examples test who is moved, dates and weekdays, reading the files, which mistake is named,
+and printing the plan.
 
 The search's effort is limited, so with tangled coaches, half courts or match lengths it can miss a
 way to fit in one more team or match. That happened in none of 200,000 small, crowded weeks, and in

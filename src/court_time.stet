@@ -90,6 +90,14 @@ pub fn rained_off(week: Week, booking: Booking) -> CourtTime {
   })
 }
 
+// Whether at least half of it was rained off.
+pub fn is_washed_out(week: Week, booking: Booking) -> Bool {
+  claim result == dues.is_half_wet(week, booking.slot)
+
+  proof dues.half_by_light_is_half_by_clock(week, booking)
+  rained_off(week, booking).minutes() * 2 >= booked(week, booking).minutes()
+}
+
 fn count_minutes(week: Week, booking: Booking, counts: fn(Int) -> Bool) -> CourtTime {
   claim every light: Light {
     tenths(result, light) == dues.counted(week, booking, light, counts)

@@ -71,6 +71,23 @@ pub spec fn is_half_wet(week: Week, slot: Slot) -> Bool {
   2 * minutes.count(minute => is_raining(week, slot, minute)) >= minutes.size
 }
 
+pub proof fn half_by_light_is_half_by_clock(week: Week, booking: Booking) {
+  claim is_half_wet(week, booking.slot)
+    == (2 * (wet(week, booking, :daylight) + wet(week, booking, :floodlit))
+      >= booked(week, booking, :daylight) + booked(week, booking, :floodlit))
+
+  slot = booking.slot
+  minutes = range_list(slot.span.from.minutes, slot.span.until.minutes)
+  count_by_light(week, slot, minutes, minute => is_raining(week, slot, minute))
+  count_by_light(week, slot, minutes, _ => true)
+}
+
+proof fn count_by_light(week: Week, slot: Slot, minutes: [Int], counts: fn(Int) -> Bool) {
+  claim minutes.count(counts)
+    == minutes.count(minute => light_at(week, slot, minute) == :daylight and counts(minute))
+      + minutes.count(minute => light_at(week, slot, minute) == :floodlit and counts(minute))
+}
+
 spec fn dry(week: Week, booking: Booking, light: Light) -> Int {
   booked(week, booking, light) - wet(week, booking, light)
 }

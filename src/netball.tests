@@ -1,4 +1,5 @@
-import ./samples { court, date_of, fixture, owls_and_swifts, period, request, team, week_of }
+import json
+import ./samples { at, court, date_of, fixture, owls_and_swifts, period, request, team, week_of }
 import ./tally { Account }
 import ./week { Credit, Period, Request, Team, Values }
 
@@ -159,6 +160,47 @@ test "a team has had its turn if less than half of its session is rained off" {
   plans = season(owls_and_swifts(), [[], tuesday_until("17:29"), []])
   expect turns(plans) == ["Owls", "Swifts", "Owls"]
   expect plans[2].owed("Swifts") == CourtTime { daylight: 29 }
+}
+
+test "half of a session goes by the clock, on half a court and in either light" {
+  teams = ["Owls", "Swifts", "Emus", "Ants"].map(name => Team { ..team(name), shares: true })
+  week = Week {
+    ..owls_and_swifts(),
+    teams,
+    practice_minutes: 45,
+    sunsets: Map.of_pairs([(date_of(:tue), at("17:20"))]),
+    values: Values { daylight: 9, floodlit: 1 },
+  }
+
+  expect turns(season(week, [[], tuesday_until("17:22"), []])[2..]) == ["Owls", "Swifts"]
+  expect turns(season(week, [[], tuesday_until("17:23"), []])[2..]) == ["Emus", "Ants"]
+}
+
+test "the dry part of a rained-off session still counts when teams have waited as long" {
+  expect turns(season(owls_and_swifts(), [tuesday_until("17:30"), []])) == ["Owls", "Swifts"]
+}
+
+test "only rain on the basic session matters to a team's turn" {
+  ants = Team { ..team("Ants"), practices: 2 }
+  week = Week {
+    ..week_of([court("Park 1", [:mon, :tue, :wed, :thu], "17:00", "18:00")], [ants] + visitors()),
+    fixtures: [fixture("Ants", "Emus", [period(:thu, "17:00", "18:00")])],
+  }
+
+  tally = Tally { accounts: Map.of_pairs([("Ants", Account { owed: CourtTime { daylight: 60 } })]) }
+  bookings = plan(week, tally).timetable.bookings
+  expect bookings.size == 4
+  for booking in bookings {
+    wet = plan(Week { ..week, rain: [Period { date: booking.slot.span.date }] }, tally)
+    expect wet.tally.account("Ants").streak == if booking.purpose is :basic(_) { -1 } else { 1 }
+  }
+}
+
+test "a saved tally opens with its queue and its debts" {
+  saved = `{"last_day":"2027-02-28","accounts":{"Owls":{"owed":{"daylight":60.0,"floodlit":0.0},`
+    + `"practised":{"daylight":0.0,"floodlit":0.0},"player_weeks":10,"streak":1}}}`
+  planned = plan(owls_and_swifts(), json.decode_strict<Tally>(saved))
+  expect turns([planned]) == ["Swifts"] and planned.owed("Owls") == CourtTime { daylight: 60 }
 }
 
 test "a week can't be counted twice" {

@@ -19,7 +19,9 @@ pub data Account is Json {
   owed: CourtTime = CourtTime {},
   practised: CourtTime = CourtTime {},  // all season
   player_weeks: Size = 0,  // the squad's size, added up over the weeks that it wanted practice
-  streak: Int = 0,  // weeks in a row with a basic session, or if it's negative, without one
+  // Weeks in a row with a basic session, or if it's negative, without one. A session that was at
+  // least half rained off counts as none.
+  streak: Int = 0,
 }
 
 // One team's week.
@@ -82,7 +84,7 @@ internal fn Tally.settle(
   owed = brought_forward.minus(repaid).plus(rain).plus(displaced).plus(credited)
   account.owed = owed
   account.practised = account.practised.plus(practised)
-  if team.practices > 0 { account.count_week(team, timetable.has(:basic(number))) }
+  if team.practices > 0 { account.count_week(team, had_turn(timetable, number)) }
 
   Statement {
     team: team.name,
@@ -263,6 +265,14 @@ fn credits(week: Week, team: Team) -> CourtTime {
     daylight: Tenths(own.sum(credit => Int(credit.daylight))),
     floodlit: Tenths(own.sum(credit => Int(credit.floodlit))),
   }
+}
+
+fn had_turn(timetable: Timetable, number: Size) -> Bool {
+  claim result == dues.had_turn(timetable.week, timetable.bookings, number)
+
+  timetable.bookings.any(booking => {
+    booking.purpose == :basic(number) and not court_time.is_washed_out(timetable.week, booking)
+  })
 }
 
 fn Account.count_week(edit self, team: Team, had_session: Bool) {
