@@ -1,5 +1,7 @@
 // These tests run the real main on a simulated machine.
 import server/scenarios { CommandResult, run_command, write_file }
+import ./samples
+import ./week { Court }
 
 const week1: [u8] = embed "../examples/week1.json"
 const week2: [u8] = embed "../examples/week2.json"
@@ -47,6 +49,19 @@ test "a mistake in a file is named, and nothing is printed" with scenarios {
     write_file("x.json", week1.replace(right, wrong))
     expect run_command("--all x.json 2.json")
       == CommandResult { exit_code: 1, stderr: "netball: {message}\n" }
+  })
+}
+
+test "a venue that's spelled in two ways is refused, with both spellings" with scenarios {
+  (first, second) = each(("Park", "park"), ("Park", "Park "), ("High School", "HighSchool"))
+  var week = samples.owls_and_swifts()
+  week.courts[0].venue = first
+  week.courts.push(Court { ..week.courts[0], name: "Court 2", venue: second })
+  message = "the venues \"{first}\" and \"{second}\" differ only in capitals or spaces"
+  with_tool(() => {
+    write_file("x.json", json.encode(week))
+    expect run_command("x.json")
+      == CommandResult { exit_code: 1, stderr: "netball: x.json: {message}\n" }
   })
 }
 

@@ -1,7 +1,7 @@
 import json
 import ./samples { at, court, date_of, fixture, owls_and_swifts, period, request, team, week_of }
 import ./tally { Account }
-import ./week { Credit, Period, Request, Team, Values }
+import ./week { Court, Credit, Period, Request, Team, Values }
 
 // One court, on Monday from 17:00. Its first hour is in daylight.
 fn monday(until: Str, teams: [Team]) -> Week {
@@ -201,6 +201,15 @@ test "a saved tally opens with its queue and its debts" {
     + `"practised":{"daylight":0.0,"floodlit":0.0},"player_weeks":10,"streak":1}}}`
   planned = plan(owls_and_swifts(), json.decode_strict<Tally>(saved))
   expect turns([planned]) == ["Swifts"] and planned.owed("Owls") == CourtTime { daylight: 60 }
+}
+
+test "a venue with a similar name is another venue, and stays open" {
+  var week = Week { ..owls_and_swifts(), closures: [Period { date: date_of(:tue), at: ["Park"] }] }
+  week.courts.push(Court { ..week.courts[0], name: "Court 2", venue: "Park 2" })
+  planned = plan(week)
+  expect turns([planned]) == ["Owls"] and planned.timetable.bookings[0].slot.court == "Court 2"
+  expect planned.teams_without_practice() == [("Swifts", :displaced)]
+  expect planned.owed("Swifts") == CourtTime { daylight: 60 }
 }
 
 test "a week can't be counted twice" {
