@@ -9,6 +9,7 @@ pub spec fn is_consistent(week: Week) -> Bool {
     and are_distinct(week.teams.map(team => team.name))
     and are_distinct(week.coaches)
     and (every court in week.courts { is_sound_court(week, court) })
+    and spells_venues_one_way(week.courts)
     and (every team in week.teams {
       (every coach in team.coaches { week.coaches.has(coach) })
         and every request in team.requests { are_places(week, request.at) }
@@ -40,6 +41,13 @@ pub spec fn is_sound_court(week: Week, court: Court) -> Bool {
       has_separate_hours(court, date)
         and (week.sunsets.has(date) or every hours in court.open { not applies_on(hours, date) })
     }
+}
+
+pub spec fn spells_venues_one_way(courts: [Court]) -> Bool {
+  opaque
+  every a in courts {
+    every b in courts { a.venue == b.venue or a.venue_key() != b.venue_key() }
+  }
 }
 
 pub spec fn has_separate_hours(court: Court, date: Date) -> Bool {

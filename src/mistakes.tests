@@ -1,3 +1,5 @@
+import random
+import ./netball
 import ./samples { at, court, date_of, fixture, team, week_of }
 import ./week { Credit, Opening, Request, Team }
 
@@ -34,6 +36,65 @@ test "a misspelled name is refused" {
   expect check_week(Week { ..sample(), fixtures: [fixture("Ants", "Ants")] }) fails :plays_itself(
     "Ants"
   )
+}
+
+// Each row has the ways to type one letter or sign. No two rows are the same, even if they're
+// close.
+const letters: List<List<Text>> = [
+  ["e", "E"],
+  ["é", "É", "e\u{301}"],
+  ["σ", "ς", "Σ"],
+  ["ß", "SS"],
+  ["2"],
+  ["-"],
+]
+
+const spaces: List<Text> = [" ", "  ", "\t", "\u{a0}", "\u{3000}"]
+
+// A venue is a list of rows in `letters`.
+fn random_spelling(edit rng: random.Rng, venue: [Int]) -> Text {
+  var typed = ""
+  for letter in venue {
+    if rng.below(12) == 0 { typed += spaces[rng.below(spaces.size)] }
+    typed += letters[letter][rng.below(letters[letter].size)]
+  }
+
+  if rng.below(12) == 0 { typed + spaces[rng.below(spaces.size)] } else { typed }
+}
+
+test "however venues are typed, a closure shuts all of one and no other, or the week is refused" {
+  var rng = random.new(u32(each(0..2000)))
+  known = List.filled_by(3, _ => List.filled_by(1 + rng.below(2), _ => rng.below(letters.size)))
+  venues = List.filled_by(2 + rng.below(3), _ => known[rng.below(known.size)])
+  courts = List.filled_by(venues.size, i => Court {
+    ..court("Court {i}", [:mon], "17:00", "18:00"),
+    venue: random_spelling(edit rng, venues[i]),
+  })
+
+  var messages = List<Text>(), still_open = Set<Text>()
+  for i, a in courts {
+    if venues[i] != venues[0] { still_open.add(a.name) }
+    for j, b in courts {
+      if venues[i] == venues[j] and a.venue != b.venue {
+        messages.push(
+          "the venues \"{a.venue}\" and \"{b.venue}\" differ only in capitals or spaces"
+        )
+      }
+    }
+  }
+
+  week = Week {
+    ..week_of(courts, List.filled_by(courts.size, i => team("Team {i}"))),
+    closures: [Period { date: date_of(:mon), at: [courts[0].venue] }],
+  }
+
+  planned = netball.plan(week) catch mistake {
+    expect messages.has(message(mistake))
+    return
+  }
+
+  expect Set.of(planned.timetable.bookings.map(booking => booking.slot.court)) == still_open
+  expect messages.is_empty()
 }
 
 test "a court's hours may touch but not overlap" {

@@ -3,6 +3,7 @@ pub module
 
 import json { Json }
 import time { Date }
+import unicode
 import ./clock { Minutes, Span, Time, Weekday, end_of_day, start_of_day, weekday }
 
 pub type Name = Text where not it.is_blank(), "can't be blank"
@@ -32,6 +33,9 @@ pub data Week is Json {
 pub data Values is Json { daylight: Points = 1, floodlit: Points = 1 }
 
 pub data Court is Json { name: Name, venue: Name, lit: Bool, open: List<Opening> }
+
+// What's left of a venue's name once capitals and spaces are ignored.
+internal fn Court.venue_key(self) -> Text { unicode.name_key(unicode.words(@venue).join("")) }
 
 pub table Kind | is_junior: Bool {
   senior_club  | false
