@@ -48,7 +48,8 @@
 - Nobody is left on half a court or at a later choice while they could have a better one that's empty.
 - A match, a basic session or a make-up is never moved or halved for a later make-up or an extra.
 - Travel time is only allowed for within a day, and not across midnight.
-- A venue is known by its exact spelling, so "Park" and "park" are two venues.
+- In comparing two courts' venues, any script's capitals and any kind of space are ignored, and so is
+  whether an accent was typed apart from its letter. An `at` still needs the exact spelling.
 - An extra that's rained off is owed, like a basic session.
 - A coach can take several courts at one venue at once.
 - Extras go in rounds of one for each team, on days when it has no other practice. A team's share is

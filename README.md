@@ -73,6 +73,10 @@ A period has a `date`, [`from`], [`until`] and [`at`]. `at` lists venues or cour
 `mon` to `sun`. To mean any time, day or place, leave the field out. That goes for `requests` and
 `when` too.
 
+Spell a venue the same way for each of its courts. A week is refused if two venues differ only in
+capitals or spaces, as "Park" and "park" do. No other misspelling can be told from a real second
+venue, so a court at "Prak" is accepted, and a closure at "Park" doesn't shut it.
+
 ## The library
 
 To use it in another project, run `stet add DIR/src club/netball` there, where DIR is this folder.
@@ -129,7 +133,7 @@ And these:
 
 - A week is refused just when its entries contradict each other (src/consistency.stet), it doesn't
   come after the last one in the tally, or the tally is found to be damaged. That this means a number
-  beyond a trillion is only tested.
+  beyond a trillion is only tested, and so is which spellings of a venue count as the same.
 - Rearranging the timetable to make room, or to use a better court, never drops a match or a basic
   session.
 

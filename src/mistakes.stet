@@ -18,6 +18,7 @@ pub type Mistake =
   | outside_week(date: Date)
   | already_planned(date: Date)
   | damaged_account(team: Text)
+  | venue_spelled_twice(first: Text, second: Text)
 
 pub Mistake is Shown {
   fn text(self) -> Text {
@@ -33,6 +34,8 @@ pub Mistake is Shown {
       :outside_week(date) => "{date} isn't in this week"
       :already_planned(date) => "the week of {date} doesn't come after the last one planned"
       :damaged_account(team) => "the tally for \"{team}\" has a number that's beyond a trillion"
+      :venue_spelled_twice(first, second) =>
+        "the venues \"{first}\" and \"{second}\" differ only in capitals or spaces"
     }
   }
 }
@@ -45,6 +48,7 @@ pub fn check_week(week: Week) fails Mistake {
   check_unique(week.teams.map(team => team.name))
   check_unique(week.coaches)
   for court in week.courts { check_court(week, court) }
+  check_venues(week.courts)
 
   for team in week.teams {
     for coach in team.coaches {
@@ -95,6 +99,20 @@ fn check_court(week: Week, court: Court) {
     is_open = court.open.any(opening => opening.is_on(date))
     if is_open and not week.sunsets.has(date) { fail Mistake.no_sunset(date) }
     check_hours(court, date)
+  }
+}
+
+// A closure finds its courts by their venue's exact spelling, and would miss one with another.
+fn check_venues(courts: [Court]) {
+  claim succeeds == consistency.spells_venues_one_way(courts)
+
+  keys = courts.map(court => court.venue_key())
+  for i, court in courts {
+    for j, other in courts {
+      if keys[i] == keys[j] and court.venue != other.venue {
+        fail Mistake.venue_spelled_twice(court.venue, other.venue)
+      }
+    }
   }
 }
 
