@@ -212,6 +212,38 @@ test "a venue with a similar name is another venue, and stays open" {
   expect planned.owed("Swifts") == CourtTime { daylight: 60 }
 }
 
+// Owls ask for just 17:30 to 18:30, on an empty court that's open from 17:00 to 21:00.
+fn between_sessions() -> Week {
+  var week = Week { ..owls_and_swifts(), teams: [team("Owls", [request(:tue, "17:30", "18:30")])] }
+  week.courts[0].open[0].until = at("21:00")
+  week
+}
+
+fn Plan.reasons(self) -> List<Text> {
+  @teams_without_practice().map(((_, reason)) => "{reason.message}")
+}
+
+test "a team that can only come between the usual times is told so" {
+  planned = plan(between_sessions())
+  expect planned.practices("Owls") == 0 and planned.owed("Owls") == CourtTime {}
+  expect planned.reasons() == ["a court is open when it can come, but no session starts then"]
+}
+
+test "a team that's a minute short of a practice at any time is told that no court suits" {
+  week = between_sessions()
+  short = each(
+    Week { ..week, teams: [team("Owls", [request(:tue, "17:30", "18:29")])] },
+    Week { ..week, teams: [Team { ..week.teams[0], kind: :junior_club, curfew: at("18:29") }] },
+    Week { ..week, closures: [period(:tue, "18:29", "24:00")] },
+    Week {
+      ..week,
+      courts: [Court { ..week.courts[0], lit: false }],
+      sunsets: Map.of_pairs([(date_of(:tue), at("18:29"))]),
+    },
+  )
+  expect plan(short).reasons() == ["no open court suits its requests and its curfew"]
+}
+
 test "a week can't be counted twice" {
   week = week_of([], [])
   tally = plan(week).tally
