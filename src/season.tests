@@ -8,7 +8,7 @@ import ./netball { Plan, plan }
 import ./samples
 import ./small_weeks {
   Shape, Use, as_use, essential_wishes, fits, grant_in_order, match_uses, practice_uses,
-  week_with_rain,
+  uses_at_any_minute, week_of_narrow_requests, week_with_rain,
 }
 import ./tally { Tally }
 import ./week { Team, Week }
@@ -261,6 +261,39 @@ test "a team with the only match is owed just when a closure is why it has no pr
       }
     }
   })
+}
+
+fn true_reason(planned: Plan, number: Size) -> Text {
+  week = planned.timetable.week
+  if planned.statements[number].displaced != CourtTime {} {
+    "displaced by a match or a closure"
+  } else if not practice_uses(week, number).is_empty() {
+    "the courts or the people that it needs are busy"
+  } else if not uses_at_any_minute(week, number).is_empty() {
+    "a court is open when it can come, but no session starts then"
+  } else {
+    "no open court suits its requests and its curfew"
+  }
+}
+
+fn expect_true_reasons(planned: Plan) {
+  var expected = List<(Text, Text)>()
+  for number, team in planned.timetable.week.teams {
+    if team.practices > 0 and practices(uses(planned), team.name) == 0 {
+      expected.push((team.name, true_reason(planned, number)))
+    }
+  }
+
+  expect planned.teams_without_practice().map(((name, reason)) => (name, "{reason.message}"))
+    == expected
+}
+
+test "each team with no practice is listed, with the reason that the model finds" {
+  each_week_of_season(each(0..seasons), (planned, _) => expect_true_reasons(planned))
+}
+
+test "the reasons are as true when requests and closures leave only a few minutes to spare" {
+  expect_true_reasons(plan(week_of_narrow_requests(u32(each(0..2000)))))
 }
 
 // The uses that would leave every earlier booking as it is.

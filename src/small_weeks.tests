@@ -142,6 +142,20 @@ pub fn crowded_uneven_week(seed: u32) -> Week {
   uneven_week(edit rng, days[..1 + rng.below(2)], Size(rng.between(4, 9)))
 }
 
+// Each request is for about one practice, or a little more, and brief closures cut into them.
+pub fn week_of_narrow_requests(seed: u32) -> Week {
+  var rng = random.new(seed), week = crowded_uneven_week(seed)
+  for edit side in week.teams {
+    for edit asked in side.requests {
+      minutes = week.practice_minutes + [-1, 0, 1, 10, 30][rng.below(5)]
+      asked.until = Time { minutes: asked.from.minutes + minutes }
+    }
+  }
+
+  week.closures += List.filled_by(rng.below(5), _ => uneven_period(edit rng, days, 3))
+  week
+}
+
 // A roomy week has a few teams and many days, so it has several rounds of make-ups and extras.
 pub type Shape = on_the_hour | uneven | roomy
 
@@ -274,6 +288,13 @@ pub fn practice_uses(week: Week, number: Size) -> List<Use> {
   if side.practices == 0 { return [] }
   uses_of(week, [side], week.practice_minutes, (use, hours) => {
     use.starts_with_a_practice(week, hours) and use.rank(week, :basic(number)) is not none
+  })
+}
+
+// The practices that the team could have if one could start at any minute.
+pub fn uses_at_any_minute(week: Week, number: Size) -> List<Use> {
+  uses_of(week, [week.teams[number]], week.practice_minutes, (use, _) => {
+    use.rank(week, :basic(number)) is not none
   })
 }
 
