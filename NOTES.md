@@ -6,9 +6,6 @@
   has half of it rained off, both have waited a week and the second goes next, having practised less.
 - **Should a basic session move for another team's make-up?** It doesn't. So a team can stay owed all
   season while the team in its other slot has extras, and could have moved to an empty court.
-- **May a session start between the usual times?** No (see the first two of the other rules). A team
-  that asks for just 17:30 to 18:30 gets nothing on an empty court that opens at 17:00, and matches
-  of 75 and 45 minutes don't both get into two hours unless their times are entered.
 - **May a junior team's own `curfew` be later than `junior_curfew`?** Yes, it replaces it. If the
   week's is a limit for everyone, the earlier of the two should apply.
 - **What is displacement?** Taken to mean that a team has no practice, and would have had one but
@@ -33,9 +30,6 @@
 8. Entering rain never changes that week's own timetable.
 
 ## Other rules
-- Practices run end to end from the time that a court opens. A request has to contain a whole one.
-- A match starts when a practice would, or else end to end from the start of its period or the
-  court's opening. It can't span two entries in a court's hours.
 - Matches come before all practices. If they don't all fit, those listed first are placed.
 - One more team with a session counts for more than another's first choice, or a match's.
 - For basic sessions, the team that has gone longest without one chooses first, and the one that has
@@ -63,6 +57,11 @@
 - Only a make-up's dry minutes repay anything, and rain on one adds no new debt.
 - A team isn't displaced by its own match, or by the time that it needs to travel to or from it. It's
   owed if it would have had a practice in a week with its own matches, but no others and no closures.
+- A team with no practice is told that it was displaced, if it was. Otherwise, if a usual time suits
+  it, it's told that the courts or people are busy. Otherwise it's told that no session starts when it
+  can come, if a practice at some other minute would fit one request and one entry of a court's hours,
+  meet no closure, and end by its curfew and an unlit court's dusk, whatever else is booked. Failing
+  that, it's told that no open court suits it.
 - Half a court counts as half the time. All the time before dusk is daylight, as there's no sunrise.
 - A team that's left out of a week keeps its tally. One that's renamed starts afresh.
 - Weeks can be skipped, but can't overlap. A fixture, closure, shower or credit that's dated outside

@@ -12,6 +12,18 @@ school teams. For each week it:
 It returns the timetable, who missed out and why, and a tally of the daylight and floodlit minutes
 that each team is owed. NOTES.md has the finer rules.
 
+## When sessions start
+
+Practices run end to end from the `from` of each entry in a court's hours, and don't shift for a
+closure, a match or a request. So if a court opens at 17:00 and practices are an hour long, they start
+at 17:00, 18:00 and so on. A request has to contain a whole one. A team that asks for just 17:30 to
+18:30 gets none, and is told "a court is open when it can come, but no session starts then". Widen its
+request, or change the court's hours.
+
+A match starts when a practice would, or else end to end from the start of its period or the court's
+opening. So matches of 75 and 45 minutes don't both get into two hours unless their times are entered.
+No match or practice can span two entries in a court's hours.
+
 ## The command
 
     stet build
@@ -98,8 +110,9 @@ pub fn second_week(first: Str, second: Str) -> Text {
 ```
 
 A plan has `timetable.bookings`, a `statements` entry for each team, the new `tally`,
-`unplaced_fixtures()` and `teams_without_practice()`. Entries that contradict each other fail with a
-`mistakes.Mistake`.
+`unplaced_fixtures()` and `teams_without_practice()`. That gives each team's `Reason`, which is
+`displaced`, `all_taken`, `no_session_starts` or `nothing_suits`. Entries that contradict each other
+fail with a `mistakes.Mistake`.
 
 ## What's proved, and what's tested
 
@@ -144,12 +157,12 @@ only tested.
 
 Who gets court time is only tested, against a separate model that searches exhaustively and keeps its
 own tally. Over 900 four-week seasons, the two agree on which matches are placed, whose turn it is,
-who is displaced, who gets each make-up and extra, and every minute that's owed. A third of those
-seasons are on the hour. The rest have practices of 45 to 60 minutes, matches of 40 to 75, dusk in
-mid-session, short showers, credits, and lights of unequal worth. In all of them, nobody has half a
-court or a later choice while a better court is empty, and entering rain leaves that week's timetable
-as it was. Examples test who is moved, dates and weekdays, reading the files, which mistake is named,
-and printing the plan.
+who is displaced, why each team missed out, who gets each make-up and extra, and every minute that's
+owed. A third of those seasons are on the hour. The rest have practices of 45 to 60 minutes, matches
+of 40 to 75, dusk in mid-session, short showers, credits, and lights of unequal worth. In all of them,
+nobody has half a court or a later choice while a better court is empty, and entering rain leaves that
+week's timetable as it was. Examples test who is moved, dates and weekdays, reading the files, which
+mistake is named, and printing the plan.
 
 The search's effort is limited, so with tangled coaches, half courts or match lengths it can miss a
 way to fit in one more team or match. That happened in none of 200,000 small, crowded weeks, and in

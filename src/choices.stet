@@ -32,6 +32,22 @@ pub fn practice_slots(week: Week) -> List<Slot> {
   divide(openings(week), open => open.divide(week.practice_minutes))
 }
 
+// Whether the team could practise on an empty court, if a practice could start at any minute. The
+// earliest that it could would be when a court opens, a request begins or a closure ends.
+pub fn could_practise_at_some_minute(week: Week, number: Size) -> Bool {
+  team = week.teams[number]
+  openings(week).any(open => {
+    reopenings =
+      week.closures.filter(closure => closure.overlaps(open)).map(closure => closure.until)
+    starts = team.requests.map(request => request.from) + reopenings + [open.span.from]
+    slots = starts.filter_map(from => {
+      Slot { ..open, span: try Span { ..open.span, from }.divide(week.practice_minutes).first() }
+    })
+
+    not for_practice(week, slots, team, :basic(number)).is_empty()
+  })
+}
+
 // A team that will share only ever books a half, which is widened if nobody joins it. All the near
 // halves come first, so that it takes an empty court before it joins another team.
 pub fn for_practice(week: Week, slots: [Slot], team: Team, purpose: Purpose) -> Choices {

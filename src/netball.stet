@@ -147,10 +147,11 @@ pub fn Plan.unplaced_fixtures(self) -> List<Fixture> {
   unplaced
 }
 
-pub table Reason | message: Str {
-  displaced      | "displaced by a match or a closure"
-  nothing_suits  | "no open court suits its requests and its curfew"
-  all_taken      | "the courts or the people that it needs are busy"
+pub table Reason    | message: Str {
+  displaced         | "displaced by a match or a closure"
+  nothing_suits     | "no open court suits its requests and its curfew"
+  all_taken         | "the courts or the people that it needs are busy"
+  no_session_starts | "a court is open when it can come, but no session starts then"
 }
 
 // The name of each team that wants a practice and has none, and why.
@@ -162,10 +163,12 @@ pub fn Plan.teams_without_practice(self) -> List<(Text, Reason)> {
     if team.practices == 0 or @timetable.has(:basic(number)) { continue }
     reason: Reason = if @statements[number].displaced.minutes() > 0 {
       :displaced
-    } else if choices.for_practice(week, slots, team, :basic(number)).is_empty() {
-      :nothing_suits
-    } else {
+    } else if not choices.for_practice(week, slots, team, :basic(number)).is_empty() {
       :all_taken
+    } else if choices.could_practise_at_some_minute(week, number) {
+      :no_session_starts
+    } else {
+      :nothing_suits
     }
 
     missed.push((team.name, reason))

@@ -229,6 +229,19 @@ test "a team that can only come between the usual times is told so" {
   expect planned.reasons() == ["a court is open when it can come, but no session starts then"]
 }
 
+test "being displaced comes before having no session that starts in time" {
+  week = Week {
+    ..between_sessions(),
+    teams: [team("Owls", [request(:tue, "17:00", "18:30")])],
+    closures: [period(:tue, "17:00", "17:10")],
+  }
+
+  expect plan(week).teams_without_practice() == [("Owls", :displaced)]
+  teams = [team("Swifts", [request(:tue, "17:00", "18:00")])] + week.teams
+  expect plan(Week { ..week, teams }).teams_without_practice()
+    == [("Swifts", :displaced), ("Owls", :no_session_starts)]
+}
+
 test "a team that's a minute short of a practice at any time is told that no court suits" {
   week = between_sessions()
   short = each(
