@@ -4,20 +4,6 @@
 - **Should a rained-off team win a tie?** It doesn't: its "place in the queue" is taken to be how long
   it has waited, and ties are broken as for anyone. So if two new teams want one slot, and the first
   has half of it rained off, both have waited a week and the second goes next, having practised less.
-- **Should a basic session move for another team's make-up?** It doesn't. So a team can stay owed all
-  season while the team in its other slot has extras, and could have moved to an empty court.
-- **May a junior team's own `curfew` be later than `junior_curfew`?** Yes, it replaces it. If the
-  week's is a limit for everyone, the earlier of the two should apply.
-- **What is displacement?** Taken to mean that a team has no practice, and would have had one but
-  for closures and other teams' matches. Being moved to a later choice isn't counted.
-- **Who is owed when a team's own match takes the slot that it would have practised in?** The next
-  team in line is, though with no match at all it would have had no practice either.
-- **Who is owed for a match that's rained off?** Each side is owed half of the court time. Whether
-  it's replayed is up to the league, and a replay is entered as a new fixture.
-- **Which hours are prime?** All those for which the secretary enters a court as open.
-- **When is dusk?** At sunset, unless the week gives `twilight_minutes`.
-- **Which slots "could" a team use?** Those that it asked for, that end by its curfew, and for which
-  it and its coaches are free. A coach isn't counted as busy for someone's second practice.
 
 ## Rules that must always hold
 1. No junior is on court after their curfew.
@@ -30,6 +16,11 @@
 8. Entering rain never changes that week's own timetable.
 
 ## Other rules
+- The prime hours are all those for which the secretary enters a court as open.
+- Dusk is at sunset, unless the week gives `twilight_minutes`.
+- A junior team's own `curfew` replaces the week's `junior_curfew`, even when it's later.
+- A team "could use" a slot that it asked for, that ends by its curfew, and for which it and its
+  coaches are free. A coach isn't counted as busy for someone's second practice.
 - Matches come before all practices. If they don't all fit, those listed first are placed.
 - One more team with a session counts for more than another's first choice, or a match's.
 - For basic sessions, the team that has gone longest without one chooses first, and the one that has
@@ -37,6 +28,7 @@
 - A week in which at least half of a team's basic session is rained off, by the clock, counts as a
   week without one. The lost minutes are still owed, and the team isn't listed as having no practice.
 - A match, a make-up or an extra, wet or dry, has no bearing on how long a team has waited.
+- A debt gives no priority for a basic session, and no basic session moves for another team's make-up.
 - Among the slots of one request, the earliest in the week comes first.
 - A willing team takes an empty court at a later choice before half of one at its first.
 - Nobody is left on half a court or at a later choice while they could have a better one that's empty.
@@ -45,6 +37,8 @@
 - In comparing two courts' venues, any script's capitals and any kind of space are ignored, and so is
   whether an accent was typed apart from its letter. An `at` still needs the exact spelling.
 - An extra that's rained off is owed, like a basic session.
+- Each side of a match that's rained off is owed half of the court time. Whether it's replayed is up
+  to the league, and a replay is entered as a new fixture.
 - A coach can take several courts at one venue at once.
 - Extras go in rounds of one for each team, on days when it has no other practice. A team's share is
   the worth of all its dry practice this season, per player and per week. Matches don't count.
@@ -55,8 +49,12 @@
   So a team that asks for just one slot stays owed until it asks for more.
 - A make-up is in the light that's owed where possible. Otherwise it repays by the week's `values`.
 - Only a make-up's dry minutes repay anything, and rain on one adds no new debt.
-- A team isn't displaced by its own match, or by the time that it needs to travel to or from it. It's
-  owed if it would have had a practice in a week with its own matches, but no others and no closures.
+- A team is displaced if it has no practice, and would have had one if no court were closed or taken
+  by a match that it isn't in. The teams in those matches still count as busy while they play or
+  travel. Being moved to a later choice isn't displacement.
+- A team isn't displaced by its own match, or by the time that it needs to travel to or from it. When
+  its own match takes the slot that it would have practised in, the next team in line is owed, though
+  with no match at all that team would have had no practice either.
 - A team with no practice is told that it was displaced, if it was. Otherwise, if a usual time suits
   it, it's told that the courts or people are busy. Otherwise it's told that no session starts when it
   can come, if a practice at some other minute would fit one request and one entry of a court's hours,
