@@ -79,7 +79,6 @@ pub proof fn half_by_light_is_half_by_clock(week: Week, booking: Booking) {
   slot = booking.slot
   minutes = range_list(slot.span.from.minutes, slot.span.until.minutes)
   count_by_light(week, slot, minutes, minute => is_raining(week, slot, minute))
-  count_by_light(week, slot, minutes, _ => true)
 }
 
 proof fn count_by_light(week: Week, slot: Slot, minutes: [Int], counts: fn(Int) -> Bool) {
