@@ -1,9 +1,7 @@
 # Notes
 
 ## Open questions
-- **Should a rained-off team win a tie?** It doesn't: its "place in the queue" is taken to be how long
-  it has waited, and ties are broken as for anyone. So if two new teams want one slot, and the first
-  has half of it rained off, both have waited a week and the second goes next, having practised less.
+None.
 
 ## Rules that must always hold
 1. No junior is on court after their curfew.
@@ -14,6 +12,10 @@
 6. Time lost to rain or displacement stays in the tally until it has been given back.
 7. A team never loses its place in the queue for a session that was at least half rained off.
 8. Entering rain never changes that week's own timetable.
+9. Keeping slots never costs a match its place or a team its basic session that week.
+10. Once a team has a regular slot, that changes only by hand, or in a week that lists it as moved
+    "from now on".
+11. Every moved team is listed, and no other.
 
 ## Other rules
 - The prime hours are all those for which the secretary enters a court as open.
@@ -27,11 +29,14 @@
   had one for longest chooses last. Ties go to the least practice per player, and then by the list.
 - A week in which at least half of a team's basic session is rained off, by the clock, counts as a
   week without one. The lost minutes are still owed, and the team isn't listed as having no practice.
+- Being rained off doesn't win a tie. If two new teams want one slot, and the first has half of it
+  rained off, both have waited a week and the second goes next, having practised less.
 - A match, a make-up or an extra, wet or dry, has no bearing on how long a team has waited.
 - A debt gives no priority for a basic session, and no basic session moves for another team's make-up.
 - Among the slots of one request, the earliest in the week comes first.
 - A willing team takes an empty court at a later choice before half of one at its first.
 - Nobody is left on half a court or at a later choice while they could have a better one that's empty.
+  For a team that keeps its regular slot, only the courts then and there count.
 - A match, a basic session or a make-up is never moved or halved for a later make-up or an extra.
 - Travel time is only allowed for within a day, and not across midnight.
 - In comparing two courts' venues, any script's capitals and any kind of space are ignored, and so is
@@ -64,3 +69,23 @@
 - A team that's left out of a week keeps its tally. One that's renamed starts afresh.
 - Weeks can be skipped, but can't overlap. A fixture, closure, shower or credit that's dated outside
   its week is refused.
+
+### In a week that keeps slots
+- Which matches are placed, who has a basic session and what's owed for displacement are what they'd
+  be without `keep_slots`, from the same tally.
+- Teams with `regular` this week go first, and then the rest, each group in the order of choosing.
+  Each keeps its slot if all the matches and basic sessions still fit around it and those already
+  kept, on half courts if need be. The other teams then choose from what's left.
+- A match can move for a slot, but not to a later entry of its `when`. Its entry is the first that
+  covers it, and a match with no `when` can move to any day.
+- A slot suits a team if a usual session starts then and there, lies within one of its requests, and
+  ends by its curfew and an unlit court's dusk. Closures, bookings and `practices` don't matter, so a
+  team that wants no practice this week can still be given a `regular`.
+- A slot's venue needs the exact spelling, and can't be a court's name. If a venue is renamed, its
+  slots no longer suit.
+- A moved team's new slot becomes its regular one if the old one doesn't suit it, or on its third
+  basic session in a row away. A session that's rained off counts like any other. A week in which it
+  has none, or that doesn't keep slots, neither adds to the count nor restarts it.
+- A team that has no basic session isn't moved, and still has its slot, even one that doesn't suit it.
+- If keeping slots happens to free a court for a team that the search had missed, that team still has
+  no session, and no make-up or extra can have the court.
