@@ -39,13 +39,17 @@ pub fn Booking.is_allowed(self, week: Week) -> Bool {
 }
 
 fn is_available(week: Week, slot: Slot) -> Bool {
+  is_open_and_light(week, slot) and not week.closures.any(closure => closure.overlaps(slot))
+}
+
+internal fn is_open_and_light(week: Week, slot: Slot) -> Bool {
   week.courts.any(court => {
     court.name == slot.court
       and court.venue == slot.venue
       and is_open(court, slot)
       and (court.lit
         or (week.dusk(slot.span.date) is some(dusk) and slot.span.until.minutes <= dusk))
-  }) and not week.closures.any(closure => closure.overlaps(slot))
+  })
 }
 
 fn is_open(court: Court, slot: Slot) -> Bool {

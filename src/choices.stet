@@ -1,7 +1,7 @@
 // Lists the ways in which a fixture or a practice could be booked, best first.
-import ./booking { Booking, Portion, Purpose }
+import ./booking { Booking, Portion, Purpose, is_open_and_light }
 import ./clock { Span }
-import ./week { Fixture, Period, Request, Slot, Team, Week }
+import ./week { Fixture, Period, RegularSlot, Request, Slot, Team, Week }
 
 pub type Choices = List<Frozen<Booking>>
 
@@ -30,6 +30,16 @@ fn divide(open: [Slot], sessions: fn(Span) -> List<Span>) -> List<Slot> {
 
 pub fn practice_slots(week: Week) -> List<Slot> {
   divide(openings(week), open => open.divide(week.practice_minutes))
+}
+
+// Whether the team could practise then and there, if nothing were closed or booked.
+pub fn suits(week: Week, team: Team, regular: RegularSlot) -> Bool {
+  practice_slots(week).any(slot => {
+    slot.as_regular() == regular
+      and team.can_come_to(slot)
+      and slot.span.until.minutes <= week.curfew(team).minutes
+      and is_open_and_light(week, slot)
+  })
 }
 
 // Whether the team could practise on an empty court, if a practice could start at any minute. The

@@ -1,8 +1,9 @@
 // What it means for a week's entries to agree with each other. The promises find teams, coaches and
 // courts by name, so they'd say nothing about one that's misspelled or listed twice.
 import time { Date }
+import ./choices
 import ./clock { weekday }
-import ./week { Court, Name, Opening, Period, Week }
+import ./week { Court, Name, Opening, Period, Team, Week }
 
 pub spec fn is_consistent(week: Week) -> Bool {
   are_distinct(week.courts.map(court => court.name))
@@ -12,6 +13,7 @@ pub spec fn is_consistent(week: Week) -> Bool {
     and spells_venues_one_way(week.courts)
     and (every team in week.teams {
       (every coach in team.coaches { week.coaches.has(coach) })
+        and has_sound_regular(week, team)
         and every request in team.requests { are_places(week, request.at) }
     })
     and (every fixture in week.fixtures {
@@ -62,6 +64,15 @@ pub spec fn has_separate_hours(court: Court, date: Date) -> Bool {
 
 spec fn applies_on(hours: Opening, date: Date) -> Bool {
   hours.days.is_empty() or hours.days.has(weekday(date))
+}
+
+pub spec fn has_sound_regular(week: Week, team: Team) -> Bool {
+  opaque
+  if team.regular is some(slot) {
+    week.keep_slots and choices.suits(week, team, slot)
+  } else {
+    true
+  }
 }
 
 pub spec fn is_team(week: Week, name: Str) -> Bool {

@@ -65,6 +65,21 @@ test "a venue that's spelled in two ways is refused, with both spellings" with s
   })
 }
 
+test "a regular slot that can't be set is refused, with the team's name" with scenarios {
+  (keep_slots, from, venue, message) = each(
+    (true, "17:30", "Park", `no session that suits "Swifts" starts on Tuesday 17:30 at Park`),
+    (true, "17:00", "Prak", `no session that suits "Swifts" starts on Tuesday 17:00 at Prak`),
+    (false, "17:00", "Park", `"Swifts" has a regular slot, but the week doesn't keep slots`),
+  )
+  source = json.encode(Week { ..samples.keeping_week(), keep_slots })
+  entry = "\"regular\": \{\"day\": \"tue\", \"from\": \"{from}\", \"venue\": \"{venue}\"}"
+  with_tool(() => {
+    write_file("x.json", source.replace(`"Swifts"`, "\"Swifts\", {entry}"))
+    expect run_command("x.json")
+      == CommandResult { exit_code: 1, stderr: "netball: x.json: {message}\n" }
+  })
+}
+
 test "weeks out of order, a missing file and no files are refused" with scenarios {
   with_tool(() => {
     expect run_command("2.json 1.json") == CommandResult {

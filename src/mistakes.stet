@@ -3,8 +3,9 @@
 pub module
 
 import time { Date }
+import ./choices
 import ./consistency
-import ./week { Court, Name, Period, Week }
+import ./week { Court, Name, Period, RegularSlot, Team, Week }
 
 pub type Mistake =
   | repeated_name(name: Text)
@@ -19,6 +20,8 @@ pub type Mistake =
   | already_planned(date: Date)
   | damaged_account(team: Text)
   | venue_spelled_twice(first: Text, second: Text)
+  | slots_not_kept(team: Text)
+  | unsuitable_slot(team: Text, slot: RegularSlot)
 
 pub Mistake is Shown {
   fn text(self) -> Text {
@@ -36,6 +39,8 @@ pub Mistake is Shown {
       :damaged_account(team) => "the tally for \"{team}\" has a number that's beyond a trillion"
       :venue_spelled_twice(first, second) =>
         "the venues \"{first}\" and \"{second}\" differ only in capitals or spaces"
+      :slots_not_kept(team) => "\"{team}\" has a regular slot, but the week doesn't keep slots"
+      :unsuitable_slot(team, slot) => "no session that suits \"{team}\" starts on {slot}"
     }
   }
 }
@@ -56,6 +61,7 @@ pub fn check_week(week: Week) fails Mistake {
     }
 
     for request in team.requests { check_places(week, request.at) }
+    check_regular(week, team)
   }
 
   for fixture in week.fixtures {
@@ -127,6 +133,14 @@ fn check_hours(court: Court, date: Date) {
       }
     }
   }
+}
+
+fn check_regular(week: Week, team: Team) {
+  claim succeeds == consistency.has_sound_regular(week, team)
+
+  slot = team.regular else return
+  if not week.keep_slots { fail Mistake.slots_not_kept(team.name) }
+  if not choices.suits(week, team, slot) { fail Mistake.unsuitable_slot(team.name, slot) }
 }
 
 fn check_team(week: Week, name: Str) {

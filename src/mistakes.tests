@@ -1,6 +1,9 @@
 import random
 import ./netball
-import ./samples { at, court, date_of, fixture, team, week_of }
+import ./samples {
+  at, court, date_of, fixture, keeping_week, period, regular, request, team, week_of,
+}
+import ./small_weeks { crowded_uneven_week, suitable_slots, uses_at_any_minute }
 import ./week { Credit, Opening, Request, Team }
 
 fn sample() -> Week {
@@ -123,6 +126,49 @@ test "an entry left over from another week is refused" {
     ..sample(),
     fixtures: [fixture("Ants", "Bees", [Period { date }])],
   }) fails :outside_week(date)
+}
+
+fn with_regular(week: Week, slot: RegularSlot) -> Week {
+  Week { ..week, teams: [Team { ..week.teams[0], regular: slot }] + week.teams[1..] }
+}
+
+test "a regular slot has to be the start of a session, at a venue" {
+  check_week(with_regular(keeping_week(), regular(:tue, each("17:00", "19:00"))))
+  slot = each(
+    regular(:tue, each("16:00", "17:30", "20:00")),
+    regular(:wed, "17:00"),
+    regular(:tue, "17:00", each("Prak", "park", "Court 1", "")),
+  )
+  expect check_week(with_regular(keeping_week(), slot)) fails :unsuitable_slot("Owls", slot)
+}
+
+test "a regular slot can be closed, or be for a team that wants no practice this week" {
+  var week = Week { ..keeping_week(), closures: [period(:tue, "00:00", "24:00")] }
+  week.teams[0].practices = each(0, 1)
+  check_week(with_regular(week, regular(:tue, "17:00")))
+}
+
+test "one court has to be both asked for and light enough for a regular slot" {
+  var week = with_regular(keeping_week(), regular(:tue, "19:00"))
+  week.courts.push(Court { ..week.courts[0], name: "Court 2", lit: false })
+  week.teams[0].requests = [Request { ..request(:tue, "19:00", "20:00"), at: ["Court 2"] }]
+  check_week(week)
+  week.sunsets[date_of(:tue)] = at("19:59")
+  expect check_week(week) fails :unsuitable_slot("Owls", _)
+}
+
+test "a regular slot is refused just when the model says that it doesn't suit" {
+  week = Week { ..crowded_uneven_week(u32(each(0..300))), keep_slots: true }
+  suitable = suitable_slots(week, 0)
+  anyone = Week { ..week, teams: [team("Anyone")], closures: [], twilight_minutes: 600 }
+  for use in uses_at_any_minute(anyone, 0).filter(use => use.from % 5 == 0) {
+    slot = use.start()
+    if suitable.has(slot) {
+      check_week(with_regular(week, slot))
+    } else {
+      expect check_week(with_regular(week, slot)) fails :unsuitable_slot("Team 0", slot)
+    }
+  }
 }
 
 fn message(mistake: Mistake) -> Text { "{mistake}" }

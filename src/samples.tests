@@ -1,7 +1,7 @@
 // Short ways to write the values that tests need.
 import time { Date }
 import ./clock { Span, Time, Weekday }
-import ./week { Court, Fixture, Opening, Period, Request, Slot, Team, Week }
+import ./week { Court, Fixture, Opening, Period, RegularSlot, Request, Slot, Team, Week }
 
 pub fn at(text: Str) -> Time { Time.read(text) else panic("a test's time is well formed") }
 
@@ -35,6 +35,10 @@ pub fn period(day: Weekday, from: Str, until: Str) -> Period {
   Period { date: date_of(day), from: at(from), until: at(until) }
 }
 
+pub fn regular(day: Weekday, from: Str, venue: Str = "Park") -> RegularSlot {
+  RegularSlot { day, from: at(from), venue }
+}
+
 pub fn fixture(home: Str, away: Str, when: [Period] = []) -> Fixture {
   Fixture { home, away, when }
 }
@@ -58,4 +62,11 @@ pub fn owls_and_swifts() -> Week {
     ..week_of([only_court], [team("Owls"), team("Swifts")]),
     sunsets: Map.of_pairs([(date_of(:tue), at("20:00"))]),
   }
+}
+
+// The court is open until 20:00, so there's a slot to spare, and the week keeps slots.
+pub fn keeping_week() -> Week {
+  var week = Week { ..owls_and_swifts(), keep_slots: true }
+  week.courts[0].open[0].until = at("20:00")
+  week
 }

@@ -6,7 +6,8 @@ import ./booking { Booking, Purpose }
 import ./clock { Span, Time, Weekday }
 import ./samples { at, court, date_of, fixture, team, week_of }
 import ./week {
-  Court, Credit, Fixture, Kind, Name, Opening, Period, Request, Slot, Team, Values, Week,
+  Court, Credit, Fixture, Kind, Name, Opening, Period, RegularSlot, Request, Slot, Team, Values,
+  Week,
 }
 
 const court_names: List<Text> = ["Park 1", "Park 2", "Hill 1"]
@@ -289,6 +290,17 @@ pub fn practice_uses(week: Week, number: Size) -> List<Use> {
   uses_of(week, [side], week.practice_minutes, (use, hours) => {
     use.starts_with_a_practice(week, hours) and use.rank(week, :basic(number)) is not none
   })
+}
+
+pub fn Use.start(self) -> RegularSlot {
+  RegularSlot { day: @day, from: Time { minutes: @from }, venue: @court.venue }
+}
+
+// The slots in which the team could practise, if it wanted to and nothing were closed.
+pub fn suitable_slots(week: Week, number: Size) -> List<RegularSlot> {
+  var clear = Week { ..week, closures: [] }
+  clear.teams[number].practices = 1
+  practice_uses(clear, number).map(use => use.start())
 }
 
 // The practices that the team could have if one could start at any minute.

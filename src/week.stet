@@ -27,6 +27,7 @@ pub data Week is Json {
   twilight_minutes: Minutes = 0,     // from sunset to dusk
   travel_minutes: Minutes = 0,       // between any two venues
   half_court_players: Players = 12,  // the largest squad that fits on half a court
+  keep_slots: Bool = false,          // teams stay in their regular slots where they can
 }
 
 // What an hour in each light is worth. Only the ratio matters.
@@ -52,6 +53,14 @@ pub data Team is Json {
   shares: Bool = false,          // it's willing to practise on half a court
   practices: u8 = 2,             // the most that it wants in a week
   requests: List<Request> = [],  // best first, or none if any time will do
+  regular: RegularSlot? = none,  // in place of the one that the tally remembers
+}
+
+// When and where a team's basic session starts, week after week. Any court at the venue will do.
+pub data RegularSlot is Json { day: Weekday, from: Time, venue: Text }
+
+pub RegularSlot is Shown {
+  fn text(self) -> Text { "{@day.title} {@from} at {@venue}" }
 }
 
 pub data Fixture is Json {
@@ -90,6 +99,10 @@ pub fn Slot.is_at(self, places: [Name]) -> Bool {
   places.is_empty() or places.any(place => place == @court or place == @venue)
 }
 
+pub fn Slot.as_regular(self) -> RegularSlot {
+  RegularSlot { day: weekday(@span.date), from: @span.from, venue: @venue }
+}
+
 fn falls_on(days: [Weekday], date: Date) -> Bool { days.is_empty() or days.has(weekday(date)) }
 
 pub fn Opening.is_on(self, date: Date) -> Bool { falls_on(@days, date) }
@@ -123,6 +136,8 @@ pub fn Week.may_share(self, team: Team) -> Bool {
   team.shares and team.players <= @half_court_players
 }
 
-pub fn Team.asks_for(self, slot: Slot) -> Bool {
-  @practices > 0 and (@requests.is_empty() or @requests.any(request => request.covers(slot)))
+pub fn Team.asks_for(self, slot: Slot) -> Bool { @practices > 0 and @can_come_to(slot) }
+
+internal fn Team.can_come_to(self, slot: Slot) -> Bool {
+  @requests.is_empty() or @requests.any(request => request.covers(slot))
 }
