@@ -7,6 +7,7 @@ import ./consistency { is_consistent }
 import ./court_time { CourtTime }
 import ./dues
 import ./mistakes { Mistake }
+import ./regulars { Move }
 import ./schedule { may_be_displaced_from }
 import ./sharing
 import ./tally {
@@ -146,6 +147,9 @@ pub fn Plan.unplaced_fixtures(self) -> List<Fixture> {
 
   unplaced
 }
+
+// The teams whose basic session isn't in their regular slot, in the order of the week's teams.
+pub fn Plan.moves(self) -> List<Move> { @statements.filter_map(statement => statement.moved) }
 
 pub table Reason    | message: Str {
   displaced         | "displaced by a match or a closure"

@@ -6,6 +6,7 @@ import ./booking { Booking }
 import ./clock
 import ./court_time { CourtTime }
 import ./netball { Plan }
+import ./regulars { Move }
 import ./tally { Statement }
 import ./week { Week }
 
@@ -28,6 +29,7 @@ pub fn text(plan: Plan) -> Text {
     .map(fixture => ["{fixture.home} v {fixture.away}"]))
   out += section("Teams with no practice", plan.teams_without_practice()
     .map(((name, reason)) => [name, "{reason.message}"]))
+  out += section("Teams moved from their regular slot", plan.moves().map(move => move_row(move)))
   out + section("Tally, in minutes of a whole court (daylight/floodlit)", tally_rows(plan))
 }
 
@@ -67,6 +69,11 @@ fn booking_row(week: Week, booking: Booking) -> List<Text> {
   }
 
   row
+}
+
+fn move_row(move: Move) -> List<Text> {
+  how_long = if move.is_permanent { "from now on" } else { "this week" }
+  [move.team, "from {move.from}", "to {move.to}", how_long]
 }
 
 const tally_headings: List<Text> = [

@@ -1,4 +1,4 @@
-import ./samples { court, date_of, fixture, period, request, team, week_of }
+import ./samples { court, date_of, fixture, keeping_week, period, request, team, week_of }
 import ./tally { Account, Tally }
 import ./week { Credit, Team }
 
@@ -99,4 +99,25 @@ test "a report has make-ups, extras and every unplaced match, and no absent team
       Yaks  -          5/0       -       -     -          -         5/0
 
     """
+}
+
+test "a report lists the teams that were moved just before the tally, in the week's order" {
+  first = netball.plan(keeping_week())
+  expect not text(first).contains("moved")
+
+  var week = Week { ..keeping_week(), closures: [period(:tue, "17:00", "19:00")] }
+  week.courts.push(court("Hall 1", [:thu], "17:00", "18:00"))
+  week.sunsets[date_of(:thu)] = week.sunsets[date_of(:tue)]
+  week.teams[1].requests = [request(:thu, "17:00", "18:00")]
+  week.teams.push(team("Kites", [request(:mon, "17:00", "18:00")]))
+  expect text(netball.plan(week, Tally { ..first.tally, last_day: none })).contains("""
+    Teams with no practice
+      Kites  no open court suits its requests and its curfew
+
+    Teams moved from their regular slot
+      Owls    from Tuesday 17:00 at Park  to Tuesday 19:00 at Park   this week
+      Swifts  from Tuesday 18:00 at Park  to Thursday 17:00 at Hall  from now on
+
+    Tally,
+    """)
 }

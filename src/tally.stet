@@ -5,8 +5,9 @@ import json { Json }
 import time { Date }
 import ./court_time { CourtTime, Tenths, exact_worth, is_fair_repayment }
 import ./dues { Light, tenths }
+import ./regulars { Move, Regular }
 import ./timetable { Timetable }
-import ./week { Team, Values, Week }
+import ./week { RegularSlot, Team, Values, Week }
 import ./booking { Booking }
 
 // A season starts with `Tally {}`.
@@ -22,6 +23,7 @@ pub data Account is Json {
   // Weeks in a row with a basic session, or if it's negative, without one. A session that was at
   // least half rained off counts as none.
   streak: Int = 0,
+  regular: Regular? = none,
 }
 
 // One team's week.
@@ -35,9 +37,12 @@ pub data Statement is Json {
   displaced: CourtTime,
   credited: CourtTime,
   owed: CourtTime,
+  moved: Move? = none,
 }
 
 pub fn Tally.account(self, team: Str) -> Account { @accounts.get(team) else Account {} }
+
+pub fn Tally.regular_slot(self, team: Str) -> RegularSlot? { @account(team).regular?.slot }
 
 // No season comes near this, and twice as much still fits in an Int at the highest `values`.
 const largest_count = 1_000_000_000_000
@@ -85,6 +90,7 @@ internal fn Tally.settle(
   account.owed = owed
   account.practised = account.practised.plus(practised)
   if team.practices > 0 { account.count_week(team, had_turn(timetable, number)) }
+  moved = regulars.record_week(edit account.regular, timetable, number)
 
   Statement {
     team: team.name,
@@ -96,6 +102,7 @@ internal fn Tally.settle(
     displaced,
     credited,
     owed,
+    moved,
   }
 }
 
