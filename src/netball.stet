@@ -6,9 +6,11 @@ import ./choices
 import ./consistency { is_consistent }
 import ./court_time { CourtTime }
 import ./dues
+import ./keeping
 import ./mistakes { Mistake }
 import ./regulars { Move }
 import ./schedule { may_be_displaced_from }
+import ./search
 import ./sharing
 import ./tally {
   Statement, Tally, counts_turn, explains, forgets_no_debt, is_true_to, keeps_place,
@@ -98,10 +100,13 @@ pub fn plan(week: Week, tally: Tally = Tally {}) -> Plan fails Mistake {
     if not account.is_plausible() { fail Mistake.damaged_account(team) }
   }
 
-  var timetable = schedule.book_essentials(week, tally)
+  // Slots decide only where and when, so who is displaced goes by the usual timetable.
+  wanted = schedule.essential_choices(week, tally)
+  usual = search.book_in_order(Timetable.new(week), wanted)
+  displaced = schedule.displaced(usual, tally)
+  var timetable = if week.keep_slots { keeping.keep_slots(usual, wanted, tally) } else { usual }
   sharing.book_make_ups(edit timetable, tally)
   sharing.book_extras(edit timetable, tally)
-  displaced = schedule.displaced(timetable, tally)
   var next = Tally { ..tally, last_day: week.dates().last() }
   var statements = List<Statement>()
   for number in 0..week.teams.size {

@@ -4,7 +4,7 @@ pub module
 import json { Json }
 import ./choices
 import ./timetable { Timetable }
-import ./week { RegularSlot, Team }
+import ./week { RegularSlot }
 
 // One more basic session away than this makes the move permanent.
 const most_sessions_away = 2
@@ -21,21 +21,15 @@ pub data Move is Json {
   is_permanent: Bool,  // `to` is its regular slot from now on
 }
 
-// A slot that's entered by hand replaces the one that's remembered, and restarts the count.
-internal fn at_start_of_week(team: Team, remembered: Regular?) -> Regular? {
-  if team.regular is some(slot) { Regular { slot } } else { remembered }
-}
-
 // Brings what's remembered of the team up to date, and returns its move if it was moved.
 internal fn record_week(edit remembered: Regular?, timetable: Timetable, number: Size) -> Move? {
   week = timetable.week
   if not week.keep_slots { return none }
   team = week.teams[number]
-  before = at_start_of_week(team, remembered)
-  remembered = before
+  if team.regular is some(slot) { remembered = Regular { slot } }
   session = try timetable.bookings.first_where(booking => booking.purpose == :basic(number))
   to = session.slot.as_regular()
-  remembered = Regular { slot: to }
+  before = replace(edit remembered, Regular { slot: to })
   Regular { slot: from, sessions_away } = try before
   if from == to { return none }
 

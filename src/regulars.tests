@@ -1,7 +1,7 @@
 import ./netball { Plan, plan }
 import ./samples { at, keeping_week, period, regular, request, team }
 import ./tally { Tally }
-import ./week { Week }
+import ./week { Team, Week }
 
 // Owls are the only team, so they have 17:00 unless it's closed.
 fn open() -> Week { Week { ..keeping_week(), teams: [team("Owls")] } }

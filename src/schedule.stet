@@ -2,19 +2,17 @@
 import ./booking { Booking, Purpose }
 import ./choices { Choices }
 import ./court_time { CourtTime }
-import ./search
+import ./search { Wanted }
 import ./tally { Tally }
 import ./timetable { Timetable }
 import ./week { Team, Week }
 
-// Places the matches, and then a basic session for each team.
-pub fn book_essentials(week: Week, tally: Tally) -> Timetable {
-  book_essentials_where(week, tally, _ => true)
+// The choices for each match, and then for each team's basic session, in the order of choosing.
+pub fn essential_choices(week: Week, tally: Tally) -> Wanted {
+  essential_choices_where(week, tally, _ => true)
 }
 
-fn book_essentials_where(week: Week, tally: Tally, is_possible: fn(Booking) -> Bool) -> Timetable {
-  claim identical(result.week, week)
-
+fn essential_choices_where(week: Week, tally: Tally, is_possible: fn(Booking) -> Bool) -> Wanted {
   var wanted = Map<Purpose, Choices>()
   for number in 0..week.fixtures.size {
     wanted[:fixture(number)] = choices.for_fixture(week, number).filter(game => is_possible(game))
@@ -26,7 +24,7 @@ fn book_essentials_where(week: Week, tally: Tally, is_possible: fn(Booking) -> B
     wanted[:basic(number)] = practices.filter(practice => is_possible(practice))
   }
 
-  search.book_in_order(Timetable.new(week), wanted)
+  wanted
 }
 
 // The team that has gone longest without a session is first, and the one that has had a session
@@ -75,10 +73,12 @@ fn replan_with_only(timetable: Timetable, tally: Tally, kept: [Purpose]) -> Time
 
   week = Week { ..timetable.week, closures: [] }
   others = timetable.bookings.filter(game => not game.is_practice() and not kept.has(game.purpose))
-  book_essentials_where(week, tally, choice => {
+  wanted = essential_choices_where(week, tally, choice => {
     if not choice.is_practice() { return kept.has(choice.purpose) }
     not others.any(game => game.teams.has(choice.teams[0]) and game.needs_same_people(week, choice))
   })
+
+  search.book_in_order(Timetable.new(week), wanted)
 }
 
 // Only a team that wanted a practice and has none loses anything: one session, or half of one if

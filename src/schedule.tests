@@ -5,7 +5,9 @@ import ./small_weeks {
 }
 import ./week { Request, Team }
 
-fn essentials(week: Week) -> Timetable { book_essentials(week, Tally {}) }
+fn essentials(week: Week) -> Timetable {
+  search.book_in_order(Timetable.new(week), essential_choices(week, Tally {}))
+}
 
 // One line for each booking, in order of the teams' names.
 fn lines(timetable: Timetable) -> List<Text> {

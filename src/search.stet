@@ -47,8 +47,19 @@ pub fn book_in_order(
   booked
 }
 
+// Moves a booking to one of its choices in `wanted`, unless it's in one already.
+pub fn book_again(timetable: Timetable, wanted: Wanted, purpose: Purpose) -> Timetable? {
+  if timetable.bookings.any(held => held.purpose == purpose and wanted[purpose].has(held)) {
+    return timetable
+  }
+
+  var without = copy timetable
+  without.cancel(purpose)  // allow(slow-guard): it costs no more than the copy above
+  fit_in(without, wanted, purpose, usual_moves_per_booking)
+}
+
 // Moves each booking to the best empty court that it can have, until none can do better.
-fn move_up(edit timetable: Timetable, wanted: Wanted) {
+pub fn move_up(edit timetable: Timetable, wanted: Wanted) {
   claim keeps_everyone(old timetable, timetable)
 
   loop {

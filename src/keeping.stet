@@ -1,0 +1,91 @@
+// Rearranges a week's matches and basic sessions, so that teams keep their regular slots.
+import ./booking { Purpose }
+import ./search { Wanted }
+import ./tally { Tally }
+import ./timetable { Timetable }
+import ./week { Fixture, RegularSlot, Slot, Week }
+
+// `usual` is how the week would go if it didn't keep slots, and was booked from `all_wanted`.
+pub fn keep_slots(usual: Timetable, all_wanted: Wanted, tally: Tally) -> Timetable {
+  var wanted: Wanted = choices_of_those_booked(usual, all_wanted), kept = List<Purpose>()
+  var fitted = with_lone_halves(usual, wanted)
+  for (purpose, slot) in in_order_of_keeping(usual.week, wanted, tally) {
+    wanted[purpose] = all_wanted[purpose].filter(choice => choice.slot.as_regular() == slot)
+    if search.book_again(fitted, wanted, purpose) is some(rearranged) {
+      fitted = rearranged
+      kept.push(purpose)
+    } else {
+      wanted[purpose] = all_wanted[purpose]
+    }
+  }
+
+  if kept.is_empty() { return usual }
+
+  // So far the other teams are wherever they were pushed, so they choose again from what's left.
+  afresh = search.book_in_order(Timetable.new(usual.week), others_last(wanted, kept))
+  if usual.bookings.all(booking => afresh.has(booking.purpose)) { return afresh }
+
+  // The search's effort is limited, so it may not find room for everyone a second time.
+  search.move_up(edit fitted, wanted)
+  fitted.widen_lone_halves()
+  fitted
+}
+
+// A match can't go to a later entry of its `when` than it has.
+fn choices_of_those_booked(usual: Timetable, all_wanted: Wanted) -> Wanted {
+  var wanted: Wanted = Map()
+  for purpose, choices in all_wanted {
+    held = usual.bookings.first_where(booking => booking.purpose == purpose) else continue
+    wanted[purpose] = if purpose is :fixture(number) {
+      fixture = usual.week.fixtures[number]
+      choices.filter(choice => entry(fixture, choice.slot) <= entry(fixture, held.slot))
+    } else {
+      choices
+    }
+  }
+
+  wanted
+}
+
+// The first entry of its `when` that covers the slot. With no `when`, every slot is as good.
+fn entry(fixture: Fixture, slot: Slot) -> Int {
+  if fixture.when.is_empty() { return 0 }
+  fixture.when.find_where(period => period.covers(slot)) else panic("the slot was asked for")
+}
+
+// Takes back the other half of the court from each team that would share it.
+fn with_lone_halves(usual: Timetable, wanted: Wanted) -> Timetable {
+  var narrowed = Timetable.new(usual.week)
+  for held in usual.bookings {
+    choice = wanted[held.purpose].first_where(choice => {
+      choice.slot == held.slot and (held.portion == :whole or choice.portion == held.portion)
+    }) else panic("only choices are booked")
+
+    if not narrowed.add(choice) { panic("it takes no more room than it did") }
+  }
+
+  narrowed
+}
+
+// The basic sessions of the teams that have slots. Those that were entered this week come first.
+fn in_order_of_keeping(week: Week, wanted: Wanted, tally: Tally) -> List<(Purpose, RegularSlot)> {
+  var entered = List<(Purpose, RegularSlot)>(), remembered = List<(Purpose, RegularSlot)>()
+  for purpose, _ in wanted {
+    :basic(number) = purpose else continue
+    team = week.teams[number]
+    if team.regular is some(slot) {
+      entered.push((purpose, slot))
+    } else if tally.regular_slot(team.name) is some(slot) {
+      remembered.push((purpose, slot))
+    }
+  }
+
+  entered + remembered
+}
+
+// The matches, then the teams that keep their slots, and then the others, still in their turns.
+fn others_last(wanted: Wanted, kept: [Purpose]) -> Wanted {
+  order =
+    wanted.keys().sorted_by(purpose => (purpose is :basic(_), kept.find(purpose) else kept.size))
+  Map.of(order, purpose => (purpose, wanted[purpose]))
+}

@@ -1,0 +1,164 @@
+import json
+import ./clock { Weekday }
+import ./court_time { CourtTime }
+import ./netball { Plan, plan }
+import ./report
+import ./samples { at, court, date_of, fixture, keeping_week, period, regular, request, team }
+import ./week { Court, Period, Request, Team }
+
+// The tally is saved and read back between weeks.
+fn season(weeks: [Week]) -> List<Plan> {
+  var plans = List<Plan>(), tally = Tally {}
+  for week in weeks {
+    planned = plan(week, tally)
+    tally = json.decode_strict<Tally>(json.encode(Tally { ..planned.tally, last_day: none }))
+    plans.push(planned)
+  }
+
+  plans
+}
+
+// Every booking, earliest first, and then the lines that the report has for the moved teams.
+fn Plan.summary(self) -> Text {
+  bookings = @timetable.bookings
+    .sorted_by(
+      booking => (booking.slot.span.date, booking.slot.span.from.minutes, booking.teams[0][..])
+    )
+    .map(booking => {
+      half = if booking.portion == :whole { "" } else { " half" }
+      "{booking.teams.join(" v ")} {booking.slot.span.from}{half}"
+    })
+
+  listed = report.text(self)
+    .lines()
+    .filter(line => line.contains("  from "))
+    .map(line => "; {line.trim()}")
+  bookings.join(", ") + listed.join("")
+}
+
+fn summaries(weeks: [Week]) -> List<Text> { season(weeks).map(planned => planned.summary()) }
+
+fn after_a_first_week(week: Week) -> Text { summaries([keeping_week(), week])[1] }
+
+const as_at_first = "Owls 17:00, Swifts 18:00"
+
+fn owls_to(time: Str, how_long: Str = "this week") -> Text {
+  "Owls  from Tuesday 17:00 at Park  to Tuesday {time} at Park  {how_long}"
+}
+
+fn closed_at_five() -> Week {
+  Week { ..keeping_week(), closures: [period(:tue, "17:00", "18:00")] }
+}
+
+test "teams that would swap after a shower keep their slots" {
+  weeks = [Week { ..keeping_week(), rain: [period(:tue, "18:00", "18:10")] }, keeping_week()]
+  expect summaries(weeks) == [as_at_first, as_at_first]
+  expect summaries(weeks.map(week => Week { ..week, keep_slots: false }))
+    == [as_at_first, "Swifts 17:00, Owls 18:00"]
+}
+
+test "a closure moves only the team that it shuts out, and only for that week" {
+  expect summaries([keeping_week(), closed_at_five(), keeping_week()])
+    == [as_at_first, "Swifts 18:00, Owls 19:00; {owls_to("19:00")}", as_at_first]
+}
+
+test "a team that's moved three times stays moved, though its old slot is empty again" {
+  moved = "Swifts 18:00, Owls 19:00"
+  expect summaries([keeping_week()] + List.filled(3, closed_at_five()) + [keeping_week()]) == [
+    as_at_first,
+    "{moved}; {owls_to("19:00")}",
+    "{moved}; {owls_to("19:00")}",
+    "{moved}; {owls_to("19:00", "from now on")}",
+    moved,
+  ]
+}
+
+test "a slot never keeps a team from the session that it would have had" {
+  var first = keeping_week(), second = keeping_week()
+  second.teams.push(team("Kites", [request(:tue, "17:00", "18:00")]))
+  expect summaries([first, second])[1]
+    == "Kites 17:00, Swifts 18:00, Owls 19:00; {owls_to("19:00")}"
+
+  first.courts[0].open[0].until = at("19:00")
+  second.courts = first.courts
+  short = season([first, second])[1]
+  expect short.summary() == "Kites 17:00, Owls 18:00; {owls_to("18:00")}"
+  expect short.teams_without_practice() == [("Swifts", :all_taken)]
+  expect short.tally.account("Swifts").owed == CourtTime {}
+}
+
+test "a slot that's entered by hand comes before one that's remembered" {
+  var week = keeping_week()
+  week.teams[1].regular = regular(:tue, "17:00")
+  expect after_a_first_week(week) == "Swifts 17:00, Owls 18:00; {owls_to("18:00")}"
+}
+
+fn unlit_with_a_hall(sunset: Str) -> Week {
+  var week = keeping_week()
+  week.courts[0].lit = false
+  week.courts.push(Court { ..court("Court 2", [:thu], "17:00", "20:00"), venue: "Hall" })
+  week.sunsets = Map.of(Weekday.all, day => (date_of(day), at(sunset)))
+  week
+}
+
+test "a team whose slot runs past dusk is moved from now on" {
+  plans = season(["20:00", "18:59", "20:00"].map(sunset => unlit_with_a_hall(sunset)))
+  expect plans[1].summary()
+    == "Owls 17:00, Swifts 17:00; "
+      + "Swifts  from Tuesday 18:00 at Park  to Thursday 17:00 at Hall  from now on"
+  expect plans[2].timetable.bookings == plans[1].timetable.bookings and plans[2].moves() == []
+  expect summaries(["20:00", "19:00", "20:00"].map(sunset => unlit_with_a_hall(sunset)))
+    == [as_at_first, as_at_first, as_at_first]
+}
+
+fn with_match(when: [Period]) -> Week {
+  var week = Week { ..keeping_week(), fixtures: [fixture("Emus", "Yaks", when)] }
+  week.teams += ["Emus", "Yaks"].map(name => Team { ..team(name), practices: 0 })
+  week
+}
+
+test "a match moves for a slot, but not to a later entry of its `when`" {
+  expect after_a_first_week(with_match([period(:tue, "00:00", "24:00")]))
+    == "{as_at_first}, Emus v Yaks 19:00"
+  expect after_a_first_week(with_match([
+    period(:tue, "17:00", "18:00"),
+    period(:tue, "19:00", "20:00"),
+  ])) == "Emus v Yaks 17:00, Swifts 18:00, Owls 19:00; {owls_to("19:00")}"
+}
+
+test "a match with no `when` can move to a later day" {
+  var week = with_match([])
+  week.courts[0].open[0].until = at("19:00")
+  week.courts.push(court("Hall 1", [:thu], "16:00", "17:00"))
+  week.sunsets[date_of(:thu)] = at("20:00")
+  expect after_a_first_week(week) == "{as_at_first}, Emus v Yaks 16:00"
+}
+
+// Owls are the only team, and Park has a second court.
+fn two_courts() -> Week {
+  var week = Week { ..keeping_week(), teams: [team("Owls")] }
+  week.courts.push(Court { ..week.courts[0], name: "Court 2" })
+  week
+}
+
+test "any court at the venue counts" {
+  closed = Week { ..two_courts(), closures: [Period { date: date_of(:tue), at: ["Court 1"] }] }
+  second = season([two_courts(), closed])[1]
+  expect second.summary() == "Owls 17:00" and second.timetable.bookings[0].slot.court == "Court 2"
+}
+
+test "teams share a court to keep a slot, but not while another is empty then and there" {
+  teams = ["Owls", "Swifts"].map(name => Team { ..team(name), shares: true })
+  week = Week { ..two_courts(), teams }
+  closed = Week { ..week, closures: [Period { date: date_of(:tue), at: ["Court 1"] }] }
+  expect summaries([week, closed, week]) == [
+    "Owls 17:00, Swifts 17:00",
+    "Owls 17:00 half, Swifts 17:00 half",
+    "Owls 17:00, Swifts 17:00",
+  ]
+}
+
+test "the other teams choose from what's left in their turns" {
+  week = Week { ..keeping_week(), teams: [team("Emus"), team("Kites"), team("Owls")] }
+  expect after_a_first_week(week) == "Owls 17:00, Emus 18:00, Kites 19:00"
+}
