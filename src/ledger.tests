@@ -2,8 +2,8 @@
 // Like the model of the timetable, it calls none of the library's functions.
 import ./booking { Booking }
 import ./court_time { CourtTime }
-import ./small_weeks { Use, as_use }
-import ./week { Period, Team, Values, Week }
+import ./small_weeks { Use, as_use, suitable_slots }
+import ./week { Period, RegularSlot, Team, Values, Week }
 
 // Tenths of a minute on a whole court.
 pub data Amount { daylight: Int = 0, floodlit: Int = 0 }
@@ -67,6 +67,29 @@ pub data Record {
   // These two have an item for each week in which it wanted practice.
   squads: List<Int> = [],
   had_session: List<Bool> = [],
+  slot: RegularSlot? = none,
+  sessions_since: List<RegularSlot> = [],  // its basic sessions since it took that slot
+}
+
+fn Record.take_slot(edit self, slot: RegularSlot) {
+  @slot = slot
+  @sessions_since = []
+}
+
+fn Record.follow_slot(edit self, week: Week, bookings: [Frozen<Booking>], number: Size) {
+  if week.teams[number].regular is some(entered) { @take_slot(entered) }
+  session = session_of(week, bookings, number) else return
+  @sessions_since.push(session)
+  slot = @slot else return @take_slot(session)
+  latest = @sessions_since.last_items(3)
+  if not suitable_slots(week, number).has(slot) or (latest.size == 3 and not latest.has(slot)) {
+    @take_slot(session)
+  }
+}
+
+// When and where the team's basic session starts.
+pub fn session_of(week: Week, bookings: [Frozen<Booking>], number: Size) -> RegularSlot? {
+  as_use(week, try bookings.first_where(booking => booking.purpose == :basic(number))).start()
 }
 
 pub fn Record.share(self, week: Week, team: Team, this_week: Amount = Amount {}) -> F64 {
@@ -76,6 +99,9 @@ pub fn Record.share(self, week: Week, team: Team, this_week: Amount = Amount {})
 pub data Ledger { records: Map<Text, Record> = Map() }
 
 pub fn Ledger.of(self, team: Team) -> Record { @records.get(team.name) else Record {} }
+
+// The slot that the team has as the week is planned.
+pub fn Ledger.slot_of(self, team: Team) -> RegularSlot? { team.regular else @of(team).slot }
 
 // The teams' numbers, in the order in which they choose basic sessions.
 pub fn Ledger.turns(self, week: Week) -> List<Size> {
@@ -127,6 +153,10 @@ pub fn Ledger.enter(
     record.had_session.push(bookings.any(booking => {
       booking.teams == [team.name] and booking.purpose is :basic(_) and is_mostly_dry(week, booking)
     }))
+  }
+
+  if week.keep_slots {
+    record.follow_slot(week, bookings, Size(week.teams.find(team) else panic("it's in the week")))
   }
 }
 

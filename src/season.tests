@@ -3,32 +3,44 @@ import json
 import random
 import ./booking { Booking, Purpose }
 import ./court_time { CourtTime }
-import ./ledger { Amount, Entry, Ledger, amount, dry_time, entry, time_in }
+import ./ledger { Amount, Entry, Ledger, amount, dry_time, entry, session_of, time_in }
 import ./netball { Plan, plan }
+import ./regulars { Move }
+import ./report
 import ./samples
 import ./small_weeks {
-  Shape, Use, as_use, essential_wishes, fits, grant_in_order, match_uses, practice_uses,
-  uses_at_any_minute, week_of_narrow_requests, week_with_rain,
+  Shape, Use, as_use, essential_wishes, fits, grant_in_order, keep_in_order, match_uses,
+  practice_uses, uses_at_any_minute, week_like, week_of_narrow_requests, week_with_rain,
 }
 import ./tally { Tally }
 import ./week { Team, Week }
 
-// Calls `examine` with each week's plan and the tally that it started from. A team's name is all
-// that stays the same from week to week.
-fn each_week_of_season(seed: Int, examine: fn(Plan, Tally)) {
+// In a varied season, a team's name is all that stays the same from week to week. In a settled one,
+// the weeks are much alike, and most of them keep slots.
+type Season = varied | settled
+
+// Calls `examine` with each week's plan and the tally that it started from.
+fn each_week_of_season(seed: Int, season: Season, examine: fn(Plan, Tally)) {
   shape = each(Shape.all)
   var rng = random.new(u32(seed)), tally = Tally {}
-  for _ in 0..4 {
-    planned = plan(week_with_rain(edit rng, shape), tally)
+  first: Week? = if season == :settled { week_with_rain(edit rng, shape) } else { none }
+  for _ in 0..if season == :settled { 6 } else { 4 } {
+    week = if first is some(model) {
+      week_like(edit rng, model, shape)
+    } else {
+      week_with_rain(edit rng, shape)
+    }
+
+    planned = plan(week, tally)
     examine(planned, tally)
     tally = Tally { ..planned.tally, last_day: none }
   }
 }
 
 // The same, with the model's own books as they were before the week and after it.
-fn each_week_with_ledger(seed: Int, examine: fn(Plan, Ledger, Ledger)) {
+fn each_week_with_ledger(seed: Int, season: Season, examine: fn(Plan, Ledger, Ledger)) {
   var books = Ledger {}
-  each_week_of_season(seed, (planned, _) => {
+  each_week_of_season(seed, season, (planned, _) => {
     before = books
     week = planned.timetable.week
     for number, team in week.teams {
@@ -60,7 +72,7 @@ fn possible_uses(week: Week, purpose: Purpose) -> List<Use> {
 const seasons = 300
 
 test "every booking fits the model, and a court is halved only if it's shared" {
-  each_week_of_season(each(0..seasons), (planned, _) => {
+  each_week_of_season(each(0..seasons), each(Season.all), (planned, _) => {
     week = planned.timetable.week
     all = uses(planned)
     bookings = planned.timetable.bookings
@@ -82,37 +94,54 @@ fn stage(purpose: Purpose) -> (Int, Int) {
   }
 }
 
+// A booking could go to any use that `may_move_to` allows.
+fn expect_no_better_court_is_empty(planned: Plan, may_move_to: fn(Booking, Use) -> Bool) {
+  week = planned.timetable.week
+  bookings = planned.timetable.bookings
+  for booking in bookings {
+    purpose = booking.purpose
+    others = bookings
+      .filter(other => other.purpose != purpose and stage(other.purpose) <= stage(purpose))
+      .map(other => as_use(week, other))
+    held_rank = as_use(week, booking).rank(week, purpose) else panic("it was asked for")
+    for use in possible_uses(week, purpose).filter(use => may_move_to(booking, use)) {
+      if others.any(other => use.is_on_court_with(other)) or not fits(week, use, others) {
+        continue
+      }
+
+      is_busy_day = others.any(other => other.day == use.day and other.teams == use.teams)
+      if purpose is :extra(_, _) and is_busy_day { continue }
+      expect booking.portion == :whole
+
+      // For a make-up, the light that's owed counts for more than the rank.
+      expect purpose is :make_up(_, _)
+        or (use.rank(week, purpose) is some(rank) and rank >= held_rank)
+    }
+  }
+}
+
 // The last season has a match whose periods overlap.
 test "nobody has half a court, or a later choice, while a court that they'd rather have is empty" {
-  each_week_of_season(each(List.filled_by(seasons, seed => seed) + [1280]), (planned, _) => {
+  seed = each(List.filled_by(seasons, seed => seed) + [1280])
+  each_week_of_season(seed, :varied, (planned, _) => {
+    expect_no_better_court_is_empty(planned, (_, _) => true)
+  })
+}
+
+test "for a team in its regular slot, that goes for just the courts then and there" {
+  each_week_with_ledger(each(0..seasons), :settled, (planned, before, _) => {
     week = planned.timetable.week
-    bookings = planned.timetable.bookings
-    for booking in bookings {
-      purpose = booking.purpose
-      others = bookings
-        .filter(other => other.purpose != purpose and stage(other.purpose) <= stage(purpose))
-        .map(other => as_use(week, other))
-      held_rank = as_use(week, booking).rank(week, purpose) else panic("it was asked for")
-      for use in possible_uses(week, purpose) {
-        if others.any(other => use.is_on_court_with(other)) or not fits(week, use, others) {
-          continue
-        }
-
-        is_busy_day = others.any(other => other.day == use.day and other.teams == use.teams)
-        if purpose is :extra(_, _) and is_busy_day { continue }
-        expect booking.portion == :whole
-
-        // For a make-up, the light that's owed counts for more than the rank.
-        expect purpose is :make_up(_, _)
-          or (use.rank(week, purpose) is some(rank) and rank >= held_rank)
-      }
-    }
+    expect_no_better_court_is_empty(planned, (booking, use) => {
+      :basic(number) = booking.purpose else return true
+      held = as_use(week, booking).start()
+      not week.keep_slots or before.slot_of(week.teams[number]) != held or use.start() == held
+    })
   })
 }
 
 // This goes beyond the claim, since it doesn't matter here which practice is called the second.
 test "a team with several practices can't give up any of them to a team with none" {
-  each_week_of_season(each(0..seasons), (planned, _) => {
+  each_week_of_season(each(0..seasons), each(Season.all), (planned, _) => {
     week = planned.timetable.week
     all = uses(planned)
     for number, waiting in week.teams {
@@ -126,7 +155,7 @@ test "a team with several practices can't give up any of them to a team with non
 }
 
 test "no court stands empty while a team could have another practice on it" {
-  each_week_of_season(each(0..seasons), (planned, _) => {
+  each_week_of_season(each(0..seasons), each(Season.all), (planned, _) => {
     week = planned.timetable.week
     all = uses(planned)
     for number, team in week.teams {
@@ -141,14 +170,14 @@ test "no court stands empty while a team could have another practice on it" {
 }
 
 test "entering rain never changes the timetable that it fell on" {
-  each_week_of_season(each(0..seasons), (planned, tally) => {
+  each_week_of_season(each(0..seasons), each(Season.all), (planned, tally) => {
     published = plan(Week { ..planned.timetable.week, rain: [] }, tally)
     expect published.timetable.bookings == planned.timetable.bookings
   })
 }
 
 test "the tally and its statements match the model's count of each minute lost and made up" {
-  each_week_with_ledger(each(0..seasons), (planned, before, after) => {
+  each_week_with_ledger(each(0..seasons), each(Season.all), (planned, before, after) => {
     week = planned.timetable.week
     expect planned.statements.map(statement => statement.team) == week.teams.map(team => team.name)
     for number, team in week.teams {
@@ -175,7 +204,7 @@ test "the tally and its statements match the model's count of each minute lost a
 }
 
 test "when there aren't enough sessions, they go to the teams whose turn it is" {
-  each_week_with_ledger(each(0..seasons), (planned, before, _) => {
+  each_week_with_ledger(each(0..seasons), :varied, (planned, before, _) => {
     week = planned.timetable.week
     booked = planned.timetable.bookings.map(booking => booking.purpose)
     expect Set.of(booked.filter(purpose => purpose is :fixture(_) | :basic(_)))
@@ -185,7 +214,7 @@ test "when there aren't enough sessions, they go to the teams whose turn it is" 
 
 // The order only shows in a timetable when sessions are short, so this has each pair compete.
 test "of any two teams, a lone slot in the next week goes to the one whose turn it is" {
-  each_week_with_ledger(each(0..seasons), (planned, _, after) => {
+  each_week_with_ledger(each(0..seasons), :varied, (planned, _, after) => {
     week = planned.timetable.week
     tally = Tally { ..planned.tally, last_day: none }
     rivals = week.teams.map(side => Team { ..samples.team(side.name), players: side.players })
@@ -213,7 +242,7 @@ fn undisturbed_wishes(planned: Plan, turns: [Size], name: Str) -> List<(Purpose,
 }
 
 test "a team is owed for displacement just when the model would have had a session for it" {
-  each_week_with_ledger(each(0..seasons), (planned, before, _) => {
+  each_week_with_ledger(each(0..seasons), :varied, (planned, before, _) => {
     week = planned.timetable.week
     clear_week = Week { ..week, closures: [] }
     for number, team in week.teams {
@@ -233,7 +262,7 @@ test "a team is owed for displacement just when the model would have had a sessi
 }
 
 test "a team that a closure leaves with nothing is owed the very session that it would have had" {
-  each_week_of_season(each(0..seasons), (planned, tally) => {
+  each_week_of_season(each(0..seasons), :varied, (planned, tally) => {
     week = Week { ..planned.timetable.week, fixtures: [] }
     closed = plan(week, tally)
     open = plan(Week { ..week, closures: [] }, tally)
@@ -247,7 +276,7 @@ test "a team that a closure leaves with nothing is owed the very session that it
 
 // This compares two real plans, so it doesn't depend on how the code or the model finds who's owed.
 test "a team with the only match is owed just when a closure is why it has no practice" {
-  each_week_of_season(each(0..seasons), (planned, tally) => {
+  each_week_of_season(each(0..seasons), :varied, (planned, tally) => {
     for game in planned.timetable.week.fixtures {
       week = Week { ..planned.timetable.week, fixtures: [game] }
       closed = plan(week, tally)
@@ -289,7 +318,7 @@ fn expect_true_reasons(planned: Plan) {
 }
 
 test "each team with no practice is listed, with the reason that the model finds" {
-  each_week_of_season(each(0..seasons), (planned, _) => expect_true_reasons(planned))
+  each_week_of_season(each(0..seasons), :varied, (planned, _) => expect_true_reasons(planned))
 }
 
 test "the reasons are as true when requests and closures leave only a few minutes to spare" {
@@ -346,7 +375,7 @@ fn extras_due(week: Week, books: Ledger, earlier: [Frozen<Booking>], round: Size
 
 // Where each one goes is left to the plan, so every round starts from the plan's earlier rounds.
 test "round by round, make-ups and then extras go to the teams that the model gives them to" {
-  each_week_with_ledger(each(0..seasons), (planned, before, _) => {
+  each_week_with_ledger(each(0..seasons), each(Season.all), (planned, before, _) => {
     week = planned.timetable.week
     bookings = planned.timetable.bookings
     var earlier = bookings.filter(booking => booking.purpose is :fixture(_) | :basic(_))
@@ -372,7 +401,7 @@ test "round by round, make-ups and then extras go to the teams that the model gi
 }
 
 test "nothing is moved or halved for an extra, and no match or basic session for a make-up" {
-  each_week_of_season(each(0..seasons), (planned, tally) => {
+  each_week_of_season(each(0..seasons), each(Season.all), (planned, tally) => {
     var week: Week = planned.timetable.week
     for edit team in week.teams { team.practices = min(team.practices, 1) }
     bookings = planned.timetable.bookings
@@ -387,9 +416,96 @@ test "nothing is moved or halved for an extra, and no match or basic session for
 }
 
 test "a week and a tally read back from JSON as they were written" {
-  each_week_of_season(each(0..30), (planned, _) => {
+  each_week_of_season(each(0..30), each(Season.all), (planned, _) => {
     expect json.decode_strict<Tally>(json.encode(planned.tally)) == planned.tally
     week: Week = planned.timetable.week
     expect json.decode_strict<Week>(json.encode(week)) == week
+  })
+}
+
+fn without_slots(week: Week) -> Week {
+  Week { ..week, keep_slots: false, teams: week.teams.map(team => Team { ..team, regular: none }) }
+}
+
+fn essentials(planned: Plan) -> List<Frozen<Booking>> {
+  planned.timetable.bookings.filter(booking => booking.purpose is :fixture(_) | :basic(_))
+}
+
+fn rank_of(week: Week, booking: Booking) -> Int {
+  as_use(week, booking).rank(week, booking.purpose) else panic("it was asked for")
+}
+
+test "slots change nothing about who plays, who practises and who is displaced" {
+  each_week_of_season(each(0..seasons), :settled, (planned, tally) => {
+    week = planned.timetable.week
+    usual = plan(without_slots(week), tally)
+    expect Set.of(essentials(planned).map(booking => booking.purpose))
+      == Set.of(essentials(usual).map(booking => booking.purpose))
+    expect planned.statements.map(statement => statement.displaced)
+      == usual.statements.map(statement => statement.displaced)
+    expect planned.teams_without_practice() == usual.teams_without_practice()
+    for game in essentials(planned).filter(booking => booking.teams.size == 2) {
+      expect essentials(usual).any(other => {
+        other.purpose == game.purpose and rank_of(week, game) <= rank_of(week, other)
+      })
+    }
+  })
+}
+
+test "a week that doesn't keep slots is planned as if none were remembered" {
+  each_week_of_season(each(0..seasons), :settled, (planned, tally) => {
+    var forgetful = copy tally
+    for _, edit account in forgetful.accounts { account.regular = none }
+    week = without_slots(planned.timetable.week)
+    expect report.text(plan(week, tally)) == report.text(plan(week, forgetful))
+  })
+}
+
+test "the teams that are in their slots are those that the model keeps there" {
+  var tally = Tally {}
+  each_week_with_ledger(each(0..seasons), :settled, (planned, before, _) => {
+    week = planned.timetable.week
+    usual = plan(without_slots(week), tally)
+    tally = Tally { ..planned.tally, last_day: none }
+    if not week.keep_slots { return }
+
+    wishes = Map.of(essentials(usual), held => {
+      (
+        held.purpose,
+        possible_uses(week, held.purpose).filter(use => {
+          held.teams.size == 1
+            or (use.rank(week, held.purpose) is some(rank) and rank <= rank_of(week, held))
+        }),
+      )
+    })
+
+    turns = before.turns(week).filter(number => wishes.has(:basic(number)))
+    order = turns.filter(number => week.teams[number].regular is not none)
+      + turns.filter(number => week.teams[number].regular is none)
+    slots =
+      order.filter_map(number => (Purpose.basic(number), try before.slot_of(week.teams[number])))
+    in_slots = order.filter(number => {
+      session_of(week, planned.timetable.bookings, number) == before.slot_of(week.teams[number])
+    })
+
+    expect Set.of(in_slots.map(number => Purpose.basic(number)))
+      == keep_in_order(week, wishes, slots)
+  })
+}
+
+test "the slots that are remembered, and the moves that are listed, match the model's" {
+  each_week_with_ledger(each(0..seasons), :settled, (planned, before, after) => {
+    week = planned.timetable.week
+    var moves = List<Move>()
+    for number, team in week.teams {
+      from = before.slot_of(team) else continue
+      to = session_of(week, planned.timetable.bookings, number) else continue
+      if week.keep_slots and from != to {
+        moves.push(Move { team: team.name, from, to, is_permanent: after.of(team).slot == to })
+      }
+    }
+
+    expect planned.moves() == moves
+    for name, record in after.records { expect planned.tally.regular_slot(name) == record.slot }
   })
 }

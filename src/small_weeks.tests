@@ -175,6 +175,23 @@ pub fn week_with_rain(edit rng: random.Rng, shape: Shape) -> Week {
   }
 }
 
+// A week with the courts and most of the teams of `first`, so that their slots mostly still suit.
+// Most such weeks keep slots, and a few slots are entered by hand.
+pub fn week_like(edit rng: random.Rng, first: Week, shape: Shape) -> Week {
+  Week { fixtures, closures, rain, .. } = week_with_rain(edit rng, shape)
+  var week = Week { ..first, fixtures, closures, rain, keep_slots: rng.below(8) > 0 }
+  for _, edit sunset in week.sunsets { sunset.minutes += [0, 0, -30, 60][rng.below(4)] }
+  if week.teams.size > 3 and rng.below(4) == 0 { _ = week.teams.pop() }
+  rng.shuffle(edit week.teams)
+  for number in 0..week.teams.size {
+    if week.keep_slots and rng.below(8) == 0 {
+      week.teams[number].regular = rng.choice(suitable_slots(week, number))
+    }
+  }
+
+  week
+}
+
 fn day_of(date: Date) -> Weekday { Weekday.all[date.day - 1] }
 
 // A stretch of time on a court, in minutes from midnight, for one team's practice or for two teams'
@@ -371,6 +388,25 @@ pub fn grant_in_order(
   }
 
   granted
+}
+
+// Going by priority, keeps each slot if all the wishes can still be granted.
+pub fn keep_in_order(
+  week: Week,
+  wishes: Map<Purpose, List<Use>>,
+  slots: [(Purpose, RegularSlot)],
+) -> Set<Purpose> {
+  var kept = Set<Purpose>(), narrowed = copy wishes
+  for (purpose, slot) in slots {
+    narrowed[purpose] = wishes[purpose].filter(use => use.start() == slot)
+    if can_all_fit(week, narrowed.values().sorted_by(each_list => each_list.size)) {
+      kept.add(purpose)
+    } else {
+      narrowed[purpose] = wishes[purpose]
+    }
+  }
+
+  kept
 }
 
 // Every match, and then a basic session for each of these teams.
