@@ -1,9 +1,13 @@
 import json
 import ./clock { Weekday }
 import ./court_time { CourtTime }
+import ./full_weeks { full_week }
 import ./netball { Plan, plan }
 import ./report
 import ./samples { at, court, date_of, fixture, keeping_week, period, regular, request, team }
+import ./schedule
+import ./small_weeks { as_use, fits, practice_uses }
+import ./tally { Account }
 import ./week { Court, Period, Request, Team }
 
 // The tally is saved and read back between weeks.
@@ -161,4 +165,34 @@ test "teams share a court to keep a slot, but not while another is empty then an
 test "the other teams choose from what's left in their turns" {
   week = Week { ..keeping_week(), teams: [team("Emus"), team("Kites"), team("Owls")] }
   expect after_a_first_week(week) == "Owls 17:00, Emus 18:00, Kites 19:00"
+}
+
+// A full week, in which each team's slot is entered from a timetable that has room for everyone.
+fn full_week_with_slots(seed: u32) -> Week {
+  var week = Week { ..full_week(seed), keep_slots: true }
+  wanted = schedule.essential_choices(week, Tally {})
+  for booking in search.book_in_order(Timetable.new(week), wanted, 1000).bookings {
+    if booking.purpose is :basic(number) { week.teams[number].regular = booking.slot.as_regular() }
+  }
+
+  week
+}
+
+test "in a full week whose slots all fit together, nobody is moved" {
+  expect plan(full_week_with_slots(u32(each(0..100)))).moves() == []
+}
+
+// In these weeks the usual search misses a team, and the others' slots then leave its court empty.
+test "no second practice takes a court that slots have freed for a team with none" {
+  var week = full_week_with_slots(each(3249, 3752, 8650)), tally = Tally {}
+  for edit side in week.teams {
+    side.practices *= 2
+    tally.accounts[side.name] = Account { owed: CourtTime { daylight: 60 } }
+  }
+
+  planned = plan(week, each(tally, Tally {}))
+  [(name, _)] = planned.teams_without_practice() else panic("one team is missed")
+  number = Size(week.teams.find_where(side => side.name == name) else panic("it's in the week"))
+  booked = planned.timetable.bookings.map(booking => as_use(week, booking))
+  expect practice_uses(week, number).any(use => fits(week, use, booked))
 }

@@ -7,14 +7,14 @@ import ./court_time { CourtTime, Tenths }
 import ./search { keeps_everyone }
 import ./tally { Tally }
 import ./timetable { Timetable }
-import ./week { Week }
+import ./week { Slot, Week }
 
 // Make-ups come on top of the practices that a team wants. Those that are owed most choose first.
 pub fn book_make_ups(edit timetable: Timetable, tally: Tally) {
   claim keeps_everyone(old timetable, timetable)
 
   week = timetable.week
-  slots = choices.practice_slots(week)
+  slots = slots_to_share(timetable)
   var round = 1
   loop {
     debts = teams_with_sessions(timetable)
@@ -59,7 +59,7 @@ pub fn book_extras(edit timetable: Timetable, tally: Tally) {
   claim keeps_everyone(old timetable, timetable)
 
   week = timetable.week
-  slots = choices.practice_slots(week)
+  slots = slots_to_share(timetable)
   for round in 1..7 {  // A team's extras are on days when it has no other practice.
     keen = teams_with_sessions(timetable).filter(number => week.teams[number].practices > round)
     var wanted = Map<Purpose, Choices>()
@@ -93,6 +93,16 @@ fn time_booked(timetable: Timetable, counts: fn(Booking) -> Bool) -> CourtTime {
   }
 
   total
+}
+
+// The search leaves no slot free that a team with no session could use, but keeping slots can.
+fn slots_to_share(timetable: Timetable) -> List<Slot> {
+  slots = choices.practice_slots(timetable.week)
+  if timetable.week.keep_slots {
+    slots.filter(slot => not timetable.is_awaited(slot))
+  } else {
+    slots
+  }
 }
 
 fn teams_with_sessions(timetable: Timetable) -> List<Size> {

@@ -49,7 +49,7 @@ internal fn Timetable.add(edit self, booking: Frozen<Booking>) -> Bool {
 }
 
 // Whether a team that has no basic session could have one in this slot.
-fn Timetable.is_awaited(self, slot: Slot) -> Bool {
+internal fn Timetable.is_awaited(self, slot: Slot) -> Bool {
   claim result or promises.no_team_with_none_could_use(@week, @bookings, slot)
 
   for number, team in @week.teams {
