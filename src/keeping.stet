@@ -1,5 +1,7 @@
 // Rearranges a week's matches and basic sessions, so that teams keep their regular slots.
 import ./booking { Purpose }
+import ./choices { Choices }
+import ./clock { Weekday, weekday }
 import ./search { Wanted }
 import ./tally { Tally }
 import ./timetable { Timetable }
@@ -10,12 +12,14 @@ pub fn keep_slots(usual: Timetable, all_wanted: Wanted, tally: Tally) -> Timetab
   var wanted: Wanted = choices_of_those_booked(usual, all_wanted), kept = List<Purpose>()
   var fitted = with_lone_halves(usual, wanted)
   for (purpose, slot) in in_order_of_keeping(usual.week, wanted, tally) {
+    // allow(slow-guard): it costs less than the search
     wanted[purpose] = all_wanted[purpose].filter(choice => choice.slot.as_regular() == slot)
-    if search.book_again(fitted, wanted, purpose) is some(rearranged) {
+    if fits_its_day(fitted, wanted, purpose, slot.day)
+        and search.book_again(fitted, wanted, purpose) is some(rearranged) {
       fitted = rearranged
       kept.push(purpose)
     } else {
-      wanted[purpose] = all_wanted[purpose]
+      wanted[purpose] = all_wanted[purpose]  // allow(slow-guard): as above
     }
   }
 
@@ -33,7 +37,7 @@ pub fn keep_slots(usual: Timetable, all_wanted: Wanted, tally: Tally) -> Timetab
 
 // A match can't go to a later entry of its `when` than it has.
 fn choices_of_those_booked(usual: Timetable, all_wanted: Wanted) -> Wanted {
-  var wanted: Wanted = Map()
+  var wanted = Map<Purpose, Choices>()
   for purpose, choices in all_wanted {
     held = usual.bookings.first_where(booking => booking.purpose == purpose) else continue
     wanted[purpose] = if purpose is :fixture(number) {
@@ -81,6 +85,15 @@ fn in_order_of_keeping(week: Week, wanted: Wanted, tally: Tally) -> List<(Purpos
   }
 
   entered + remembered
+}
+
+// A search that fails is slow. Most fail on the matches and slots that have to be on the same day,
+// which are few enough to try by themselves first.
+fn fits_its_day(fitted: Timetable, wanted: Wanted, purpose: Purpose, day: Weekday) -> Bool {
+  tied = fitted.with_only(
+    held => wanted[held.purpose].all(choice => weekday(choice.slot.span.date) == day)
+  )
+  search.book_again(tied, wanted, purpose) is not none
 }
 
 // The matches, then the teams that keep their slots, and then the others, still in their turns.

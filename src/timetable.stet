@@ -84,6 +84,12 @@ internal fn Timetable.cancel(edit self, purpose: Purpose) {
   @bookings.retain(other => other.purpose != purpose)
 }
 
+internal fn Timetable.with_only(self, stays: fn(Booking) -> Bool) -> Timetable {
+  require @bookings.all(other => not other.is_second())
+
+  Timetable { week: @week, bookings: @bookings.filter(booking => stays(booking)) }
+}
+
 // Gives the whole court to each team that has half of one and no neighbour.
 internal fn Timetable.widen_lone_halves(edit self) {
   for i in 0..@bookings.size {

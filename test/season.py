@@ -1,7 +1,8 @@
 #!/usr/bin/env python3
 """Runs the built program, $PROGRAM, on a whole season of an oversubscribed association.
 
-It then reads the printed timetables, and checks them against the files that went in.
+It then reads the printed timetables, and checks them against the files that went in. It does
+that twice, the second time keeping slots.
 """
 import collections
 import datetime
@@ -10,6 +11,7 @@ import json
 import os
 import random
 import re
+import resource
 import subprocess
 
 WEEKS, COURTS, TEAMS = 26, 4, 80
@@ -42,65 +44,123 @@ courts = {
 }
 coaches = [f"Coach {n}" for n in range(TEAMS // 2)]
 teams = {team["name"]: team for team in map(make_team, range(TEAMS))}
-sunsets, week_of, files = {}, {}, []
+sunsets, week_of, weeks = {}, {}, []
 for week in range(WEEKS):
     monday = datetime.date(2027, 3, 1) + datetime.timedelta(weeks=week)
     dates = [str(monday + datetime.timedelta(days=n)) for n in range(5)]
     sunsets.update({date: 17 * 60 + 30 + 7 * week for date in dates})
     week_of.update({date: week for date in dates})
     sides = rng.sample(sorted(teams), TEAMS // 2)
-    files.append(f"week{week}.json")
-    with open(files[-1], "w") as file:
-        json.dump({
-            "starts": dates[0],
-            "junior_curfew": clock(CURFEW),
-            "travel_minutes": TRAVEL,
-            "sunsets": {date: clock(minute) for date, minute in sunsets.items()},
-            "courts": list(courts.values()),
-            "coaches": coaches,
-            "teams": list(teams.values()),
-            "fixtures": [
-                {"home": home, "away": away, "minutes": 75, "when": [{"date": rng.choice(dates)}]}
-                for home, away in zip(sides[::2], sides[1::2])
-            ],
-            "rain": [{"date": rng.choice(dates), "from": "17:20", "until": "19:40"}],
-        }, file)
+    weeks.append({
+        "starts": dates[0],
+        "junior_curfew": clock(CURFEW),
+        "travel_minutes": TRAVEL,
+        "sunsets": {date: clock(minute) for date, minute in sunsets.items()},
+        "courts": list(courts.values()),
+        "coaches": coaches,
+        "teams": list(teams.values()),
+        "fixtures": [
+            {"home": home, "away": away, "minutes": 75, "when": [{"date": rng.choice(dates)}]}
+            for home, away in zip(sides[::2], sides[1::2])
+        ],
+        "rain": [{"date": rng.choice(dates), "from": "17:20", "until": "19:40"}],
+    })
 
-printed = subprocess.check_output([os.environ["PROGRAM"], "--all", *files], text=True)
+
+def run(**settings):
+    """Returns what's printed for the season, and the processor time that it took."""
+    files = [f"week{number}.json" for number in range(WEEKS)]
+    for name, week in zip(files, weeks):
+        with open(name, "w") as file:
+            json.dump({**week, **settings}, file)
+
+    before = resource.getrusage(resource.RUSAGE_CHILDREN).ru_utime
+    printed = subprocess.check_output([os.environ["PROGRAM"], "--all", *files], text=True)
+    return printed, resource.getrusage(resource.RUSAGE_CHILDREN).ru_utime - before
+
 
 Booking = collections.namedtuple("Booking", "start end court half purpose teams")
-by_date = collections.defaultdict(list)
-for line in printed.splitlines():
-    if heading := re.fullmatch(r"\w+day (\S+)", line):
-        date = heading[1]
-    elif re.match(r"  \d\d:", line):
-        times, place, purpose, names = re.split(r"  +", line.strip())[:4]
-        start, end = (int(time[:2]) * 60 + int(time[3:]) for time in times.split("-"))
-        court, _, half = place.partition(", ")
-        playing = [teams[name] for name in names.split(" v ")]
-        by_date[date].append(Booking(start, end, courts[court], half, purpose, playing))
 
-weeks_with_session = collections.defaultdict(set)
-for date, bookings in by_date.items():
-    for booking in bookings:
-        assert booking.court["lit"] or booking.end <= sunsets[date], (date, booking)
-        for team in booking.teams:
-            assert team["kind"] == "senior_club" or booking.end <= CURFEW, (date, booking)
-            assert not booking.half or (team["shares"] and team["players"] <= 12), (date, booking)
+
+def read_bookings(printed):
+    by_date = collections.defaultdict(list)
+    for line in printed.splitlines():
+        if heading := re.fullmatch(r"\w+day (\S+)", line):
+            date = heading[1]
+        elif re.match(r"  \d\d:", line):
+            times, place, purpose, names = re.split(r"  +", line.strip())[:4]
+            start, end = (int(time[:2]) * 60 + int(time[3:]) for time in times.split("-"))
+            court, _, half = place.partition(", ")
+            playing = [teams[name] for name in names.split(" v ")]
+            by_date[date].append(Booking(start, end, courts[court], half, purpose, playing))
+    return by_date
+
+
+def check_timetables(printed):
+    by_date = read_bookings(printed)
+    weeks_with_session = collections.defaultdict(set)
+    for date, bookings in by_date.items():
+        for booking in bookings:
+            assert booking.court["lit"] or booking.end <= sunsets[date], (date, booking)
+            for team in booking.teams:
+                assert team["kind"] == "senior_club" or booking.end <= CURFEW, (date, booking)
+                is_willing = team["shares"] and team["players"] <= 12
+                assert not booking.half or is_willing, (date, booking)
+                if booking.purpose == "practice":
+                    weeks_with_session[team["name"]].add(week_of[date])
+
+        for a, b in itertools.combinations(bookings, 2):
+            gap = max(a.start - b.end, b.start - a.end)
+            if a.court is b.court and gap < 0:
+                assert {a.half, b.half} == {"near half", "far half"}, (date, a, b)
+            if a.court["venue"] != b.court["venue"] and gap < TRAVEL:
+                pairs = itertools.product(a.teams, b.teams)
+                assert all(x["coaches"] != y["coaches"] for x, y in pairs), (date, a, b)
+
+    assert len(by_date) == WEEKS * len(DAYS)
+    assert "Teams with no practice" in printed, "the season should be oversubscribed"
+
+    # In the darkest weeks there's room for about one junior team in three, so each waits its turn.
+    for name in teams:
+        turns = [-1, *sorted(weeks_with_session[name]), WEEKS]
+        assert all(later - earlier <= 4 for earlier, later in zip(turns, turns[1:])), (name, turns)
+
+
+def sessions_by_week(printed):
+    """For each week, when and where each team's basic session starts."""
+    found = [{} for _ in range(WEEKS)]
+    for date, bookings in read_bookings(printed).items():
+        day = datetime.date.fromisoformat(date).strftime("%A")
+        for booking in bookings:
             if booking.purpose == "practice":
-                weeks_with_session[team["name"]].add(week_of[date])
+                slot = f"{day} {clock(booking.start)} at {booking.court['venue']}"
+                found[week_of[date]][booking.teams[0]["name"]] = slot
+    return found
 
-    for a, b in itertools.combinations(bookings, 2):
-        gap = max(a.start - b.end, b.start - a.end)
-        if a.court is b.court and gap < 0:
-            assert {a.half, b.half} == {"near half", "far half"}, (date, a, b)
-        if a.court["venue"] != b.court["venue"] and gap < TRAVEL:
-            assert all(x["coaches"] != y["coaches"] for x in a.teams for y in b.teams), (date, a, b)
 
-assert len(by_date) == WEEKS * len(DAYS)
-assert "Teams with no practice" in printed, "the season should be oversubscribed"
+def check_moves(printed):
+    """The days only get longer, so a slot that once suited a team always does."""
+    slots, away = {}, collections.Counter()
+    for page, sessions in zip(printed.split("Week of")[1:], sessions_by_week(printed), strict=True):
+        expected = []
+        for name in filter(sessions.get, teams):
+            old, new = slots.setdefault(name, sessions[name]), sessions[name]
+            away[name] = 0 if new == old else away[name] + 1
+            if away[name]:
+                how_long = "from now on" if away[name] == 3 else "this week"
+                expected.append([name, f"from {old}", f"to {new}", how_long])
+            if away[name] == 3:
+                slots[name], away[name] = new, 0
 
-# In the darkest weeks there's room for about one junior team in three, so each waits its turn.
-for name in teams:
-    turns = [-1, *sorted(weeks_with_session[name]), WEEKS]
-    assert all(later - earlier <= 4 for earlier, later in zip(turns, turns[1:])), (name, turns)
+        listed = page.partition("Teams moved from their regular slot\n")[2].partition("\n\n")[0]
+        assert [re.split(r"  +", line.strip()) for line in listed.splitlines()] == expected, page
+
+
+usual, usual_seconds = run()
+check_timetables(usual)
+assert "Teams moved" not in usual
+
+kept, kept_seconds = run(keep_slots=True)
+check_timetables(kept)
+check_moves(kept)
+assert kept_seconds <= 3 * usual_seconds, (kept_seconds, usual_seconds)
