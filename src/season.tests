@@ -3,6 +3,7 @@ import json
 import random
 import ./booking { Booking, Purpose }
 import ./court_time { CourtTime }
+import ./full_weeks { full_week }
 import ./ledger { Amount, Entry, Ledger, amount, dry_time, entry, session_of, time_in }
 import ./netball { Plan, plan }
 import ./regulars { Move }
@@ -10,7 +11,8 @@ import ./report
 import ./samples
 import ./small_weeks {
   Shape, Use, as_use, essential_wishes, fits, grant_in_order, keep_in_order, match_uses,
-  practice_uses, uses_at_any_minute, week_like, week_of_narrow_requests, week_with_rain,
+  practice_uses, suitable_slots, uses_at_any_minute, week_like, week_of_narrow_requests,
+  week_with_rain,
 }
 import ./tally { Tally }
 import ./week { Team, Week }
@@ -128,14 +130,18 @@ test "nobody has half a court, or a later choice, while a court that they'd rath
   })
 }
 
+fn expect_no_better_court_is_empty_around_slots(planned: Plan, before: Ledger) {
+  week = planned.timetable.week
+  expect_no_better_court_is_empty(planned, (booking, use) => {
+    :basic(number) = booking.purpose else return true
+    held = as_use(week, booking).start()
+    not week.keep_slots or before.slot_of(week.teams[number]) != held or use.start() == held
+  })
+}
+
 test "for a team in its regular slot, that goes for just the courts then and there" {
   each_week_with_ledger(each(0..seasons), :settled, (planned, before, _) => {
-    week = planned.timetable.week
-    expect_no_better_court_is_empty(planned, (booking, use) => {
-      :basic(number) = booking.purpose else return true
-      held = as_use(week, booking).start()
-      not week.keep_slots or before.slot_of(week.teams[number]) != held or use.start() == held
-    })
+    expect_no_better_court_is_empty_around_slots(planned, before)
   })
 }
 
@@ -435,21 +441,45 @@ fn rank_of(week: Week, booking: Booking) -> Int {
   as_use(week, booking).rank(week, booking.purpose) else panic("it was asked for")
 }
 
+fn expect_slots_cost_nothing(planned: Plan, tally: Tally) {
+  week = planned.timetable.week
+  usual = plan(without_slots(week), tally)
+  expect Set.of(essentials(planned).map(booking => booking.purpose))
+    == Set.of(essentials(usual).map(booking => booking.purpose))
+  expect planned.statements.map(statement => statement.displaced)
+    == usual.statements.map(statement => statement.displaced)
+  expect planned.teams_without_practice() == usual.teams_without_practice()
+  for game in essentials(planned).filter(booking => booking.teams.size == 2) {
+    expect essentials(usual).any(other => {
+      other.purpose == game.purpose and rank_of(week, game) <= rank_of(week, other)
+    })
+  }
+}
+
 test "slots change nothing about who plays, who practises and who is displaced" {
   each_week_of_season(each(0..seasons), :settled, (planned, tally) => {
-    week = planned.timetable.week
-    usual = plan(without_slots(week), tally)
-    expect Set.of(essentials(planned).map(booking => booking.purpose))
-      == Set.of(essentials(usual).map(booking => booking.purpose))
-    expect planned.statements.map(statement => statement.displaced)
-      == usual.statements.map(statement => statement.displaced)
-    expect planned.teams_without_practice() == usual.teams_without_practice()
-    for game in essentials(planned).filter(booking => booking.teams.size == 2) {
-      expect essentials(usual).any(other => {
-        other.purpose == game.purpose and rank_of(week, game) <= rank_of(week, other)
-      })
-    }
+    expect_slots_cost_nothing(planned, tally)
   })
+}
+
+// In week 7, among others, the search finds room for everyone only the first time.
+test "nor do they in a full week, whatever slots are entered" {
+  seed = u32(each(0..100))
+  var rng = random.new(seed), week = Week { ..full_week(seed), keep_slots: true }
+  for number in 0..week.teams.size {
+    if rng.below(8) == 0 {
+      week.teams[number].regular = rng.choice(suitable_slots(week, number))
+    }
+  }
+
+  planned = plan(week)
+  expect_slots_cost_nothing(planned, Tally {})
+  expect_no_better_court_is_empty_around_slots(planned, Ledger {})
+  all = uses(planned)
+  for i, booking in planned.timetable.bookings {
+    expect (booking.portion == :whole)
+      == not without(all, i).any(use => use.is_on_court_with(all[i]))
+  }
 }
 
 test "a week that doesn't keep slots is planned as if none were remembered" {
