@@ -2,16 +2,21 @@
 import ./booking { Purpose }
 import ./choices { Choices }
 import ./clock { Weekday, weekday }
-import ./search { Wanted }
+import ./search { Wanted, has_same_essentials }
 import ./tally { Tally }
 import ./timetable { Timetable }
 import ./week { Fixture, RegularSlot, Slot, Week }
 
 // `usual` is how the week would go if it didn't keep slots, and was booked from `all_wanted`.
 pub fn keep_slots(usual: Timetable, all_wanted: Wanted, tally: Tally) -> Timetable {
+  claim has_same_essentials(usual, result)
+
   var wanted: Wanted = choices_of_those_booked(usual, all_wanted), kept = List<Purpose>()
   var fitted = with_lone_halves(usual, wanted)
   for (purpose, slot) in in_order_of_keeping(usual.week, wanted, tally) {
+    invariant has_same_essentials(usual, fitted)
+    invariant every other, _ in wanted { usual.has(other) }
+
     // allow(slow-guard): it costs less than the search
     wanted[purpose] = all_wanted[purpose].filter(choice => choice.slot.as_regular() == slot)
     if fits_its_day(fitted, wanted, purpose, slot.day)
@@ -37,6 +42,8 @@ pub fn keep_slots(usual: Timetable, all_wanted: Wanted, tally: Tally) -> Timetab
 
 // A match can't go to a later entry of its `when` than it has.
 fn choices_of_those_booked(usual: Timetable, all_wanted: Wanted) -> Wanted {
+  claim every purpose, _ in result { usual.has(purpose) }
+
   var wanted = Map<Purpose, Choices>()
   for purpose, choices in all_wanted {
     held = usual.bookings.first_where(booking => booking.purpose == purpose) else continue
@@ -59,6 +66,8 @@ fn entry(fixture: Fixture, slot: Slot) -> Int {
 
 // Takes back the other half of the court from each team that would share it.
 fn with_lone_halves(usual: Timetable, wanted: Wanted) -> Timetable {
+  claim has_same_essentials(usual, result)
+
   var narrowed = Timetable.new(usual.week)
   for held in usual.bookings {
     choice = wanted[held.purpose].first_where(choice => {
@@ -73,6 +82,8 @@ fn with_lone_halves(usual: Timetable, wanted: Wanted) -> Timetable {
 
 // The basic sessions of the teams that have slots. Those that were entered this week come first.
 fn in_order_of_keeping(week: Week, wanted: Wanted, tally: Tally) -> List<(Purpose, RegularSlot)> {
+  claim every session in result { wanted.has(session.0) }
+
   var entered = List<(Purpose, RegularSlot)>(), remembered = List<(Purpose, RegularSlot)>()
   for purpose, _ in wanted {
     :basic(number) = purpose else continue
@@ -98,6 +109,8 @@ fn fits_its_day(fitted: Timetable, wanted: Wanted, purpose: Purpose, day: Weekda
 
 // The matches, then the teams that keep their slots, and then the others, still in their turns.
 fn others_last(wanted: Wanted, kept: [Purpose]) -> Wanted {
+  claim every purpose, _ in result { wanted.has(purpose) }
+
   order =
     wanted.keys().sorted_by(purpose => (purpose is :basic(_), kept.find(purpose) else kept.size))
   Map.of(order, purpose => (purpose, wanted[purpose]))

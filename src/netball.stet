@@ -8,9 +8,9 @@ import ./court_time { CourtTime }
 import ./dues
 import ./keeping
 import ./mistakes { Mistake }
-import ./regulars { Move }
+import ./regulars { Move, accounts_for_slot }
 import ./schedule { may_be_displaced_from }
-import ./search
+import ./search { has_same_essentials }
 import ./sharing
 import ./tally {
   Statement, Tally, counts_turn, explains, forgets_no_debt, is_true_to, keeps_place,
@@ -88,6 +88,26 @@ pub fn plan(week: Week, tally: Tally = Tally {}) -> Plan fails Mistake {
     }
   }
 
+  // Keeping slots neither takes away a match or a basic session, nor adds one.
+  claim if succeeds {
+    usual = search.book_in_order(Timetable.new(week), schedule.essential_choices(week, tally))
+    has_same_essentials(usual, result.timetable)
+  }
+
+  // Just the teams that are moved are listed, and a slot changes only by hand or "from now on".
+  claim if succeeds {
+    every number, statement in result.statements {
+      name = week.teams[number].name
+      accounts_for_slot(
+        result.timetable,
+        number,
+        tally.account(name).regular,
+        result.tally.account(name).regular,
+        statement.moved,
+      )
+    }
+  }
+
   // So this week can't be counted again.
   claim if succeeds { result.tally.last_day == week.dates().last() }
 
@@ -127,6 +147,17 @@ pub fn plan(week: Week, tally: Tally = Tally {}) -> Plan fails Mistake {
       counts_turn(timetable, i, tally.account(name), next.account(name))
     }
 
+    invariant every i, statement in statements {
+      name = week.teams[i].name
+      accounts_for_slot(
+        timetable,
+        i,
+        tally.account(name).regular,
+        next.account(name).regular,
+        statement.moved,
+      )
+    }
+
     invariant every name: Text {
       (any i in 0..number { week.teams[i].name == name })
         or next.account(name) == tally.account(name)
@@ -154,7 +185,13 @@ pub fn Plan.unplaced_fixtures(self) -> List<Fixture> {
 }
 
 // The teams whose basic session isn't in their regular slot, in the order of the week's teams.
-pub fn Plan.moves(self) -> List<Move> { @statements.filter_map(statement => statement.moved) }
+pub fn Plan.moves(self) -> List<Move> {
+  claim every move: Move {
+    result.has(move) == @statements.any(statement => statement.moved == move)
+  }
+
+  @statements.filter_map(statement => statement.moved)
+}
 
 pub table Reason    | message: Str {
   displaced         | "displaced by a match or a closure"

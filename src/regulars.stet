@@ -3,8 +3,9 @@ pub module
 
 import json { Json }
 import ./choices
+import ./clock { weekday }
 import ./timetable { Timetable }
-import ./week { RegularSlot }
+import ./week { RegularSlot, Slot, Team }
 
 // One more basic session away than this makes the move permanent.
 const most_sessions_away = 2
@@ -23,9 +24,11 @@ pub data Move is Json {
 
 // Brings what's remembered of the team up to date, and returns its move if it was moved.
 internal fn record_week(edit remembered: Regular?, timetable: Timetable, number: Size) -> Move? {
+  claim accounts_for_slot(timetable, number, old remembered, remembered, result)
+
   week = timetable.week
-  if not week.keep_slots { return none }
   team = week.teams[number]
+  if not week.keep_slots { return none }
   if team.regular is some(slot) { remembered = Regular { slot } }
   session = try timetable.bookings.first_where(booking => booking.purpose == :basic(number))
   to = session.slot.as_regular()
@@ -39,4 +42,45 @@ internal fn record_week(edit remembered: Regular?, timetable: Timetable, number:
   }
 
   Move { team: team.name, from, to, is_permanent }
+}
+
+// Only a week that keeps slots lists a team as moved, or changes what's remembered of its slot.
+pub spec fn accounts_for_slot(
+  timetable: Timetable,
+  number: Int,
+  before: Regular?,
+  after: Regular?,
+  moved: Move?,
+) -> Bool {
+  team = timetable.week.teams.get(number) else return false
+  if not timetable.week.keep_slots { return after == before and moved is none }
+  slot = (team.regular else before?.slot) else return moved is none
+  is_listed_just_if_moved(timetable, number, slot, moved)
+    and (if moved is some(move) { move.team == team.name })
+    and after?.slot == if moved is some(move) and move.is_permanent { move.to } else { slot }
+}
+
+spec fn is_listed_just_if_moved(
+  timetable: Timetable,
+  number: Int,
+  slot: RegularSlot,
+  moved: Move?,
+) -> Bool {
+  match moved {
+    some(move) => move.from == slot and any booking in timetable.bookings {
+      booking.purpose is :basic(team)
+        and team == number
+        and starts_in(booking.slot, move.to)
+        and not starts_in(booking.slot, slot)
+    }
+    none => every booking in timetable.bookings {
+      if booking.purpose is :basic(team) and team == number { starts_in(booking.slot, slot) }
+    }
+  }
+}
+
+spec fn starts_in(slot: Slot, regular: RegularSlot) -> Bool {
+  weekday(slot.span.date) == regular.day
+    and slot.span.from == regular.from
+    and slot.venue == regular.venue
 }

@@ -20,6 +20,26 @@ pub spec fn keeps_everyone(before: Timetable, after: Timetable) -> Bool {
   }
 }
 
+// Nothing has been booked but what's wanted.
+pub spec fn adds_only(wanted: Wanted, before: Timetable, after: Timetable) -> Bool {
+  every purpose: Purpose {
+    if after.has(purpose) { before.has(purpose) or wanted.has(purpose) }
+  }
+}
+
+pub spec fn adds_just(newcomer: Purpose, before: Timetable, after: Timetable) -> Bool {
+  identical(after.week, before.week) and every purpose: Purpose {
+    after.has(purpose) == (before.has(purpose) or purpose == newcomer)
+  }
+}
+
+// It's the same week, with the same matches placed and the same teams given a basic session.
+pub spec fn has_same_essentials(before: Timetable, after: Timetable) -> Bool {
+  identical(after.week, before.week) and every purpose: Purpose {
+    if purpose is :fixture(_) | :basic(_) { after.has(purpose) == before.has(purpose) }
+  }
+}
+
 // Books as many as it can. If there isn't room for all, those earlier in `wanted` get it.
 pub fn book_in_order(
   timetable: Timetable,
@@ -27,6 +47,7 @@ pub fn book_in_order(
   moves_per_booking: Size = usual_moves_per_booking,
 ) -> Timetable {
   claim keeps_everyone(timetable, result)
+  claim adds_only(wanted, timetable, result)
 
   var booked = timetable
   loop {
@@ -49,6 +70,8 @@ pub fn book_in_order(
 
 // Moves a booking to one of its choices in `wanted`, unless it's in one already.
 pub fn book_again(timetable: Timetable, wanted: Wanted, purpose: Purpose) -> Timetable? {
+  claim if result is some(done) { adds_just(purpose, timetable, done) }
+
   if timetable.bookings.any(held => held.purpose == purpose and wanted[purpose].has(held)) {
     return timetable
   }
@@ -60,7 +83,7 @@ pub fn book_again(timetable: Timetable, wanted: Wanted, purpose: Purpose) -> Tim
 
 // Moves each booking to the best empty court that it can have, until none can do better.
 pub fn move_up(edit timetable: Timetable, wanted: Wanted) {
-  claim keeps_everyone(old timetable, timetable)
+  claim keeps_everyone(old timetable, timetable) and keeps_everyone(timetable, old timetable)
 
   loop {
     var has_moved = false
@@ -91,6 +114,8 @@ fn fit_in(
   purpose: Purpose,
   moves_per_booking: Size,
 ) -> Timetable? {
+  claim if result is some(done) { adds_just(purpose, timetable, done) }
+
   for max_moves in [1, 2, wanted.size] {
     var attempt = Attempt { wanted }
     if attempt.place(timetable, [purpose], max_moves) is some(fuller) { return fuller }
@@ -117,7 +142,7 @@ fn Attempt.place(
   claim if result is some(done) { identical(done.week, timetable.week) }
   claim if result is some(done) {
     every purpose: Purpose {
-      if timetable.has(purpose) or pending.has(purpose) { done.has(purpose) }
+      done.has(purpose) == (timetable.has(purpose) or pending.has(purpose))
     }
   }
 

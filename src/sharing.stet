@@ -4,7 +4,7 @@
 import ./booking { Booking, Purpose }
 import ./choices { Choices }
 import ./court_time { CourtTime, Tenths }
-import ./search { keeps_everyone }
+import ./search { has_same_essentials, keeps_everyone }
 import ./tally { Tally }
 import ./timetable { Timetable }
 import ./week { Slot, Week }
@@ -12,6 +12,7 @@ import ./week { Slot, Week }
 // Make-ups come on top of the practices that a team wants. Those that are owed most choose first.
 pub fn book_make_ups(edit timetable: Timetable, tally: Tally) {
   claim keeps_everyone(old timetable, timetable)
+  claim has_same_essentials(old timetable, timetable)
 
   week = timetable.week
   slots = slots_to_share(timetable)
@@ -57,10 +58,13 @@ fn in_kind_first(week: Week, owed: CourtTime, free: Choices) -> Choices {
 // In each round, the teams that have had least per player choose first.
 pub fn book_extras(edit timetable: Timetable, tally: Tally) {
   claim keeps_everyone(old timetable, timetable)
+  claim has_same_essentials(old timetable, timetable)
 
   week = timetable.week
   slots = slots_to_share(timetable)
   for round in 1..7 {  // A team's extras are on days when it has no other practice.
+    invariant has_same_essentials(old timetable, timetable)
+
     keen = teams_with_sessions(timetable).filter(number => week.teams[number].practices > round)
     var wanted = Map<Purpose, Choices>()
     for number in keen.sorted_by(number => share_per_player(timetable, tally, number)) {

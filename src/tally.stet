@@ -5,7 +5,7 @@ import json { Json }
 import time { Date }
 import ./court_time { CourtTime, Tenths, exact_worth, is_fair_repayment }
 import ./dues { Light, tenths }
-import ./regulars { Move, Regular }
+import ./regulars { Move, Regular, accounts_for_slot }
 import ./timetable { Timetable }
 import ./week { RegularSlot, Team, Values, Week }
 import ./booking { Booking }
@@ -76,6 +76,13 @@ internal fn Tally.settle(
   }
 
   claim counts_turn(timetable, number, (old self).account(name), @account(name))
+  claim accounts_for_slot(
+    timetable,
+    number,
+    (old self).account(name).regular,
+    @account(name).regular,
+    result.moved,
+  )
   claim forgets_no_debt(timetable, old self, self)
   claim @last_day == old @last_day
 

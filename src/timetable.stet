@@ -92,6 +92,8 @@ internal fn Timetable.with_only(self, stays: fn(Booking) -> Bool) -> Timetable {
 
 // Gives the whole court to each team that has half of one and no neighbour.
 internal fn Timetable.widen_lone_halves(edit self) {
+  claim every purpose: Purpose { @has(purpose) == (old self).has(purpose) }
+
   for i in 0..@bookings.size {
     if @bookings[i].portion != :whole { @widen_if_alone(i) }
   }
