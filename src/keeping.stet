@@ -14,6 +14,7 @@ pub fn keep_slots(usual: Timetable, all_wanted: Wanted, tally: Tally) -> Timetab
   var wanted: Wanted = choices_of_those_booked(usual, all_wanted), kept = List<Purpose>()
   var fitted = with_lone_halves(usual, wanted)
   for (purpose, slot) in in_order_of_keeping(usual.week, wanted, tally) {
+    // There's always a timetable with everyone in it, and with every slot that's been kept.
     invariant has_same_essentials(usual, fitted)
     invariant every other, _ in wanted { usual.has(other) }
 
