@@ -472,6 +472,14 @@ test "nor do they in a full week, whatever slots are entered" {
     }
   }
 
+  // Owls leave their first choice for their slot, so Swifts should move up.
+  saturday = [samples.request(:sat, "17:00", "20:00")]
+  week.courts.push(samples.court("Yard 1", [:sat], "17:00", "20:00"))
+  week.teams += [
+    Team { ..samples.team("Owls", saturday), regular: samples.regular(:sat, "19:00", "Yard") },
+    samples.team("Swifts", [samples.request(:sat, "17:00", "18:00")] + saturday),
+  ]
+
   planned = plan(week)
   expect_slots_cost_nothing(planned, Tally {})
   expect_no_better_court_is_empty_around_slots(planned, Ledger {})
