@@ -1,7 +1,10 @@
 # Notes
 
 ## Open questions
-None.
+- **Which seasons does "at most triple the time" cover?** It's taken to mean an oversubscribed one, like
+  that in test/season.py. A season with every hour taken and nobody left out, whose teams have narrow
+  requests that change weekly, can take four to nine times as long, though still under half a second.
+  Searching less would speed it up, but would move more teams.
 
 ## Rules that must always hold
 1. No junior is on court after their curfew.

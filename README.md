@@ -24,6 +24,32 @@ A match starts when a practice would, or else end to end from the start of its p
 opening. So matches of 75 and 45 minutes don't both get into two hours unless their times are entered.
 No match or practice can span two entries in a court's hours.
 
+## Regular slots
+
+Put `"keep_slots": true` in a week's file, and teams stay in their regular slots where they can. A
+slot is a weekday, a start time and a venue, and any court there counts, or half of one. A team takes
+the slot of its first basic session in such a week, and the tally remembers it. A week without
+`keep_slots` ignores the slots, and leaves them as they are.
+
+Slots decide only where and when. That week, the same matches are placed, the same teams have a basic
+session and the same time is owed for displacement as without them. A match may move to make room,
+but not to a later entry of its `when`. Teams that couldn't keep their slots are listed before the
+tally:
+
+    Teams moved from their regular slot
+      Owls    from Tuesday 17:00 at Park  to Tuesday 19:00 at Park   this week
+      Swifts  from Tuesday 18:00 at Park  to Thursday 17:00 at Hall  from now on
+
+A move is "from now on" if it's the team's third basic session in a row away, or if the old slot no
+longer suits it. A slot suits a team if a session starts then and there, lies within one of its
+requests, and ends by its curfew and an unlit court's dusk. Closures don't matter to that. So to shut
+a court for one week, enter a closure, and leave its hours alone.
+
+To set a slot by hand, give the team `"regular": {"day": "tue", "from": "17:00", "venue": "Park"}`.
+It then comes before the remembered slots. The week is refused if that slot doesn't suit the team, or
+if it doesn't keep slots. Enter it in one week's file only, since each entry restarts the count of
+moves.
+
 ## The command
 
     stet build
@@ -49,6 +75,7 @@ out, leave the earlier files alone, and use `credits` for anything that was miss
 It exits with 1 for a mistake in a file, 2 for a wrong option or a file that can't be read, and 3 if
 output was lost. A crowded 26-week season of 80 teams on 4 courts takes about 8 seconds, and one
 week of 240 teams on 12 courts takes about 20. Most of that goes on the teams that miss out.
+Keeping slots adds up to a fifth to those, and can double the time where few teams miss out.
 
 ## A week's file
 
@@ -70,6 +97,7 @@ Start from [examples/week1.json](examples/week1.json). A field in brackets can b
 | [`twilight_minutes`] | From sunset to dusk (0) |
 | [`travel_minutes`] | What a coach or a team needs between two venues (0) |
 | [`half_court_players`] | The largest squad that fits on half a court (12) |
+| [`keep_slots`] | Whether teams keep their regular slots (false) |
 
 | A team's field | What it holds |
 |-|-|
@@ -80,6 +108,7 @@ Start from [examples/week1.json](examples/week1.json). A field in brackets can b
 | [`coaches`] | Those who come to all of its matches and practices |
 | [`shares`] | Whether it's willing to use half a court (false) |
 | [`curfew`] | Its own curfew, in place of `junior_curfew` |
+| [`regular`] | Its regular slot, in place of the one that's remembered: `day`, `from` and `venue` |
 
 A period has a `date`, [`from`], [`until`] and [`at`]. `at` lists venues or courts, and `days` lists
 `mon` to `sun`. To mean any time, day or place, leave the field out. That goes for `requests` and
@@ -111,8 +140,9 @@ pub fn second_week(first: Str, second: Str) -> Text {
 
 A plan has `timetable.bookings`, a `statements` entry for each team, the new `tally`,
 `unplaced_fixtures()` and `teams_without_practice()`. That gives each team's `Reason`, which is
-`displaced`, `all_taken`, `no_session_starts` or `nothing_suits`. Entries that contradict each other
-fail with a `mistakes.Mistake`.
+`displaced`, `all_taken`, `no_session_starts` or `nothing_suits`. `moves()` has a `regulars.Move` for
+each team that was moved from its slot, and `tally.regular_slot(name)` is a team's slot, if it has
+one. Entries that contradict each other fail with a `mistakes.Mistake`.
 
 ## What's proved, and what's tested
 
@@ -142,11 +172,22 @@ These are proved of the tally and the statements that `netball.plan` returns (sr
   team that's at least half rained off never comes to have waited less than one that it was level with
   or ahead of. That teams choose by how long they've waited, and how ties go, is only tested.
 
+These are proved of regular slots (src/regulars.stet and src/netball.stet):
+
+- The plan has just the matches and basic sessions that were booked before any slot was looked at.
+  That this first timetable, and what's owed for displacement, are the same as in a week without
+  `keep_slots` is only tested.
+- `moves()` has every team whose basic session isn't in its slot, with the right slots, and no other.
+  It's empty in a week that doesn't keep slots, which leaves what's remembered of them alone.
+- Once a team has a slot, that changes only by hand, or to the slot of a move that's "from now on".
+  Which moves those are, and which slot a team takes at first, is only tested.
+
 And these:
 
 - A week is refused just when its entries contradict each other (src/consistency.stet), it doesn't
   come after the last one in the tally, or the tally is found to be damaged. That this means a number
-  beyond a trillion is only tested, and so is which spellings of a venue count as the same.
+  beyond a trillion is only tested, and so are which spellings of a venue count as the same, and
+  which slots suit a team.
 - Rearranging the timetable to make room, or to use a better court, never drops a match or a basic
   session.
 
@@ -164,7 +205,10 @@ nobody has half a court or a later choice while a better court is empty, and ent
 week's timetable as it was. Examples test who is moved, dates and weekdays, reading the files, which
 mistake is named, and printing the plan.
 
+Another 900 seasons, of six weeks, mostly keep slots. There the two agree on who keeps a slot, who is
+listed as moved and what's remembered, and no match goes to a later entry of its `when`.
+
 The search's effort is limited, so with tangled coaches, half courts or match lengths it can miss a
 way to fit in one more team or match. That happened in none of 200,000 small, crowded weeks, and in
 one of 1,500 full ones, of two to four courts, that were made to have room for everyone. It's likelier
-in a larger week.
+in a larger week. It can likewise miss a way to keep a slot.

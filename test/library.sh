@@ -15,10 +15,11 @@ import club/netball/booking { Booking }
 import club/netball/clock { Time }
 import club/netball/court_time { CourtTime }
 import club/netball/mistakes { Mistake }
+import club/netball/regulars { Move }
 import club/netball/report
 import club/netball/tally { Tally }
 import club/netball/timetable { Timetable }
-import club/netball/week { Week }
+import club/netball/week { RegularSlot, Week }
 
 const week1: [u8] = embed "week1.json"
 const week2: [u8] = embed "week2.json"
@@ -33,6 +34,20 @@ test "a caller can name all that a plan holds, and a mistake" {
   expect first_start(first.timetable) == Time { minutes: 19 * 60 }
   expect first.tally.account("Masters").owed == CourtTime { floodlit: 60 }
   expect netball.plan(entered, first.tally) fails Mistake.already_planned(_)
+}
+
+test "a caller can read the teams' slots, and who was moved" {
+  first = netball.plan(Week { ..json.decode_strict<Week>(week1), keep_slots: true })
+  comets = RegularSlot { day: :tue, from: Time { minutes: 19 * 60 }, venue: "Park" }
+  expect first.tally.regular_slot("Comets") == comets
+
+  var next = Week { ..json.decode_strict<Week>(week2), keep_slots: true }
+  for edit team in next.teams {
+    if team.name == "Comets" { team.requests = team.requests[1..] }
+  }
+
+  moves: List<Move> = netball.plan(next, first.tally).moves()
+  expect moves.any(move => move.team == "Comets" and move.from == comets and move.is_permanent)
 }
 
 fn main() {
