@@ -1,10 +1,11 @@
 # Notes
 
 ## Open questions
-- **Which seasons does "at most triple the time" cover?** It's taken to mean an oversubscribed one, like
-  that in test/season.py. A season with every hour taken and nobody left out, whose teams have narrow
-  requests that change weekly, can take four to nine times as long, though still under half a second.
-  Searching less would speed it up, but would move more teams.
+- **May a team be renamed to a name that the tally already has?** It's to start with "just the record
+  that the old name had", which wipes the record under its new name. If that record is owed any time,
+  this would break rule 6, so the week is refused. Otherwise the record is dropped, with its place in
+  the queue and any regular slot. That isn't taken to break rule 10, since the team that had the name
+  is no longer in the tally, and the renamed team's slot is unchanged.
 
 ## Rules that must always hold
 1. No junior is on court after their curfew.
@@ -19,6 +20,7 @@
 10. Once a team has a regular slot, that changes only by hand, or in a week that lists it as moved
     "from now on".
 11. Every moved team is listed, and no other.
+12. A renamed team carries on from where it was under its old name.
 
 ## Other rules
 - The prime hours are all those for which the secretary enters a court as open.
@@ -69,11 +71,16 @@
   meet no closure, and end by its curfew and an unlit court's dusk, whatever else is booked. Failing
   that, it's told that no open court suits it.
 - Half a court counts as half the time. All the time before dusk is daylight, as there's no sunrise.
-- A team that's left out of a week keeps its tally. One that's renamed starts afresh.
+- A team that's left out of a week keeps its tally. One whose name changes without `formerly` starts
+  afresh.
+- A renamed team keeps its place among the tally's rows for teams that are left out of a week.
+- Two teams can't swap names in one week, nor one take the name that another gives up that week.
 - Weeks can be skipped, but can't overlap. A fixture, closure, shower or credit that's dated outside
   its week is refused.
 
 ### In a week that keeps slots
+- An oversubscribed season, like that in test/season.py, takes at most triple the time. Others may
+  take longer than that.
 - Which matches are placed, who has a basic session and what's owed for displacement are what they'd
   be without `keep_slots`, from the same tally.
 - Teams with `regular` this week go first, and then the rest, each group in the order of choosing.
