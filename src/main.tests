@@ -1,7 +1,7 @@
 // These tests run the real main on a simulated machine.
 import server/scenarios { CommandResult, run_command, write_file }
-import ./samples
-import ./week { Court }
+import ./samples { later_week, renamed, team }
+import ./week { Court, Team }
 
 const week1: [u8] = embed "../examples/week1.json"
 const week2: [u8] = embed "../examples/week2.json"
@@ -78,6 +78,52 @@ test "a regular slot that can't be set is refused, with the team's name" with sc
     expect run_command("x.json")
       == CommandResult { exit_code: 1, stderr: "netball: x.json: {message}\n" }
   })
+}
+
+// Writes a file for each of these weeks, and returns their names.
+fn write_season(weeks: [Week]) -> Text {
+  for i, week in weeks { write_file("w{i}.json", json.encode(week)) }
+  List.filled_by(weeks.size, i => "w{i}.json").join(" ")
+}
+
+// Each week has these teams.
+fn expect_refused(lists: [List<Team>], message: Str) {
+  with_tool(() => {
+    files = write_season(List.filled_by(lists.size, i => later_week(i, lists[i])))
+    expect run_command("--all {files}")
+      == CommandResult { exit_code: 1, stderr: "netball: w{lists.size - 1}.json: {message}\n" }
+  })
+}
+
+test "an old name can't be given in the first week" with scenarios {
+  expect_refused(
+    [[renamed("Hawks", "Owls"), team("Swifts")]],
+    `"Hawks" was formerly "Owls", which isn't in the tally`,
+  )
+}
+
+test "an old name has to be spelled exactly" with scenarios {
+  formerly = each("owls", "Owls ", "")
+  expect_refused(
+    [[team("Owls"), team("Swifts")], [renamed("Hawks", formerly), team("Swifts")]],
+    "\"Hawks\" was formerly \"{formerly}\", which isn't in the tally",
+  )
+}
+
+test "an old name can't be one of the week's teams, even the team itself" with scenarios {
+  (name, formerly) = each(("Hawks", "Swifts"), ("Owls", "Owls"))
+  second = each(team("Swifts"), renamed("Swifts", "Owls"))
+  expect_refused(
+    [[team("Owls"), team("Swifts")], [renamed(name, formerly), second]],
+    "\"{name}\" was formerly \"{formerly}\", which is still one of the teams",
+  )
+}
+
+test "two teams can't give the same old name" with scenarios {
+  expect_refused(
+    [[team("Owls"), team("Swifts")], [renamed("Hawks", "Owls"), renamed("Terns", "Owls")]],
+    `"Hawks" was formerly "Owls", but so was another team`,
+  )
 }
 
 test "weeks out of order, a missing file and no files are refused" with scenarios {

@@ -5,6 +5,7 @@ pub module
 import time { Date }
 import ./choices
 import ./consistency
+import ./tally { Tally }
 import ./week { Court, Name, Period, RegularSlot, Team, Week }
 
 pub type Mistake =
@@ -22,6 +23,9 @@ pub type Mistake =
   | venue_spelled_twice(first: Text, second: Text)
   | slots_not_kept(team: Text)
   | unsuitable_slot(team: Text, slot: RegularSlot)
+  | unknown_old_name(team: Text, formerly: Text)
+  | old_name_in_use(team: Text, formerly: Text)
+  | repeated_old_name(team: Text, formerly: Text)
 
 pub Mistake is Shown {
   fn text(self) -> Text {
@@ -41,6 +45,12 @@ pub Mistake is Shown {
         "the venues \"{first}\" and \"{second}\" differ only in capitals or spaces"
       :slots_not_kept(team) => "\"{team}\" has a regular slot, but the week doesn't keep slots"
       :unsuitable_slot(team, slot) => "no session that suits \"{team}\" starts on {slot}"
+      :unknown_old_name(team, formerly) =>
+        "\"{team}\" was formerly \"{formerly}\", which isn't in the tally"
+      :old_name_in_use(team, formerly) =>
+        "\"{team}\" was formerly \"{formerly}\", which is still one of the teams"
+      :repeated_old_name(team, formerly) =>
+        "\"{team}\" was formerly \"{formerly}\", but so was another team"
     }
   }
 }
@@ -77,6 +87,21 @@ pub fn check_week(week: Week) fails Mistake {
   for credit in week.credits {
     check_team(week, credit.team)
     check_date(week, credit.date)
+  }
+}
+
+// Fails for the first team that can't take over the record of its old name.
+internal fn check_old_names(week: Week, tally: Tally) fails Mistake {
+  for team in week.teams {
+    formerly = team.formerly else continue
+    if not tally.accounts.has(formerly) { fail Mistake.unknown_old_name(team.name, formerly) }
+    if week.teams.any(other => other.name == formerly) {
+      fail Mistake.old_name_in_use(team.name, formerly)
+    }
+
+    if week.teams.any(other => other.formerly == formerly and other.name != team.name) {
+      fail Mistake.repeated_old_name(team.name, formerly)
+    }
   }
 }
 

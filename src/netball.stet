@@ -120,6 +120,8 @@ pub fn plan(week: Week, tally: Tally = Tally {}) -> Plan fails Mistake {
     if not account.is_plausible() { fail Mistake.damaged_account(team) }
   }
 
+  mistakes.check_old_names(week, tally)
+
   // Slots decide only where and when, so who is displaced goes by the usual timetable.
   wanted = schedule.essential_choices(week, tally)
   usual = search.book_in_order(Timetable.new(week), wanted)

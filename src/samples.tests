@@ -27,6 +27,8 @@ pub fn team(name: Str, requests: [Request] = []) -> Team {
   Team { name, kind: :senior_club, players: 10, practices: 1, requests }
 }
 
+pub fn renamed(name: Str, formerly: Str) -> Team { Team { ..team(name), formerly } }
+
 pub fn request(day: Weekday, from: Str, until: Str) -> Request {
   Request { days: [day], from: at(from), until: at(until) }
 }
@@ -62,6 +64,14 @@ pub fn owls_and_swifts() -> Week {
     ..week_of([only_court], [team("Owls"), team("Swifts")]),
     sunsets: Map.of_pairs([(date_of(:tue), at("20:00"))]),
   }
+}
+
+// The week that's this many after the sample's, with three slots and these teams.
+pub fn later_week(weeks: Int, teams: [Team]) -> Week {
+  var week = Week { ..keeping_week(), keep_slots: false, teams }
+  week.starts = week.starts.plus_days(7 * weeks) else panic("it's in the season")
+  week.sunsets = Map.of(week.dates(), date => (date, at("20:00")))
+  week
 }
 
 // The court is open until 20:00, so there's a slot to spare, and the week keeps slots.

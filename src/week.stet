@@ -54,6 +54,7 @@ pub data Team is Json {
   practices: u8 = 2,             // the most that it wants in a week
   requests: List<Request> = [],  // best first, or none if any time will do
   regular: RegularSlot? = none,  // in place of the one that the tally remembers
+  formerly: Text? = none,        // its old name, in the week that it's renamed
 }
 
 // When and where a team's basic session starts, week after week. Any court at the venue will do.

@@ -39,6 +39,7 @@ test "a field that's left out has the value that the README gives" {
   expect week.twilight_minutes == 0 and week.travel_minutes == 0 and week.half_court_players == 12
   expect week.teams[0].practices == 2 and not week.teams[0].shares and week.teams[0].curfew is none
   expect not week.keep_slots and week.teams[0].regular is none
+  expect week.teams[0].formerly is none
 }
 
 test "a period that ends before it starts isn't read" {
