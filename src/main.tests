@@ -1,7 +1,7 @@
 // These tests run the real main on a simulated machine.
 import server/scenarios { CommandResult, run_command, write_file }
 import ./samples { later_week, renamed, team }
-import ./week { Court, Team }
+import ./week { Court, Credit, Team }
 
 const week1: [u8] = embed "../examples/week1.json"
 const week2: [u8] = embed "../examples/week2.json"
@@ -124,6 +124,17 @@ test "two teams can't give the same old name" with scenarios {
     [[team("Owls"), team("Swifts")], [renamed("Hawks", "Owls"), renamed("Terns", "Owls")]],
     `"Hawks" was formerly "Owls", but so was another team`,
   )
+}
+
+test "a team can't take a name that's still owed time, however little" with scenarios {
+  var first = later_week(0, [team("Owls"), team("Hawks")])
+  (daylight, floodlit) = each((u16(1), u16(0)), (u16(0), u16(1)))
+  first.credits = [Credit { date: first.starts, team: "Hawks", daylight, floodlit }]
+  message = `"Owls" can't become "Hawks", as the tally still owes time to that name`
+  with_tool(() => {
+    expect run_command(write_season([first, later_week(1, [renamed("Hawks", "Owls")])]))
+      == CommandResult { exit_code: 1, stderr: "netball: w1.json: {message}\n" }
+  })
 }
 
 test "weeks out of order, a missing file and no files are refused" with scenarios {

@@ -5,6 +5,7 @@ pub module
 import time { Date }
 import ./choices
 import ./consistency
+import ./court_time { CourtTime }
 import ./tally { Tally }
 import ./week { Court, Name, Period, RegularSlot, Team, Week }
 
@@ -26,6 +27,7 @@ pub type Mistake =
   | unknown_old_name(team: Text, formerly: Text)
   | old_name_in_use(team: Text, formerly: Text)
   | repeated_old_name(team: Text, formerly: Text)
+  | new_name_is_owed(team: Text, formerly: Text)
 
 pub Mistake is Shown {
   fn text(self) -> Text {
@@ -51,6 +53,8 @@ pub Mistake is Shown {
         "\"{team}\" was formerly \"{formerly}\", which is still one of the teams"
       :repeated_old_name(team, formerly) =>
         "\"{team}\" was formerly \"{formerly}\", but so was another team"
+      :new_name_is_owed(team, formerly) =>
+        "\"{formerly}\" can't become \"{team}\", as the tally still owes time to that name"
     }
   }
 }
@@ -101,6 +105,11 @@ internal fn check_old_names(week: Week, tally: Tally) fails Mistake {
 
     if week.teams.any(other => other.formerly == formerly and other.name != team.name) {
       fail Mistake.repeated_old_name(team.name, formerly)
+    }
+
+    // The old name's record replaces any that the new name has, which would write off its debt.
+    if tally.account(team.name).owed != CourtTime {} {
+      fail Mistake.new_name_is_owed(team.name, formerly)
     }
   }
 }
