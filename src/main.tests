@@ -86,6 +86,34 @@ fn write_season(weeks: [Week]) -> Text {
   List.filled_by(weeks.size, i => "w{i}.json").join(" ")
 }
 
+test "a renamed team has its make-up, and only earlier weeks print its old name" with scenarios {
+  first = Week {
+    ..later_week(0, [team("Owls"), team("Swifts")]),
+    rain: [samples.period(:tue, "17:00", "18:00")],
+  }
+
+  second = """
+    Week of 2027-03-08
+
+    Tuesday 2027-03-09
+      17:00-18:00  Court 1  practice  Hawks
+      18:00-19:00  Court 1  practice  Swifts
+      19:00-20:00  Court 1  make-up   Hawks
+
+    Tally, in minutes of a whole court (daylight/floodlit)
+      Team    Practised  Was owed  Repaid  Rain  Displaced  Credited  Now owed
+      Hawks   120/0      60/0      60/0    -     -          -         -
+      Swifts  60/0       -         -       -     -          -         -
+
+    """
+  with_tool(() => {
+    files = write_season([first, later_week(1, [renamed("Hawks", "Owls"), team("Swifts")])])
+    before = run_command("w0.json").stdout
+    expect before.contains("Owls") and not before.contains("Hawks")
+    expect run_command("--all {files}") == CommandResult { stdout: "{before}\n{second}" }
+  })
+}
+
 // Each week has these teams.
 fn expect_refused(lists: [List<Team>], message: Str) {
   with_tool(() => {
@@ -98,6 +126,14 @@ fn expect_refused(lists: [List<Team>], message: Str) {
 test "an old name can't be given in the first week" with scenarios {
   expect_refused(
     [[renamed("Hawks", "Owls"), team("Swifts")]],
+    `"Hawks" was formerly "Owls", which isn't in the tally`,
+  )
+}
+
+test "an old name goes in one week's file only" with scenarios {
+  again: List<Team> = [renamed("Hawks", "Owls"), team("Swifts")]
+  expect_refused(
+    [[team("Owls"), team("Swifts")], again, again],
     `"Hawks" was formerly "Owls", which isn't in the tally`,
   )
 }

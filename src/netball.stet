@@ -121,15 +121,16 @@ pub fn plan(week: Week, tally: Tally = Tally {}) -> Plan fails Mistake {
   }
 
   mistakes.check_old_names(week, tally)
+  opening = tally.with_new_names(week)
 
   // Slots decide only where and when, so who is displaced goes by the usual timetable.
-  wanted = schedule.essential_choices(week, tally)
+  wanted = schedule.essential_choices(week, opening)
   usual = search.book_in_order(Timetable.new(week), wanted)
-  displaced = schedule.displaced(usual, tally)
-  var timetable = if week.keep_slots { keeping.keep_slots(usual, wanted, tally) } else { usual }
-  sharing.book_make_ups(edit timetable, tally)
-  sharing.book_extras(edit timetable, tally)
-  var next = Tally { ..tally, last_day: week.dates().last() }
+  displaced = schedule.displaced(usual, opening)
+  var timetable = if week.keep_slots { keeping.keep_slots(usual, wanted, opening) } else { usual }
+  sharing.book_make_ups(edit timetable, opening)
+  sharing.book_extras(edit timetable, opening)
+  var next = Tally { ..copy opening, last_day: week.dates().last() }
   var statements = List<Statement>()
   for number in 0..week.teams.size {
     invariant statements.size == number
@@ -141,12 +142,12 @@ pub fn plan(week: Week, tally: Tally = Tally {}) -> Plan fails Mistake {
       name = week.teams[i].name
       statement.team == name
         and is_true_to(timetable, statement)
-        and explains(statement, tally.account(name), next.account(name), week.values)
+        and explains(statement, opening.account(name), next.account(name), week.values)
     }
 
     invariant every i in 0..number {
       name = week.teams[i].name
-      counts_turn(timetable, i, tally.account(name), next.account(name))
+      counts_turn(timetable, i, opening.account(name), next.account(name))
     }
 
     invariant every i, statement in statements {
@@ -154,7 +155,7 @@ pub fn plan(week: Week, tally: Tally = Tally {}) -> Plan fails Mistake {
       accounts_for_slot(
         timetable,
         i,
-        tally.account(name).regular,
+        opening.account(name).regular,
         next.account(name).regular,
         statement.moved,
       )
@@ -162,16 +163,16 @@ pub fn plan(week: Week, tally: Tally = Tally {}) -> Plan fails Mistake {
 
     invariant every name: Text {
       (any i in 0..number { week.teams[i].name == name })
-        or next.account(name) == tally.account(name)
+        or next.account(name) == opening.account(name)
     }
 
     statements.push(next.settle(timetable, number, displaced.get(number) else CourtTime {}))
   }
 
   prove every statement in statements {
-    writes_nothing_off(timetable, tally, next, statement.team, statement.displaced)
+    writes_nothing_off(timetable, opening, next, statement.team, statement.displaced)
   } by {
-    true_statement_writes_nothing_off(timetable, tally, next, statement)
+    true_statement_writes_nothing_off(timetable, opening, next, statement)
   }
 
   Plan { timetable, statements, tally: next }

@@ -44,6 +44,26 @@ pub fn Tally.account(self, team: Str) -> Account { @accounts.get(team) else Acco
 
 pub fn Tally.regular_slot(self, team: Str) -> RegularSlot? { @account(team).regular?.slot }
 
+// The tally that the week starts from, in which each renamed team's account has its new name.
+internal fn Tally.with_new_names(self, week: Week) -> Tally {
+  var renamed = copy self
+  for team in week.teams {
+    if team.formerly is some(formerly) { renamed.rename(formerly, team.name) }
+  }
+
+  renamed
+}
+
+// Any account that `to` had is dropped. The rest stay in order, since a report shows that.
+fn Tally.rename(edit self, from: Str, to: Str) {
+  var accounts = Map<Text, Account>()
+  for name, account in @accounts {
+    if name == from { accounts[to] = account } else if name != to { accounts[name] = account }
+  }
+
+  @accounts = accounts
+}
+
 // No season comes near this, and twice as much still fits in an Int at the highest `values`.
 const largest_count = 1_000_000_000_000
 
