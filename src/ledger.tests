@@ -100,6 +100,16 @@ pub data Ledger { records: Map<Text, Record> = Map() }
 
 pub fn Ledger.of(self, team: Team) -> Record { @records.get(team.name) else Record {} }
 
+// Each renamed team has just the record that its old name had, and that name has none.
+pub fn Ledger.follow_renamings(edit self, week: Week) {
+  new_names = Map.of_pairs(week.teams.filter_map(team => (try team.formerly, "{team.name}")))
+  @records = Map.of_pairs(
+    @records
+      .filter((name, _) => not new_names.values().has(name))
+      .map((name, record) => (new_names.get(name) else name, record))
+  )
+}
+
 // The slot that the team has as the week is planned.
 pub fn Ledger.slot_of(self, team: Team) -> RegularSlot? { team.regular else @of(team).slot }
 

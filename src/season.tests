@@ -12,27 +12,29 @@ import ./samples
 import ./small_weeks {
   Shape, Use, as_use, essential_wishes, fits, grant_in_order, keep_in_order, match_uses,
   practice_uses, suitable_slots, uses_at_any_minute, week_like, week_of_narrow_requests,
-  week_with_rain,
+  week_with_rain, with_renamings,
 }
-import ./tally { Tally }
+import ./tally { Statement, Tally }
 import ./week { Team, Week }
 
 // In a varied season, a team's name is all that stays the same from week to week. In a settled one,
-// the weeks are much alike, and most of them keep slots.
-type Season = varied | settled
+// the weeks are much alike, and most of them keep slots. A renaming one is like that, but its teams
+// often change their names.
+type Season = varied | settled | renaming
 
 // Calls `examine` with each week's plan and the tally that it started from.
 fn each_week_of_season(seed: Int, season: Season, examine: fn(Plan, Tally)) {
   shape = each(Shape.all)
-  var rng = random.new(u32(seed)), tally = Tally {}
-  first: Week? = if season == :settled { week_with_rain(edit rng, shape) } else { none }
-  for _ in 0..if season == :settled { 6 } else { 4 } {
-    week = if first is some(model) {
+  var rng = random.new(u32(seed)), tally = Tally {}, names = Map<Text, Text>()
+  first: Week? = if season != :varied { week_with_rain(edit rng, shape) } else { none }
+  for _ in 0..if season != :varied { 6 } else { 4 } {
+    var week = if first is some(model) {
       week_like(edit rng, model, shape)
     } else {
       week_with_rain(edit rng, shape)
     }
 
+    if season == :renaming { week = with_renamings(edit rng, edit names, week) }
     planned = plan(week, tally)
     examine(planned, tally)
     tally = Tally { ..planned.tally, last_day: none }
@@ -43,8 +45,9 @@ fn each_week_of_season(seed: Int, season: Season, examine: fn(Plan, Tally)) {
 fn each_week_with_ledger(seed: Int, season: Season, examine: fn(Plan, Ledger, Ledger)) {
   var books = Ledger {}
   each_week_of_season(seed, season, (planned, _) => {
-    before = books
     week = planned.timetable.week
+    books.follow_renamings(week)
+    before = books
     for number, team in week.teams {
       displaced = amount(planned.statements[number].displaced)
       books.enter(week, planned.timetable.bookings, team, displaced)
@@ -501,7 +504,7 @@ test "a week that doesn't keep slots is planned as if none were remembered" {
 
 test "the teams that are in their slots are those that the model keeps there" {
   var tally = Tally {}
-  each_week_with_ledger(each(0..seasons), :settled, (planned, before, _) => {
+  each_week_with_ledger(each(0..seasons), each(Season.settled, :renaming), (planned, before, _) => {
     week = planned.timetable.week
     usual = plan(without_slots(week), tally)
     tally = Tally { ..planned.tally, last_day: none }
@@ -532,18 +535,44 @@ test "the teams that are in their slots are those that the model keeps there" {
 }
 
 test "the slots that are remembered, and the moves that are listed, match the model's" {
-  each_week_with_ledger(each(0..seasons), :settled, (planned, before, after) => {
-    week = planned.timetable.week
-    var moves = List<Move>()
-    for number, team in week.teams {
-      from = before.slot_of(team) else continue
-      to = session_of(week, planned.timetable.bookings, number) else continue
-      if week.keep_slots and from != to {
-        moves.push(Move { team: team.name, from, to, is_permanent: after.of(team).slot == to })
+  each_week_with_ledger(
+    each(0..seasons),
+    each(Season.settled, :renaming),
+    (planned, before, after) => {
+      week = planned.timetable.week
+      var moves = List<Move>()
+      for number, team in week.teams {
+        from = before.slot_of(team) else continue
+        to = session_of(week, planned.timetable.bookings, number) else continue
+        if week.keep_slots and from != to {
+          moves.push(Move { team: team.name, from, to, is_permanent: after.of(team).slot == to })
+        }
       }
-    }
 
-    expect planned.moves() == moves
-    for name, record in after.records { expect planned.tally.regular_slot(name) == record.slot }
+      expect planned.moves() == moves
+      for name, record in after.records { expect planned.tally.regular_slot(name) == record.slot }
+    },
+  )
+}
+
+// This compares two real seasons, so it doesn't depend on what the code or the model carries over.
+test "a season in which teams are renamed is the same as one in which they aren't, but for names" {
+  seed = each(0..seasons)
+  var rng = random.new(u32(seed)), names = Map<Text, Text>(), tally = Tally {}
+  each_week_of_season(seed, each(Season.varied, :settled), (usual, _) => {
+    planned = plan(with_renamings(edit rng, edit names, usual.timetable.week), tally)
+    tally = Tally { ..planned.tally, last_day: none }
+    expect planned.timetable.bookings.map(booking => Booking { ..booking })
+      == usual.timetable.bookings.map(booking => {
+        Booking { ..booking, teams: booking.teams.map(name => names[name]) }
+      })
+
+    expect planned.statements == usual.statements.map(statement => {
+      team = names[statement.team]
+      Statement { ..statement, team, moved: statement.moved.map(move => Move { ..move, team }) }
+    })
+
+    expect planned.tally.accounts.map((name, account) => (name, account))
+      == usual.tally.accounts.map((name, account) => (names[name], account))
   })
 }

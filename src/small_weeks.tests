@@ -192,6 +192,37 @@ pub fn week_like(edit rng: random.Rng, first: Week, shape: Shape) -> Week {
   week
 }
 
+// The week with its teams' present names, a third of which are new. `names` has those for each team
+// that's been seen so far. There are few to choose from, so one that's given up is often reused.
+pub fn with_renamings(
+  edit rng: random.Rng,
+  edit names: Map<Text, Text>,
+  first_named: Week,
+) -> Week {
+  var week = first_named
+  var unused = List.filled_by(20, i => "Name {i}").filter(name => not names.values().has(name))
+  rng.shuffle(edit unused)
+  for edit side in week.teams {
+    if not names.has(side.name) {
+      names[side.name] = side.name
+    } else if rng.below(3) == 0 {
+      side.formerly = names[side.name]
+      names[side.name] = unused.pop() else panic("there are at most ten teams")
+    }
+
+    side.name = names[side.name]
+  }
+
+  for edit game in week.fixtures {
+    game.home = names[game.home]
+    game.away = names[game.away]
+  }
+
+  for edit credit in week.credits { credit.team = names[credit.team] }
+
+  week
+}
+
 fn day_of(date: Date) -> Weekday { Weekday.all[date.day - 1] }
 
 // A stretch of time on a court, in minutes from midnight, for one team's practice or for two teams'
