@@ -6,7 +6,7 @@ import time { Date }
 import ./choices
 import ./consistency
 import ./court_time { CourtTime }
-import ./tally { Tally }
+import ./tally { Tally, has_sound_old_names }
 import ./week { Court, Name, Period, RegularSlot, Team, Week }
 
 pub type Mistake =
@@ -96,6 +96,8 @@ pub fn check_week(week: Week) fails Mistake {
 
 // Fails for the first team that can't take over the record of its old name.
 internal fn check_old_names(week: Week, tally: Tally) fails Mistake {
+  claim succeeds == has_sound_old_names(week, tally)
+
   for team in week.teams {
     formerly = team.formerly else continue
     if not tally.accounts.has(formerly) { fail Mistake.unknown_old_name(team.name, formerly) }

@@ -13,7 +13,8 @@ import ./schedule { may_be_displaced_from }
 import ./search { has_same_essentials }
 import ./sharing
 import ./tally {
-  Statement, Tally, counts_turn, explains, forgets_no_debt, is_true_to, keeps_place,
+  Statement, Tally, counts_turn, explains, follows_renamings, forgets_no_debt, has_sound_old_names,
+  is_true_to, keeps_every_debt, keeps_place, rained_off_team_keeps_place,
   true_statement_writes_nothing_off, writes_nothing_off,
 }
 import ./timetable { Timetable }
@@ -27,16 +28,24 @@ pub data Plan {
 
 // Fails with a Mistake if the week's entries contradict each other.
 pub fn plan(week: Week, tally: Tally = Tally {}) -> Plan fails Mistake {
-  // A week is planned unless its entries contradict each other, it has been counted already, or
-  // the tally is damaged.
+  // A week is planned unless its entries contradict each other, it has been counted already, the
+  // tally is damaged, or a team can't take over the record of its old name.
   claim succeeds
     == (is_consistent(week)
       and not (tally.last_day is some(day) and week.starts <= day)
-      and tally.accounts.all((_, account) => account.is_plausible()))
+      and tally.accounts.all((_, account) => account.is_plausible())
+      and has_sound_old_names(week, tally))
+
+  // A renamed team carries on from where it was, and no renaming writes off anyone's debt. The
+  // claims below are about what happens from there.
+  spec before = tally.with_new_names(week)
+
+  claim if succeeds { follows_renamings(week, tally, before) }
+  claim if succeeds { keeps_every_debt(week, tally, before) }
 
   // So the timetable's promises are about the week that was given.
   claim if succeeds { identical(result.timetable.week, week) }
-  claim if succeeds { forgets_no_debt(result.timetable, tally, result.tally) }
+  claim if succeeds { forgets_no_debt(result.timetable, before, result.tally) }
 
   // Each team has a true statement, and nothing else changes the tally.
   claim if succeeds {
@@ -44,13 +53,14 @@ pub fn plan(week: Week, tally: Tally = Tally {}) -> Plan fails Mistake {
       name = week.teams[number].name
       statement.team == name
         and is_true_to(result.timetable, statement)
-        and explains(statement, tally.account(name), result.tally.account(name), week.values)
+        and explains(statement, before.account(name), result.tally.account(name), week.values)
     }
   }
 
   claim if succeeds {
     every name: Text {
-      week.teams.any(team => team.name == name) or result.tally.account(name) == tally.account(name)
+      week.teams.any(team => team.name == name)
+        or result.tally.accounts.get(name) == before.accounts.get(name)
     }
   }
 
@@ -63,7 +73,9 @@ pub fn plan(week: Week, tally: Tally = Tally {}) -> Plan fails Mistake {
   // No lost time drops out of the tally until it has been given back.
   claim if succeeds {
     every statement in result.statements {
-      writes_nothing_off(result.timetable, tally, result.tally, statement.team, statement.displaced)
+      writes_nothing_off(
+        result.timetable, before, result.tally, statement.team, statement.displaced,
+      )
     }
   }
 
@@ -73,7 +85,7 @@ pub fn plan(week: Week, tally: Tally = Tally {}) -> Plan fails Mistake {
       counts_turn(
         result.timetable,
         number,
-        tally.account(team.name),
+        before.account(team.name),
         result.tally.account(team.name),
       )
     }
@@ -83,14 +95,14 @@ pub fn plan(week: Week, tally: Tally = Tally {}) -> Plan fails Mistake {
   claim if succeeds {
     every booking in result.timetable.bookings {
       if booking.purpose is :basic(_) and dues.is_half_wet(week, booking.slot) {
-        every team in booking.teams { keeps_place(tally, result.tally, team) }
+        every team in booking.teams { keeps_place(before, result.tally, team) }
       }
     }
   }
 
   // Keeping slots neither takes away a match or a basic session, nor adds one.
   claim if succeeds {
-    usual = search.book_in_order(Timetable.new(week), schedule.essential_choices(week, tally))
+    usual = search.book_in_order(Timetable.new(week), schedule.essential_choices(week, before))
     has_same_essentials(usual, result.timetable)
   }
 
@@ -101,7 +113,7 @@ pub fn plan(week: Week, tally: Tally = Tally {}) -> Plan fails Mistake {
       accounts_for_slot(
         result.timetable,
         number,
-        tally.account(name).regular,
+        before.account(name).regular,
         result.tally.account(name).regular,
         statement.moved,
       )
@@ -163,7 +175,7 @@ pub fn plan(week: Week, tally: Tally = Tally {}) -> Plan fails Mistake {
 
     invariant every name: Text {
       (any i in 0..number { week.teams[i].name == name })
-        or next.account(name) == opening.account(name)
+        or next.accounts.get(name) == opening.accounts.get(name)
     }
 
     statements.push(next.settle(timetable, number, displaced.get(number) else CourtTime {}))
@@ -174,6 +186,8 @@ pub fn plan(week: Week, tally: Tally = Tally {}) -> Plan fails Mistake {
   } by {
     true_statement_writes_nothing_off(timetable, opening, next, statement)
   }
+
+  proof rained_off_team_keeps_place(timetable, opening, next)
 
   Plan { timetable, statements, tally: next }
 }

@@ -3,6 +3,7 @@ pub module
 
 import json { Json }
 import time { Date }
+import ./consistency
 import ./court_time { CourtTime, Tenths, exact_worth, is_fair_repayment }
 import ./dues { Light, tenths }
 import ./regulars { Move, Regular, accounts_for_slot }
@@ -46,6 +47,13 @@ pub fn Tally.regular_slot(self, team: Str) -> RegularSlot? { @account(team).regu
 
 // The tally that the week starts from, in which each renamed team's account has its new name.
 internal fn Tally.with_new_names(self, week: Week) -> Tally {
+  claim if consistency.are_distinct(week.teams.map(team => team.name))
+      and has_sound_old_names(week, self) {
+    follows_renamings(week, self, result)
+  }
+
+  claim if week.teams.all(team => team.formerly is none) { identical(result, self) }
+
   var renamed = copy self
   for team in week.teams {
     if team.formerly is some(formerly) { renamed.rename(formerly, team.name) }
@@ -56,8 +64,27 @@ internal fn Tally.with_new_names(self, week: Week) -> Tally {
 
 // Any account that `to` had is dropped. The rest stay in order, since a report shows that.
 fn Tally.rename(edit self, from: Str, to: Str) {
+  claim if from != to and (old @accounts).has(from) {
+    @accounts.get(to) == (old @accounts).get(from) and not @accounts.has(from)
+  }
+
+  claim every other: Text {
+    other == from or other == to or @accounts.get(other) == (old @accounts).get(other)
+  }
+
   var accounts = Map<Text, Account>()
   for name, account in @accounts {
+    invariant from == to or not accounts.has(from)
+    invariant if @accounts.has(from) and not _rest.has(from) {
+      accounts.get(to) == @accounts.get(from)
+    }
+
+    invariant every other: Text {
+      other == from
+        or other == to
+        or accounts.get(other) == if _rest.has(other) { none } else { @accounts.get(other) }
+    }
+
     if name == from { accounts[to] = account } else if name != to { accounts[name] = account }
   }
 
@@ -92,7 +119,7 @@ internal fn Tally.settle(
   claim is_true_to(timetable, result)
   claim explains(result, (old self).account(name), @account(name), timetable.week.values)
   claim every other: Text {
-    other == name or @account(other) == (old self).account(other)
+    other == name or @accounts.get(other) == (old @accounts).get(other)
   }
 
   claim counts_turn(timetable, number, (old self).account(name), @account(name))
@@ -130,6 +157,47 @@ internal fn Tally.settle(
     credited,
     owed,
     moved,
+  }
+}
+
+// Each old name is in the tally, is no team's name this week, and is given by one team, whose new
+// name is owed nothing.
+pub spec fn has_sound_old_names(week: Week, tally: Tally) -> Bool {
+  every team in week.teams {
+    if team.formerly is some(formerly) {
+      tally.accounts.has(formerly)
+        and not consistency.is_team(week, formerly)
+        and (every other in week.teams { other.formerly != formerly or other.name == team.name })
+        and tally.account(team.name).owed == CourtTime {}
+    }
+  }
+}
+
+// Each team has just the account that it had under its last name, an old name has none, and the
+// other teams' accounts are as they were.
+pub spec fn follows_renamings(week: Week, before: Tally, after: Tally) -> Bool {
+  (every team in week.teams {
+    match team.formerly {
+      some(formerly) => after.accounts.get(team.name) == before.accounts.get(formerly)
+        and not after.accounts.has(formerly)
+      none => after.accounts.get(team.name) == before.accounts.get(team.name)
+    }
+  })
+    and every name: Text {
+      (any team in week.teams { team.name == name or team.formerly == name })
+        or after.accounts.get(name) == before.accounts.get(name)
+    }
+}
+
+// Whatever was owed to a name still is, either to that name or to the team that gave it up.
+pub spec fn keeps_every_debt(week: Week, before: Tally, after: Tally) -> Bool {
+  every name: Text {
+    owed = before.account(name).owed
+    owed == CourtTime {}
+      or after.accounts.get(name) == before.accounts.get(name)
+      or any team in week.teams {
+        team.formerly == name and after.account(team.name).owed == owed
+      }
   }
 }
 
@@ -212,6 +280,24 @@ pub spec fn keeps_place(before: Tally, after: Tally, team: Str) -> Bool {
   every other: Text {
     if before.account(team).streak <= before.account(other).streak {
       after.account(team).streak <= after.account(other).streak
+    }
+  }
+}
+
+pub proof fn rained_off_team_keeps_place(timetable: Timetable, before: Tally, after: Tally) {
+  spec week = timetable.week
+
+  require every number, team in week.teams {
+    counts_turn(timetable, number, before.account(team.name), after.account(team.name))
+  }
+
+  require every name: Text {
+    consistency.is_team(week, name) or after.account(name) == before.account(name)
+  }
+
+  claim every booking in timetable.bookings {
+    if booking.purpose is :basic(_) and dues.is_half_wet(week, booking.slot) {
+      every team in booking.teams { keeps_place(before, after, team) }
     }
   }
 }
