@@ -19,7 +19,7 @@ import club/netball/regulars { Move }
 import club/netball/report
 import club/netball/tally { Tally }
 import club/netball/timetable { Timetable }
-import club/netball/week { RegularSlot, Week }
+import club/netball/week { RegularSlot, Team, Week }
 
 const week1: [u8] = embed "week1.json"
 const week2: [u8] = embed "week2.json"
@@ -48,6 +48,21 @@ test "a caller can read the teams' slots, and who was moved" {
 
   moves: List<Move> = netball.plan(next, first.tally).moves()
   expect moves.any(move => move.team == "Comets" and move.from == comets and move.is_permanent)
+}
+
+test "a caller can rename a team" {
+  first = netball.plan(json.decode_strict<Week>(week1))
+  var next = json.decode_strict<Week>(week2)
+  for edit team in next.teams {
+    if team.name == "Masters" { team = Team { ..team, name: "Veterans", formerly: "Masters" } }
+  }
+
+  second = netball.plan(next, first.tally)
+  expect second.statements.any(statement => {
+    statement.team == "Veterans" and statement.brought_forward == CourtTime { floodlit: 60 }
+  })
+  expect not second.tally.accounts.has("Masters")
+  expect netball.plan(next) fails Mistake.unknown_old_name("Veterans", "Masters")
 }
 
 fn main() {

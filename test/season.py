@@ -2,7 +2,7 @@
 """Runs the built program, $PROGRAM, on a whole season of an oversubscribed association.
 
 It then reads the printed timetables, and checks them against the files that went in. It does
-that twice, the second time keeping slots.
+that twice, the second time keeping slots. A third run renames every team every week.
 """
 import collections
 import datetime
@@ -164,3 +164,19 @@ kept, kept_seconds = run(keep_slots=True)
 check_timetables(kept)
 check_moves(kept)
 assert kept_seconds <= 3 * usual_seconds, (kept_seconds, usual_seconds)
+
+
+def with_names_of(week, text):
+    """T5 is a5 in the first week, b5 in the second, and so on."""
+    return re.sub(r"\bT(?=\d)", chr(ord("a") + week), text)
+
+
+for week in range(WEEKS):
+    weeks[week] = json.loads(with_names_of(week, json.dumps(weeks[week])))
+    if week > 0:
+        for team, name in zip(weeks[week]["teams"], teams):
+            team["formerly"] = with_names_of(week - 1, name)
+
+renamed, _ = run(keep_slots=True)
+pages = kept.split("Week of")[1:]
+assert renamed.split("Week of")[1:] == [with_names_of(week, page) for week, page in enumerate(pages)]
