@@ -50,6 +50,24 @@ It then comes before the remembered slots. The week is refused if that slot does
 if it doesn't keep slots. Enter it in one week's file only, since each entry restarts the count of
 moves.
 
+## Renaming a team
+
+In the first week's file that has a team's new name, give it `"formerly": "Owls"`, with the old name
+spelled exactly. It carries on with just the record that the old name had: what it's owed, its place
+in the queue, its practice this season, and its regular slot and count of moves. Use the new name in
+fixtures and credits from that week on. Earlier weeks still print the old one, and a team that takes
+it later starts afresh.
+
+The week is refused if:
+
+- the tally doesn't have the old name, so `formerly` goes in one week's file only;
+- one of that week's teams has the old name;
+- two teams give the same old name; or
+- the new name was an earlier team's, and the tally still owes it time, which would be lost. To free
+  the name, rename that team in a week before, with `"practices": 0` if it has left.
+
+If an earlier team had the new name and is owed nothing, its record is dropped.
+
 ## The command
 
     stet build
@@ -109,6 +127,7 @@ Start from [examples/week1.json](examples/week1.json). A field in brackets can b
 | [`shares`] | Whether it's willing to use half a court (false) |
 | [`curfew`] | Its own curfew, in place of `junior_curfew` |
 | [`regular`] | Its regular slot, in place of the one that's remembered: `day`, `from` and `venue` |
+| [`formerly`] | Its old name, in the week that it's renamed |
 
 A period has a `date`, [`from`], [`until`] and [`at`]. `at` lists venues or courts, and `days` lists
 `mon` to `sun`. To mean any time, day or place, leave the field out. That goes for `requests` and
@@ -142,7 +161,8 @@ A plan has `timetable.bookings`, a `statements` entry for each team, the new `ta
 `unplaced_fixtures()` and `teams_without_practice()`. That gives each team's `Reason`, which is
 `displaced`, `all_taken`, `no_session_starts` or `nothing_suits`. `moves()` has a `regulars.Move` for
 each team that was moved from its slot, and `tally.regular_slot(name)` is a team's slot, if it has
-one. Entries that contradict each other fail with a `mistakes.Mistake`.
+one. To rename a team, set its `formerly`, as in a file. Entries that contradict each other or the
+tally fail with a `mistakes.Mistake`.
 
 ## What's proved, and what's tested
 
@@ -162,7 +182,8 @@ These are proved of the tally and the statements that `netball.plan` returns (sr
 - Each team's practice, make-ups, rain and credits are exactly what its bookings and the week's
   entries come to, minute by minute, in daylight and under lights.
 - What it's owed is last week's debt, less what was repaid, plus rain, displacement and credits. Its
-  statement and the new tally agree, and a team that's left out of the week keeps its account.
+  statement and the new tally agree, and a team that's left out of the week keeps its account, unless
+  a renamed team takes its name.
 - Only dry make-up time repays a debt. It repays its own light first and then the other, by what it's
   worth, to a tenth of a minute. So no lost time is ever written off.
 - A team is owed for displacement only if it wanted a practice and has no basic session, and then
@@ -182,12 +203,22 @@ These are proved of regular slots (src/regulars.stet and src/netball.stet):
 - Once a team has a slot, that changes only by hand, or to the slot of a move that's "from now on".
   Which moves those are, and which slot a team takes at first, is only tested.
 
-And these:
+These are proved of renaming (src/tally.stet and src/netball.stet):
+
+- A renamed team starts the week with just the account that its old name had, and all that's said
+  above of its debt, its turn and its slot goes on from there. The old name leaves the tally, and
+  every other name starts with the account that it had.
+- No renaming drops or changes anyone's debt.
+
+That a season with renamed teams has the same timetables as one without, and the same order of rows in
+its tally, is only tested.
+
+And these are proved:
 
 - A week is refused just when its entries contradict each other (src/consistency.stet), it doesn't
-  come after the last one in the tally, or the tally is found to be damaged. That this means a number
-  beyond a trillion is only tested, and so are which spellings of a venue count as the same, and
-  which slots suit a team.
+  come after the last one in the tally, a renaming is refused for one of the four reasons above, or
+  the tally is found to be damaged. That this means a number beyond a trillion is only tested, and so
+  are which spellings of a venue count as the same, and which slots suit a team.
 - Rearranging the timetable to make room, or to use a better court, never drops a match or a basic
   session.
 
@@ -206,7 +237,8 @@ week's timetable as it was. Examples test who is moved, dates and weekdays, read
 mistake is named, and printing the plan.
 
 Another 900 seasons, of six weeks, mostly keep slots. There the two agree on who keeps a slot, who is
-listed as moved and what's remembered, and no match goes to a later entry of its `when`.
+listed as moved and what's remembered, and no match goes to a later entry of its `when`. In 900 more, teams
+are often renamed, and the two agree on the tally, the slots and the moves.
 
 The search's effort is limited, so with tangled coaches, half courts or match lengths it can miss a
 way to fit in one more team or match. That happened in none of 200,000 small, crowded weeks, and in
