@@ -166,10 +166,14 @@ tally fail with a `mistakes.Mistake`.
 
 ## What's proved, and what's tested
 
+The proofs are about the plan that the library returns, and go by the week as it was entered. Reading
+the files and printing the plan are only tested.
+
 Each booking is checked as it's added to a timetable. It's proved that those checks are enough, and
 that no code gets around them, so in any timetable that's returned (src/promises.stet):
 
-- No junior is on court after their curfew.
+- No junior is on court after their curfew. That's the team's own `curfew` if it has one, even when
+  it's later than `junior_curfew`.
 - No court is used while it's shut, or after dusk if it has no lights.
 - No coach or team is needed at two venues on one day without time to travel, and no team twice at
   once.
@@ -185,19 +189,20 @@ These are proved of the tally and the statements that `netball.plan` returns (sr
   statement and the new tally agree, and a team that's left out of the week keeps its account, unless
   a renamed team takes its name.
 - Only dry make-up time repays a debt. It repays its own light first and then the other, by what it's
-  worth, to a tenth of a minute. So no lost time is ever written off.
+  worth, to a tenth of a minute. So time that's in the tally is never written off. That doesn't
+  promise a make-up, and a team can stay owed all season.
 - A team is owed for displacement only if it wanted a practice and has no basic session, and then
   for one session, or half of one if it's willing to share. Which of those teams are owed, and how
-  much in which light, is only tested.
+  much in which light, is only tested, and REVIEWS.md has a case where it's wrong.
 - A week counts as a team's turn just when it had a basic session that was more than half dry. So a
-  team that's at least half rained off never comes to have waited less than one that it was level with
-  or ahead of. That teams choose by how long they've waited, and how ties go, is only tested.
+  team that's at least half rained off has still waited at least as long as any team that it was level
+  with or ahead of. That teams choose by how long they've waited, and how ties go, is only tested.
 
 These are proved of regular slots (src/regulars.stet and src/netball.stet):
 
-- The plan has just the matches and basic sessions that were booked before any slot was looked at.
-  That this first timetable, and what's owed for displacement, are the same as in a week without
-  `keep_slots` is only tested.
+- A week is first planned as usual, and teams are then moved into their slots. Moving them never drops
+  or adds a match or a basic session. That `keep_slots` has no effect on the first step, or on what's
+  owed for displacement, is only tested.
 - `moves()` has every team whose basic session isn't in its slot, with the right slots, and no other.
   It's empty in a week that doesn't keep slots, which leaves what's remembered of them alone.
 - Once a team has a slot, that changes only by hand, or to the slot of a move that's "from now on".
@@ -207,8 +212,9 @@ These are proved of renaming (src/tally.stet and src/netball.stet):
 
 - A renamed team starts the week with just the account that its old name had, and all that's said
   above of its debt, its turn and its slot goes on from there. The old name leaves the tally, and
-  every other name starts with the account that it had.
-- No renaming drops or changes anyone's debt.
+  no other name's account changes.
+- No renaming drops or changes anyone's debt. But if an earlier team had the new name and is owed
+  nothing, its record is dropped, with its place in the queue and its slot.
 
 That a season with renamed teams has the same timetables as one without, and the same order of rows in
 its tally, is only tested.
@@ -217,15 +223,15 @@ And these are proved:
 
 - A week is refused just when its entries contradict each other (src/consistency.stet), it doesn't
   come after the last one in the tally, a renaming is refused for one of the four reasons above, or
-  the tally is found to be damaged. That this means a number beyond a trillion is only tested, and so
-  are which spellings of a venue count as the same, and which slots suit a team.
+  the tally is damaged. Three parts of that are only tested: that a damaged tally is one with a number
+  beyond a trillion, which spellings of a venue count as the same, and which slots suit a team.
 - Rearranging the timetable to make room, or to use a better court, never drops a match or a basic
   session.
 
 The proofs stop there. They're about calls that return, so they don't rule out a panic, and an empty
 timetable would meet them. They take on trust which seven dates are in a week, and their weekdays.
-That every booking is on one of those dates, and that no team has more practices than it wants, is
-only tested.
+It's only tested that every booking is on one of those dates, that no team has more practices than it
+wants, and that every unplaced match and every team with no practice is listed.
 
 Who gets court time is only tested, against a separate model that searches exhaustively and keeps its
 own tally. Over 900 four-week seasons, the two agree on which matches are placed, whose turn it is,
@@ -242,5 +248,6 @@ are often renamed, and the two agree on the tally, the slots and the moves.
 
 The search's effort is limited, so with tangled coaches, half courts or match lengths it can miss a
 way to fit in one more team or match. That happened in none of 200,000 small, crowded weeks, and in
-one of 1,500 full ones, of two to four courts, that were made to have room for everyone. It's likelier
-in a larger week. It can likewise miss a way to keep a slot.
+one of 1,500 full ones, of two to four courts, that were made to have room for everyone. It's far
+likelier when the courts are full and each team asks for just three single hours: one team was left out
+of 65 of 400 such weeks (REVIEWS.md). The search can likewise miss a way to keep a slot.
