@@ -1,11 +1,7 @@
 # Notes
 
 ## Open questions
-- **May a team be renamed to a name that the tally already has?** It's to start with "just the record
-  that the old name had", which wipes the record under its new name. If that record is owed any time,
-  this would break rule 6, so the week is refused. Otherwise the record is dropped, with its place in
-  the queue and any regular slot. That isn't taken to break rule 10, since the team that had the name
-  is no longer in the tally, and the renamed team's slot is unchanged.
+None.
 
 ## Rules that must always hold
 1. No junior is on court after their curfew.
@@ -42,7 +38,8 @@
 - A willing team takes an empty court at a later choice before half of one at its first.
 - Nobody is left on half a court or at a later choice while they could have a better one that's empty.
   For a team that keeps its regular slot, only the courts then and there count.
-- A match, a basic session or a make-up is never moved or halved for a later make-up or an extra.
+- A match or a basic session is never moved or halved for a make-up or an extra. Two make-ups in the
+  same round may share a court, but one is never moved or halved for a later round's, or for an extra.
 - Travel time is only allowed for within a day, and not across midnight.
 - In comparing two courts' venues, any script's capitals and any kind of space are ignored, and so is
   whether an accent was typed apart from its letter. An `at` still needs the exact spelling.
@@ -65,6 +62,9 @@
 - A team isn't displaced by its own match, or by the time that it needs to travel to or from it. When
   its own match takes the slot that it would have practised in, the next team in line is owed, though
   with no match at all that team would have had no practice either.
+- A match that isn't placed doesn't count against its teams. So when a closure shuts out both a team's
+  match and its practice, the practice is owed.
+- A team that misses out because its coach is at another team's match is displaced.
 - A team with no practice is told that it was displaced, if it was. Otherwise, if a usual time suits
   it, it's told that the courts or people are busy. Otherwise it's told that no session starts when it
   can come, if a practice at some other minute would fit one request and one entry of a court's hours,
@@ -74,6 +74,8 @@
 - A team that's left out of a week keeps its tally. One whose name changes without `formerly` starts
   afresh.
 - A renamed team keeps its place among the tally's rows for teams that are left out of a week.
+- A renaming is refused if the new name is still owed time. Otherwise that name's record is dropped,
+  with its place in the queue and any regular slot.
 - Two teams can't swap names in one week, nor one take the name that another gives up that week.
 - Weeks can be skipped, but can't overlap. A fixture, closure, shower or credit that's dated outside
   its week is refused.

@@ -111,6 +111,26 @@ test "when a team plays through its own turn, the next in line is owed for the c
   expect planned.owed("Bees") == CourtTime { daylight: 60 }
 }
 
+test "a team is owed its practice when a closure shuts out both that and its match" {
+  planned = plan(Week {
+    ..monday("18:00", [team("Ants")] + visitors()),
+    fixtures: [fixture("Ants", "Owls")],
+    closures: [Period { date: date_of(:mon) }],
+  })
+
+  expect planned.unplaced_fixtures().size == 1
+  expect planned.owed("Ants") == CourtTime { daylight: 60 }
+}
+
+test "a team whose coach is at another team's match is displaced" {
+  courts = [court("Park 1", [:mon], "17:00", "18:00"), court("Hill 1", [:mon], "17:00", "18:00")]
+  var week = week_of(courts, [team("Ants", [Request { at: ["Park"] }])] + visitors())
+  week.fixtures = [fixture("Emus", "Owls", [Period { date: date_of(:mon), at: ["Hill"] }])]
+  for edit side in week.teams[..2] { side.coaches = ["Jo"] }
+
+  expect plan(week).teams_without_practice() == [("Ants", :displaced)]
+}
+
 test "when there aren't enough sessions, teams take it in turns to miss out" {
   week = monday("19:00", [team("Ants"), Team { ..team("Bees"), players: 20 }, team("Cubs")])
   var planned = plan(week), missed = List<Text>()

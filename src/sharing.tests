@@ -130,6 +130,16 @@ test "a make-up takes an empty court in the other light before half of one in it
     == [hour_of_daylight, CourtTime { floodlit: 60 }]
 }
 
+test "two make-ups in one round may share a court, but none is halved for a later round's" {
+  teams = ["Ants", "Bees"].map(name => Team { ..team(name), shares: true })
+  tally = owing([("Ants", CourtTime { daylight: 120 }), ("Bees", CourtTime { daylight: 30 })])
+  week = week_of([court("Park 1", [:mon], "14:00", "17:00")], teams)
+  expect seconds(plan(week, tally)) == ["Ants half", "Bees half"]
+
+  roomier = week_of([court("Park 1", [:mon], "14:00", "18:00")], teams)
+  expect seconds(plan(roomier, tally)) == ["Ants whole", "Bees whole"]
+}
+
 test "a make-up that's rained off is still owed, once" {
   week = week_of([court("Park 1", [:mon], "16:00", "18:00")], [team("Ants")])
   wet = Week { ..week, rain: [period(:mon, "17:15", "18:00")] }
