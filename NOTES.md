@@ -1,7 +1,10 @@
 # Notes
 
 ## Open questions
-None.
+- **Should matches also run end to end from the end of a closure?** "End to end" in rule 13 is taken as
+  README.md has it, from the start of a period or the court's opening. So a court that's open from
+  09:00 to 14:00, and closed until 11:00, takes three matches of 45 minutes. It takes four if their
+  `when` starts at 11:00.
 
 ## Rules that must always hold
 1. No junior is on court after their curfew.
@@ -17,6 +20,8 @@ None.
     "from now on".
 11. Every moved team is listed, and no other.
 12. A renamed team carries on from where it was under its old name.
+13. Matches of one length, that can be played at the same times and have no team twice, are all placed
+    if they fit end to end at one venue.
 
 ## Other rules
 - The prime hours are all those for which the secretary enters a court as open.

@@ -21,8 +21,14 @@ at 17:00, 18:00 and so on. A request has to contain a whole one. A team that ask
 request, or change the court's hours.
 
 A match starts when a practice would, or else end to end from the start of its period or the court's
-opening. So matches of 75 and 45 minutes don't both get into two hours unless their times are entered.
-No match or practice can span two entries in a court's hours.
+opening. Neither kind of start shifts for a closure. No match or practice can span two entries in a
+court's hours.
+
+If matches have one length and the same `when`, or none, and no team plays twice, at least as many are
+placed as one venue's courts hold end to end, those listed first. That doesn't hold for mixed lengths
+on the same courts and day. Several of those can be left out though they'd fit, and matches of 75 and
+45 minutes don't both get into two hours. Enter their times, or give each length its own courts or
+hours in `when`.
 
 ## Regular slots
 

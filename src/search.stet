@@ -2,6 +2,7 @@
 // to other choices of theirs, but it never drops one.
 import ./booking { Booking, Purpose }
 import ./choices { Choices }
+import ./packing
 import ./timetable { Timetable }
 import ./untangle
 
@@ -122,7 +123,8 @@ fn fit_in(
   }
 
   // Untangling wanders, so only those that are really in the way go where it proposes.
-  proposal = try untangle.propose(timetable, wanted, purpose, moves_per_booking)
+  proposal = untangle.propose(timetable, wanted, purpose, moves_per_booking)
+    else return packing.fit_in(timetable, wanted, purpose)
   proposed: Wanted = proposal.group_by(choice => choice.purpose)
   var attempt = Attempt { wanted: proposed }
   attempt.place(timetable, [purpose], wanted.size) else panic("a proposal has no clashes")

@@ -64,6 +64,10 @@ internal fn Timetable.is_awaited(self, slot: Slot) -> Bool {
   false
 }
 
+internal fn Timetable.has_room_for(self, booking: Booking) -> Bool {
+  not @bookings.any(other => booking.clashes(@week, other))
+}
+
 internal fn Timetable.in_the_way_of(self, booking: Booking) -> List<Purpose> {
   @bookings.filter_map(other => if booking.clashes(@week, other) { other.purpose } else { none })
 }
