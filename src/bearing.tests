@@ -1,8 +1,10 @@
 // Matches and closures that have no bearing on any practice.
+import random
+import ./booking { Booking }
 import ./clock { Time, Weekday }
 import ./court_time { CourtTime }
 import ./netball { Plan, plan }
-import ./samples { court, date_of, fixture, period, team, week_of }
+import ./samples { court, date_of, fixture, period, request, team, week_of }
 import ./week { Period, Request, Team, Week }
 
 // "M18h" is Monday from 18:00 to 19:00 at Hall, and "T20p" is Tuesday from 20:00 at Park.
@@ -57,4 +59,97 @@ test "other teams' Saturday matches don't displace a weekday practice, and nor d
   expect planned.unplaced_fixtures() == []
   expect planned.teams_without_practice().map(((_, reason)) => reason) == [:all_taken]
   expect planned.debts() == []
+}
+
+// Like the tangled week. Every hour has a team or a pair, which hides it among two other wishes,
+// and there may be a few newcomers too. Nobody asks for Yard.
+fn drawn_week(edit rng: random.Rng) -> Week {
+  var hours = List<Request>()
+  for day in ["M", "T", "W"] {
+    for hour in 16..21 {
+      hours += ["p", "h"].map(venue => one_hour("{day}{hour}{venue}"))
+    }
+  }
+
+  var week = tangled_week()
+  week.courts.push(court("Yard 4", [:mon, :tue, :wed], "16:00", "21:00"))
+  week.coaches = List.filled_by(8, n => "Coach {n}")
+  week.teams.retain(side => side.practices == 0)
+  for i, held in hours {
+    is_pair = rng.below(4) == 0
+
+    // No coach is at both venues in the same hour.
+    coaches = if (i + i / 2) % 2 == 0 { week.coaches[..4] } else { week.coaches[4..] }
+    for _ in 0..if is_pair { 2 } else { 1 } {
+      var requests = List.filled_by(2, _ => hours[rng.below(hours.size)]) + [held]
+      rng.shuffle(edit requests)
+      week.teams.push(Team {
+        ..team("T{week.teams.size}", requests),
+        shares: is_pair,
+        coaches: [coaches[rng.below(4)]],
+      })
+    }
+  }
+
+  for n in 0..rng.below(4) {
+    week.teams.push(team("Newcomer {n}", [hours[rng.below(hours.size)]]))
+  }
+
+  rng.shuffle(edit week.teams)
+  week
+}
+
+// Adds matches and closures at Dome and Yard. Only visitors play at Yard, and anyone may at Dome.
+fn with_idle_entries(edit rng: random.Rng, take week: Week) -> Week {
+  var busier = week
+  for _ in 0..rng.between(1, 30) {
+    home = rng.below(week.teams.size - 1)
+    game = if rng.below(3) == 0 {
+      fixture("V1", "V2", [Period { date: date_of(Weekday.all[rng.below(3)]), at: ["Yard"] }])
+    } else {
+      fixture(week.teams[home].name, week.teams[home + 1].name, [Period { date: date_of(:sat) }])
+    }
+
+    busier.fixtures.insert(rng.below(busier.fixtures.size + 1), game)
+  }
+
+  closures = [period(:sat, "08:00", "11:00"), Period { date: date_of(:tue), at: ["Yard"] }]
+  busier.closures += closures.filter(_ => rng.below(2) == 0)
+  busier
+}
+
+fn Plan.practices(self) -> Set<Frozen<Booking>> {
+  Set.of(@timetable.bookings.filter(booking => booking.is_practice()))
+}
+
+// This compares two real plans, so it doesn't depend on how the code finds who's owed.
+test "matches and closures that no practice could meet change no practice and no debt" {
+  var rng = random.new(u32(each(0..300))), week = drawn_week(edit rng)
+  if rng.below(3) == 0 { week.closures.push(period(:wed, "20:00", "21:00")) }
+  if rng.below(3) == 0 {
+    when = Period { ..period(:tue, "18:00", "21:00"), at: ["Park"] }
+    week.fixtures.push(fixture("V3", ["V4", "T5", "T6"][rng.below(3)], [when]))
+  }
+
+  quiet = plan(week)
+  busy = plan(with_idle_entries(edit rng, week))
+  expect busy.statements == quiet.statements
+  expect busy.practices() == quiet.practices()
+}
+
+test "nobody is owed for matches that could have taken a practice's court, but didn't" {
+  var rng = random.new(u32(each(0..300))), week = drawn_week(edit rng)
+  when = [Period { date: date_of(:sat) }, Period { date: date_of(:mon) }]
+  week.fixtures = List.filled_by(12, n => fixture("T{4 + 2 * n}", "T{5 + 2 * n}", when))
+  planned = plan(week)
+  expect planned.timetable.bookings.all(game => game.is_practice() or game.slot.venue == "Dome")
+  expect planned.debts() == []
+}
+
+test "a closure that's only in the way of Saturday's teams is owed to them alone" {
+  var rng = random.new(u32(each(0..300))), week = drawn_week(edit rng)
+  names = List.filled_by(12, n => "Saturday {n}")
+  week.teams = names.map(name => team(name, [Request { days: [:sat] }])) + week.teams
+  week.closures = [Period { date: date_of(:sat) }]
+  expect plan(week).debts().map(((name, _)) => name) == names
 }
