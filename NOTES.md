@@ -22,6 +22,7 @@
 12. A renamed team carries on from where it was under its old name.
 13. Matches of one length, that can be played at the same times and have no team twice, are all placed
     if they fit end to end at one venue.
+14. Nobody is owed for a match or a closure that has no bearing on any practice.
 
 ## Other rules
 - The prime hours are all those for which the secretary enters a court as open.
@@ -67,6 +68,8 @@
 - A team isn't displaced by its own match, or by the time that it needs to travel to or from it. When
   its own match takes the slot that it would have practised in, the next team in line is owed, though
   with no match at all that team would have had no practice either.
+- A team isn't displaced just because the search, whose effort is limited, missed a session for it. A
+  closure or a match has to be in the way of that session, or of one that competes with it, and so on.
 - A match that isn't placed doesn't count against its teams. So when a closure shuts out both a team's
   match and its practice, the practice is owed.
 - A team that misses out because its coach is at another team's match is displaced.

@@ -1,4 +1,5 @@
 // Decides who gets court time, and in what order they choose.
+import ./bearing
 import ./booking { Booking, Purpose }
 import ./choices { Choices }
 import ./court_time { CourtTime }
@@ -50,8 +51,13 @@ pub fn displaced(timetable: Timetable, tally: Tally) -> Map<Size, CourtTime> {
   for own_matches, numbers in by_own_matches {
     prove every number in numbers { not timetable.has(:basic(number)) }
     undisturbed = replan_with_only(timetable, tally, own_matches)
+
+    // The search's effort is limited, so it can also find a session here just by chance.
+    upset = bearing.upset_sessions(timetable, undisturbed)
     for practice in undisturbed.bookings {
-      if practice.purpose is :basic(number) and numbers.has(number) {
+      if practice.purpose is :basic(number)
+          and numbers.has(number)
+          and upset.has(practice.purpose) {
         lost[number] = court_time.booked(undisturbed.week, practice)
       }
     }

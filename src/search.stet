@@ -1,5 +1,6 @@
 // Fits in matches and basic sessions. When all of one's choices are taken, it moves other bookings
 // to other choices of theirs, but it never drops one.
+import ./bearing { Practices }
 import ./booking { Booking, Purpose }
 import ./choices { Choices }
 import ./packing
@@ -50,6 +51,23 @@ pub fn book_in_order(
   claim keeps_everyone(timetable, result)
   claim adds_only(wanted, timetable, result)
 
+  // How hard the search tries depends on how much it has booked. So matches that have no bearing on
+  // any practice are left until afterward, where they can't slow it down or change what it finds.
+  matches = wanted.filter((purpose, _) => purpose is :fixture(_))
+  with_bearing = Practices.of(timetable.week, wanted).matches_with_bearing(matches)
+  apart = matches.filter((game, _) => not with_bearing.has(game))
+  linked = wanted.filter((purpose, _) => not apart.has(purpose))
+
+  var booked = book_together(timetable, linked, moves_per_booking)
+  booked = book_together(booked, apart, moves_per_booking)
+  booked.widen_lone_halves()
+  booked
+}
+
+fn book_together(timetable: Timetable, wanted: Wanted, moves_per_booking: Size) -> Timetable {
+  claim keeps_everyone(timetable, result)
+  claim adds_only(wanted, timetable, result)
+
   var booked = timetable
   loop {
     count_before = booked.bookings.size
@@ -61,12 +79,9 @@ pub fn book_in_order(
     }
 
     // A move may have freed a court or a coach, for someone who was turned down or moved before it.
-    if booked.bookings.size == count_before { break }
+    if booked.bookings.size == count_before { return booked }
     move_up(edit booked, wanted)
   }
-
-  booked.widen_lone_halves()
-  booked
 }
 
 // Moves a booking to one of its choices in `wanted`, unless it's in one already.
