@@ -4,8 +4,10 @@
 Nobody can practise on Saturday, so those matches should at most double the time.
 """
 import datetime
+import itertools
 import json
 import os
+import random
 import re
 import resource
 import subprocess
@@ -84,6 +86,28 @@ def check_week(printed, practising, displaced):
     assert teams_in(rf"T(\d+) +{BUSY}") == list(range(96, 160))
     assert teams_in(r"^  T(\d+) .*\d/\d+$") == displaced
 
+
+def midweek_matches(count, **entries):
+    """Their teams are among those that miss out on a practice, and have other opponents on Saturday."""
+    homes, aways = rng.sample(range(48, 64), count), rng.sample(range(64, 80), count)
+    return [{"home": f"T{home}", "away": f"T{away}", **entries} for home, away in zip(homes, aways)]
+
+
+rng = random.Random(1)
+tuesday = [{"date": date(0, 1)}]
+disturbances = {
+    "nothing else": {},
+    "a closure": {"closures": [{"date": date(0, 1), "from": "19:00"}]},
+    "a closure on Saturday": {"closures": [{"date": date(0, 5), "from": "17:00"}]},
+    "a midweek match": {"fixtures": midweek_matches(1, when=tuesday)},
+    "several midweek matches": {"fixtures": midweek_matches(4, when=tuesday)},
+    "a match at any time": {"fixtures": midweek_matches(1)},
+    "slots": {"keep_slots": True, "fixtures": midweek_matches(1, when=tuesday)},
+}
+
+# Saturday has room to spare for matches of 45 minutes, just enough for 60, and too little for 75.
+for (what, entries), minutes in itertools.product(disturbances.items(), [45, 60, 75]):
+    run_with_saturdays(f"{what}, {minutes} minutes", [crowded_week(4, 80, **entries)], minutes)
 
 check_week(run_with_saturdays("a week", [crowded_week(8, 160)]), 96, [])
 
