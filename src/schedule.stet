@@ -1,5 +1,5 @@
 // Decides who gets court time, and in what order they choose.
-import ./bearing
+import ./bearing { Practices }
 import ./booking { Booking, Purpose }
 import ./choices { Choices }
 import ./court_time { CourtTime }
@@ -10,19 +10,14 @@ import ./week { Team, Week }
 
 // The choices for each match, and then for each team's basic session, in the order of choosing.
 pub fn essential_choices(week: Week, tally: Tally) -> Wanted {
-  essential_choices_where(week, tally, _ => true)
-}
-
-fn essential_choices_where(week: Week, tally: Tally, is_possible: fn(Booking) -> Bool) -> Wanted {
   var wanted = Map<Purpose, Choices>()
   for number in 0..week.fixtures.size {
-    wanted[:fixture(number)] = choices.for_fixture(week, number).filter(game => is_possible(game))
+    wanted[:fixture(number)] = choices.for_fixture(week, number)
   }
 
   slots = choices.practice_slots(week)
   for number in by_need(week, tally) {
-    practices = choices.for_practice(week, slots, week.teams[number], :basic(number))
-    wanted[:basic(number)] = practices.filter(practice => is_possible(practice))
+    wanted[:basic(number)] = choices.for_practice(week, slots, week.teams[number], :basic(number))
   }
 
   wanted
@@ -43,14 +38,22 @@ fn by_need(week: Week, tally: Tally) -> List<Size> {
 pub fn displaced(timetable: Timetable, tally: Tally) -> Map<Size, CourtTime> {
   claim every number, time in result { may_be_displaced_from(timetable, number, time) }
 
-  week = timetable.week
-  by_own_matches = week.team_numbers()
+  week = Week { ..timetable.week, closures: [] }
+  missed = week.team_numbers()
     .filter(number => week.teams[number].practices > 0 and not timetable.has(:basic(number)))
-    .group_by(number => matches_of(timetable, week.teams[number]))
   var lost = Map<Size, CourtTime>()
+  if missed.is_empty() { return lost }
+
+  // A replan is slow, so one serves all the teams whose matches differ in no way that matters.
+  wanted = essential_choices(week, tally)
+  practices = Practices.of(week, wanted)
+  by_own_matches = missed.group_by(number => {
+    practices.matches_with_bearing(matches_of(timetable, wanted, week.teams[number]))
+  })
+
   for own_matches, numbers in by_own_matches {
     prove every number in numbers { not timetable.has(:basic(number)) }
-    undisturbed = replan_with_only(timetable, tally, own_matches)
+    undisturbed = replan_with_only(timetable, wanted, own_matches)
 
     // The search's effort is limited, so it can also find a session here just by chance.
     upset = bearing.upset_sessions(timetable, undisturbed)
@@ -66,23 +69,29 @@ pub fn displaced(timetable: Timetable, tally: Tally) -> Map<Size, CourtTime> {
   lost
 }
 
-fn matches_of(timetable: Timetable, team: Team) -> List<Purpose> {
-  timetable.bookings
-    .filter(booking => not booking.is_practice() and booking.teams.has(team.name))
-    .map(game => game.purpose)
+// The choices for each of the team's matches that has been placed.
+fn matches_of(timetable: Timetable, wanted: Wanted, team: Team) -> Wanted {
+  own = timetable.bookings.filter(game => not game.is_practice() and game.teams.has(team.name))
+  Map.of(own, game => (game.purpose, wanted[game.purpose]))
 }
 
 // Plans the week again with no closures, and only the kept matches, which are free to move. The
 // others give up their courts, but their teams still can't practise while they play or travel.
-fn replan_with_only(timetable: Timetable, tally: Tally, kept: [Purpose]) -> Timetable {
+fn replan_with_only(timetable: Timetable, all_wanted: Wanted, kept: [Purpose]) -> Timetable {
   claim identical(result.week, Week { ..timetable.week, closures: [] })
 
   week = Week { ..timetable.week, closures: [] }
   others = timetable.bookings.filter(game => not game.is_practice() and not kept.has(game.purpose))
-  wanted = essential_choices_where(week, tally, choice => {
-    if not choice.is_practice() { return kept.has(choice.purpose) }
-    not others.any(game => game.teams.has(choice.teams[0]) and game.needs_same_people(week, choice))
-  })
+  var wanted = Map<Purpose, Choices>()
+  for purpose, all in all_wanted {
+    if purpose is :fixture(_) and not kept.has(purpose) { continue }
+    wanted[purpose] = all.filter(choice => {
+      not choice.is_practice()
+        or not others.any(
+          game => game.teams.has(choice.teams[0]) and game.needs_same_people(week, choice)
+        )
+    })
+  }
 
   search.book_in_order(Timetable.new(week), wanted)
 }

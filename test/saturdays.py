@@ -114,7 +114,7 @@ check_week(run_with_saturdays("a week", [crowded_week(8, 160)]), 96, [])
 closure = {"date": date(0, 0), "from": "17:00", "until": "18:00", "at": ["Court 1"]}
 printed = run_with_saturdays("a closure", [crowded_week(8, 160, closures=[closure])])
 check_week(printed, 95, [95])
-assert re.search(r"^  T95 .* 60/0$", printed, re.MULTILINE)
+assert re.search(r"^  T95 .* 0/60$", printed, re.MULTILINE)
 
 printed = run_with_saturdays("a season", [crowded_week(4, 80, week) for week in range(26)])
 assert printed.count(" match ") == 26 * 40 and DISPLACED not in printed
