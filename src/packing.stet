@@ -7,6 +7,16 @@ import ./choices { Choices }
 import ./search { Wanted, adds_just }
 import ./timetable { Timetable }
 
+// Whether the match's courts already hold all that they can, of matches that can go nowhere else.
+pub fn is_shut_out(timetable: Timetable, wanted: Wanted, newcomer: Purpose) -> Bool {
+  if newcomer is not :fixture(_) { return false }
+  slots = Set.of(wanted[newcomer].map(choice => choice.slot))
+  room = end_to_end(wanted[newcomer]).size
+  rivals = timetable.bookings.filter(held => not held.is_practice() and slots.has(held.slot))
+  rivals.size >= room
+    and rivals.count(held => wanted[held.purpose].all(choice => slots.has(choice.slot))) >= room
+}
+
 // Only the matches that have a slot among their choices that the newcomer has too are moved.
 pub fn fit_in(timetable: Timetable, wanted: Wanted, newcomer: Purpose) -> Timetable? {
   claim if result is some(done) { adds_just(newcomer, timetable, done) }
@@ -40,7 +50,9 @@ fn pack(timetable: Timetable, matches: Wanted, venue: Text?) -> Timetable? {
   }
 
   places = matches.map((_, choices) => {
-    end_to_end(timetable, choices.filter(choice => venue is none or venue == choice.slot.venue))
+    end_to_end(choices.filter(choice => {
+      (venue is none or venue == choice.slot.venue) and timetable.has_room_for(choice)
+    }))
   })
 
   // A curfew leaves a match fewer places, so it goes before the others can take them.
@@ -53,13 +65,11 @@ fn pack(timetable: Timetable, matches: Wanted, venue: Text?) -> Timetable? {
   packed
 }
 
-// As many of one match's free choices as the courts hold at once, still best first.
-fn end_to_end(timetable: Timetable, choices: Choices) -> Choices {
+// As many of one match's choices as the courts hold at once, still best first.
+fn end_to_end(choices: Choices) -> Choices {
   var laid = Choices()
   for choice in choices.sorted_by(choice => choice.slot.span.from.minutes) {
-    if timetable.has_room_for(choice) and not laid.any(other => choice.is_on_court_with(other)) {
-      laid.push(choice)
-    }
+    if not laid.any(other => choice.is_on_court_with(other)) { laid.push(choice) }
   }
 
   choices.filter(choice => laid.has(choice))

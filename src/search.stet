@@ -132,6 +132,9 @@ fn fit_in(
 ) -> Timetable? {
   claim if result is some(done) { adds_just(purpose, timetable, done) }
 
+  // A search that fails is slow.
+  if packing.is_shut_out(timetable, wanted, purpose) { return none }
+
   for max_moves in [1, 2, wanted.size] {
     var attempt = Attempt { wanted }
     if attempt.place(timetable, [purpose], max_moves) is some(fuller) { return fuller }
