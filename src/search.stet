@@ -170,7 +170,7 @@ fn Attempt.place(
   @tried.add(next)
 
   choices = @wanted.get(next) else panic("only what's wanted is booked")
-  var options = choices.map(choice => (choice, timetable.in_the_way_of(choice)))
+  var options = timetable.in_the_way_of_each(choices)
   options.sort_by_int(((_, in_the_way)) => in_the_way.size)
   for (choice, in_the_way) in options {
     if in_the_way.size > max_moves { break }

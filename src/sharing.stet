@@ -115,5 +115,5 @@ fn teams_with_sessions(timetable: Timetable) -> List<Size> {
 
 // Nothing from before this round is moved, or cut to half a court, for a second practice.
 fn still_free(timetable: Timetable, all: Choices) -> Choices {
-  all.filter(choice => timetable.in_the_way_of(choice).is_empty())
+  all.filter(choice => timetable.has_room_for(choice))
 }

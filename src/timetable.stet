@@ -68,8 +68,21 @@ internal fn Timetable.has_room_for(self, booking: Booking) -> Bool {
   not @bookings.any(other => booking.clashes(@week, other))
 }
 
-internal fn Timetable.in_the_way_of(self, booking: Booking) -> List<Purpose> {
-  @bookings.filter_map(other => if booking.clashes(@week, other) { other.purpose } else { none })
+// Each choice, with what's in its way. The search spends most of its time here, so the bookings on
+// other days are passed over just once.
+internal fn Timetable.in_the_way_of_each(
+  self,
+  choices: [Frozen<Booking>],
+) -> List<(Frozen<Booking>, List<Purpose>)> {
+  dates = Set.of(choices.map(choice => choice.slot.span.date))
+  nearby = @bookings.filter(other => dates.has(other.slot.span.date))
+  choices.map(choice => {
+    in_the_way = nearby.filter_map(other => {
+      if choice.clashes(@week, other) { other.purpose } else { none }
+    })
+
+    (choice, in_the_way)
+  })
 }
 
 // Removes the bookings that are in this one's way.
