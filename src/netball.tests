@@ -111,6 +111,35 @@ test "when a team plays through its own turn, the next in line is owed for the c
   expect planned.owed("Bees") == CourtTime { daylight: 60 }
 }
 
+// Owls can practise only at 17:00. Terns play these opponents at 18:00, and Owls play Swifts.
+fn owls_after_a_match(court_count: Size, opponents: Str) -> Plan {
+  courts = List.filled_by(court_count, n => court("Park {n + 1}", [:tue], "17:00", "19:00"))
+  teams = [team("Owls", [request(:tue, "17:00", "18:00")])]
+    + ["Swifts", "Terns", "Kites"].map(name => Team { ..team(name), practices: 0 })
+  fixtures = [
+    fixture(opponents, "Terns", [period(:tue, "18:00", "19:00")]),
+    fixture("Owls", "Swifts"),
+  ]
+  planned = plan(Week { ..week_of(courts, teams), fixtures })
+  expect planned.timetable.bookings.any(game => {
+    game.teams == ["Owls", "Swifts"] and game.slot.span.from == at("17:00")
+  })
+
+  planned
+}
+
+test "a team isn't owed when its match takes its practice time because its opponents are busy" {
+  planned = owls_after_a_match(2, "Swifts")
+  expect planned.teams_without_practice() == [("Owls", :all_taken)]
+  expect planned.owed("Owls") == CourtTime {}
+}
+
+test "a team is owed when its match takes its practice time because another has the only court" {
+  planned = owls_after_a_match(1, "Kites")
+  expect planned.teams_without_practice() == [("Owls", :displaced)]
+  expect planned.owed("Owls") == CourtTime { daylight: 60 }
+}
+
 test "a team is owed its practice when a closure shuts out both that and its match" {
   planned = plan(Week {
     ..monday("18:00", [team("Ants")] + visitors()),
