@@ -11,11 +11,11 @@ import ./report
 import ./samples
 import ./small_weeks {
   Shape, Use, as_use, essential_wishes, fits, grant_in_order, keep_in_order, match_uses,
-  practice_uses, suitable_slots, uses_at_any_minute, week_like, week_of_narrow_requests,
-  week_with_rain, with_renamings,
+  practice_uses, suitable_slots, uses_at_any_minute, week_like, week_of_busy_people,
+  week_of_narrow_requests, week_with_rain, with_renamings,
 }
 import ./tally { Statement, Tally }
-import ./week { Team, Week }
+import ./week { Name, Team, Week }
 
 // In a varied season, a team's name is all that stays the same from week to week. In a settled one,
 // the weeks are much alike, and most of them keep slots. A renaming one is like that, but its teams
@@ -236,18 +236,49 @@ test "of any two teams, a lone slot in the next week goes to the one whose turn 
   })
 }
 
-// What would be wished for if no court were closed, or taken by a match that the team isn't in.
-fn undisturbed_wishes(planned: Plan, turns: [Size], name: Str) -> List<(Purpose, List<Use>)> {
+// Whether the team would have a session if no court were closed, or taken by a match that it isn't
+// in. The teams in those matches are still busy, and so are any of these coaches that are there.
+fn fits_undisturbed(planned: Plan, turns: [Size], number: Size, busy_coaches: [Name]) -> Bool {
   week = Week { ..planned.timetable.week, closures: [] }
+  name = week.teams[number].name
   games = planned.timetable.bookings.filter(booking => booking.teams.size == 2)
-  own = games.filter(game => game.teams.has(name))
+  own = games.filter(game => game.teams.has(name)).map(game => game.purpose)
   others = games.filter(game => not game.teams.has(name)).map(game => as_use(week, game))
-  own.map(game => (game.purpose, possible_uses(week, game.purpose))) + turns.map(number => {
-    playing = others.filter(game => game.teams.has(week.teams[number]))
-    possible = practice_uses(week, number)
-      .filter(use => not playing.any(game => use.needs_people_of(week, game)))
-    (Purpose.basic(number), possible)
+  wishes = (own + turns.map(turn => Purpose.basic(turn))).map(purpose => {
+    possible = possible_uses(week, purpose).filter(use => {
+      not others.any(game => {
+        use.needs_people_of(week, game) and game.teams.any(side => {
+          use.teams.has(side) or side.coaches.any(coach => {
+            busy_coaches.has(coach) and use.teams.any(other => other.coaches.has(coach))
+          })
+        })
+      })
+    })
+
+    (purpose, possible)
   })
+
+  grant_in_order(week, wishes).has(:basic(number))
+}
+
+fn is_displaced(planned: Plan, turns: [Size], number: Size) -> Bool {
+  week = Week { ..planned.timetable.week, closures: [] }
+  team = week.teams[number]
+  if practices(uses(planned), team.name) > 0 { return false }
+  if not fits_undisturbed(planned, turns, number, []) { return false }
+
+  // What keeps the team or its coaches from each of its practices, whatever courts there are.
+  booked = essentials(planned).map(booking => as_use(week, booking))
+  calls =
+    practice_uses(week, number).map(use => booked.filter(other => use.needs_people_of(week, other)))
+  calls.any(others => others.is_empty())
+    or not calls.any(others => others.any(other => other.teams.has(team)))
+    or fits_undisturbed(
+      planned,
+      turns,
+      number,
+      week.coaches.filter(name => not team.coaches.has(name)),
+    )
 }
 
 test "a team is owed for displacement just when the model would have had a session for it" {
@@ -256,9 +287,7 @@ test "a team is owed for displacement just when the model would have had a sessi
     clear_week = Week { ..week, closures: [] }
     for number, team in week.teams {
       displaced = amount(planned.statements[number].displaced)
-      if practices(uses(planned), team.name) == 0
-          and grant_in_order(clear_week, undisturbed_wishes(planned, before.turns(week), team.name))
-            .has(:basic(number)) {
+      if is_displaced(planned, before.turns(week), number) {
         expect practice_uses(clear_week, number).any(use => {
           displaced == dry_time(week, use, false)
             or displaced == dry_time(week, use, use.can_halve(week))
@@ -299,6 +328,26 @@ test "a team with the only match is owed just when a closure is why it has no pr
       }
     }
   })
+}
+
+// This goes by the plan alone. A team with no coach, and a court to itself, can only be kept from a
+// practice by its own matches.
+test "with more courts than anyone needs, no team is displaced by its own match" {
+  week = week_of_busy_people(u32(each(0..2000)))
+  planned = plan(week)
+  for number, team in week.teams {
+    if team.coaches.is_empty() { expect planned.statements[number].displaced == CourtTime {} }
+  }
+}
+
+test "where those teams have few courts, the model agrees on who is displaced" {
+  var week = week_of_busy_people(u32(each(0..1000)))
+  week.courts = week.courts[..each(2, 3)]
+  planned = plan(week)
+  for number in week.team_numbers() {
+    expect (planned.statements[number].displaced != CourtTime {})
+      == is_displaced(planned, Ledger {}.turns(week), number)
+  }
 }
 
 fn true_reason(planned: Plan, number: Size) -> Text {

@@ -157,6 +157,39 @@ pub fn week_of_narrow_requests(seed: u32) -> Week {
   week
 }
 
+// One evening, on which six teams play several matches and share two coaches. Park and Hill each
+// have a court for every team.
+pub fn week_of_busy_people(seed: u32) -> Week {
+  var rng = random.new(seed)
+  courts = List.filled_by(12, n => court("{["Park", "Hill"][n % 2]} {n}", [:mon], "17:00", "20:00"))
+  teams = List.filled_by(6, number => {
+    Period { from, until, at: places, .. } = evening_period(edit rng)
+    Team {
+      ..team("Team {number}", [Request { from, until, at: places }]),
+      coaches: ["Jo", "Kim"].filter(_ => rng.below(5) < 2).map(coach => "{coach}"),
+      practices: u8(rng.below(2)),
+    }
+  })
+
+  fixtures = List.filled_by(rng.between(2, 4), _ => {
+    home = rng.below(6)
+    away = (home + rng.between(1, 5)) % 6
+    fixture("Team {home}", "Team {away}", [evening_period(edit rng)])
+  })
+
+  Week { ..week_of(courts, teams), fixtures }
+}
+
+fn evening_period(edit rng: random.Rng) -> Period {
+  first = rng.between(17, 19)
+  Period {
+    date: date_of(:mon),
+    from: on_the_hour(first),
+    until: on_the_hour(first + rng.between(1, 2)),
+    at: [["Park", "Hill"][rng.below(2)]],
+  }
+}
+
 // A roomy week has a few teams and many days, so it has several rounds of make-ups and extras.
 pub type Shape = on_the_hour | uneven | roomy
 
