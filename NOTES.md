@@ -5,6 +5,9 @@
   README.md has it, from the start of a period or the court's opening. So a court that's open from
   09:00 to 14:00, and closed until 11:00, takes three matches of 45 minutes. It takes four if their
   `when` starts at 11:00.
+- **Is a team displaced if its own match takes its practice time because its own coach is at another
+  team's match?** More courts wouldn't help (rule 15), but it misses out because its coach is at that
+  other match, so it's displaced. If it's anyone else's coach, such as its opponents', it isn't.
 
 ## Rules that must always hold
 1. No junior is on court after their curfew.
@@ -23,6 +26,7 @@
 13. Matches of one length, that can be played at the same times and have no team twice, are all placed
     if they fit end to end at one venue.
 14. Nobody is owed for a match or a closure that has no bearing on any practice.
+15. A team isn't displaced by its own match when more courts wouldn't have helped it.
 
 ## Other rules
 - The prime hours are all those for which the secretary enters a court as open.
@@ -64,7 +68,8 @@
 - Only a make-up's dry minutes repay anything, and rain on one adds no new debt.
 - A team is displaced if it has no practice, and would have had one if no court were closed or taken
   by a match that it isn't in. The teams in those matches still count as busy while they play or
-  travel. Being moved to a later choice isn't displacement.
+  travel, so they can't practise or play this team then. Being moved to a later choice isn't
+  displacement.
 - A team isn't displaced by its own match, or by the time that it needs to travel to or from it. When
   its own match takes the slot that it would have practised in, the next team in line is owed, though
   with no match at all that team would have had no practice either.

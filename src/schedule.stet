@@ -53,14 +53,15 @@ pub fn displaced(timetable: Timetable, tally: Tally) -> Map<Size, CourtTime> {
 
   for own_matches, numbers in by_own_matches {
     prove every number in numbers { not timetable.has(:basic(number)) }
-    undisturbed = replan_with_only(timetable, wanted, own_matches)
+    undisturbed = replan_with_only(timetable, wanted, own_matches, [])
 
     // The search's effort is limited, so it can also find a session here just by chance.
     upset = bearing.upset_sessions(timetable, undisturbed)
     for practice in undisturbed.bookings {
-      if practice.purpose is :basic(number)
-          and numbers.has(number)
-          and upset.has(practice.purpose) {
+      :basic(number) = practice.purpose else continue
+      if numbers.has(number)
+          and upset.has(practice.purpose)
+          and not is_down_to_own_match(timetable, wanted, own_matches, number) {
         lost[number] = court_time.booked(undisturbed.week, practice)
       }
     }
@@ -75,22 +76,45 @@ fn matches_of(timetable: Timetable, wanted: Wanted, team: Team) -> Wanted {
   Map.of(own, game => (game.purpose, wanted[game.purpose]))
 }
 
+// Whether the team's own matches keep it from practising, and more courts wouldn't help. A match
+// can be held where it is by other teams' coaches, who are no freer for there being more courts.
+fn is_down_to_own_match(
+  timetable: Timetable,
+  wanted: Wanted,
+  own_matches: [Purpose],
+  number: Size,
+) -> Bool {
+  week = timetable.week
+  elsewhere = wanted[:basic(number)].map(choice => {
+    timetable.bookings.filter(other => choice.needs_same_people(week, other))
+  })
+
+  other_coaches = week.coaches.filter(coach => not week.teams[number].coaches.has(coach))
+  elsewhere.all(bookings => not bookings.is_empty())
+    and elsewhere.any(bookings => bookings.any(other => own_matches.has(other.purpose)))
+    and not replan_with_only(timetable, wanted, own_matches, other_coaches).has(:basic(number))
+}
+
 // Plans the week again with no closures, and only the kept matches, which are free to move. The
-// others give up their courts, but their teams still can't practise while they play or travel.
-fn replan_with_only(timetable: Timetable, all_wanted: Wanted, kept: [Purpose]) -> Timetable {
+// others give up their courts, but while they play or travel, their teams can't practise or play
+// again. Their coaches can, apart from the busy ones.
+fn replan_with_only(
+  timetable: Timetable,
+  all_wanted: Wanted,
+  kept: [Purpose],
+  busy_coaches: [Text],
+) -> Timetable {
   claim identical(result.week, Week { ..timetable.week, closures: [] })
 
   week = Week { ..timetable.week, closures: [] }
-  others = timetable.bookings.filter(game => not game.is_practice() and not kept.has(game.purpose))
+  others = timetable.bookings
+    .filter(game => not game.is_practice() and not kept.has(game.purpose))
+    .map(game => Booking { ..game, coaches: game.coaches.filter(coach => busy_coaches.has(coach)) })
   var wanted = Map<Purpose, Choices>()
   for purpose, all in all_wanted {
     if purpose is :fixture(_) and not kept.has(purpose) { continue }
-    wanted[purpose] = all.filter(choice => {
-      not choice.is_practice()
-        or not others.any(
-          game => game.teams.has(choice.teams[0]) and game.needs_same_people(week, choice)
-        )
-    })
+    wanted[purpose] =
+      all.filter(choice => not others.any(game => game.needs_same_people(week, choice)))
   }
 
   search.book_in_order(Timetable.new(week), wanted)
