@@ -1,6 +1,6 @@
 import ./clock { Weekday }
 import ./netball { Plan, plan }
-import ./samples { court, period, request, team, week_of }
+import ./samples { at, court, date_of, period, request, slot, team, week_of }
 import ./tally { Account }
 import ./week { Request, Team, Values, Week }
 
@@ -119,6 +119,28 @@ test "a make-up is in the light that's owed, if there is any" {
   owed = each(hour_of_daylight, CourtTime { floodlit: 60 })
   planned = plan(with_spare([:tue], "19:00", [team("Ants")]), owing([("Ants", owed)]))
   expect planned.statements[0].made_up == owed
+}
+
+test "a team's make-up is in the light that's owed, whether or not it's willing to share" {
+  requests = [Request { days: [:tue] }, Request { days: [:thu] }]
+  owls = Team { ..team("Owls", requests), shares: each(false, true) }
+  week = Week {
+    ..week_of([court("Park 1", [:tue, :thu], "17:00", "19:00")], [owls]),
+    sunsets: Map.of([Weekday.tue, :thu], day => (date_of(day), at("17:30"))),
+    values: Values { daylight: 3, floodlit: 2 },
+  }
+
+  half_of_each = CourtTime { daylight: 30, floodlit: 30 }
+  first = plan(Week { ..week, rain: [period(:tue, "00:00", "24:00")] })
+  expect first.statements[0].owed == half_of_each
+
+  second = after(first, week)
+  expect second.timetable.bookings.map(booking => (booking.purpose, booking.slot, booking.portion))
+    == [
+      (:basic(0), slot("Park 1", :tue, "17:00", "18:00"), :whole),
+      (:make_up(0, 1), slot("Park 1", :thu, "17:00", "18:00"), :whole),
+    ]
+  expect second.statements[0].repaid == half_of_each and second.statements[0].owed == CourtTime {}
 }
 
 test "a make-up takes an empty court in the other light before half of one in its own" {
