@@ -99,6 +99,20 @@ fn stage(purpose: Purpose) -> (Int, Int) {
   }
 }
 
+// How much of the whole court's time would be in a light that's still owed, if this is a make-up.
+fn in_kind(planned: Plan, purpose: Purpose, use: Use) -> Int {
+  :make_up(number, round) = purpose else return 0
+  week = planned.timetable.week
+  earlier = planned.timetable.bookings.filter(booking => {
+    booking.purpose is :make_up(team, its_round) and team == number and its_round < round
+  })
+
+  owed =
+    amount(planned.statements[number].brought_forward).after(time_in(week, earlier), week.values)
+  time = dry_time(week, use, false)
+  min(owed.daylight, time.daylight) + min(owed.floodlit, time.floodlit)
+}
+
 // A booking could go to any use that `may_move_to` allows.
 fn expect_no_better_court_is_empty(planned: Plan, may_move_to: fn(Booking, Use) -> Bool) {
   week = planned.timetable.week
@@ -119,8 +133,9 @@ fn expect_no_better_court_is_empty(planned: Plan, may_move_to: fn(Booking, Use) 
       expect booking.portion == :whole
 
       // For a make-up, the light that's owed counts for more than the rank.
-      expect purpose is :make_up(_, _)
-        or (use.rank(week, purpose) is some(rank) and rank >= held_rank)
+      rank = use.rank(week, purpose) else panic("it was asked for")
+      expect (-in_kind(planned, purpose, use), rank)
+        >= (-in_kind(planned, purpose, as_use(week, booking)), held_rank)
     }
   }
 }
@@ -455,6 +470,18 @@ test "round by round, make-ups and then extras go to the teams that the model gi
     }
 
     expect earlier.size == bookings.size
+  })
+}
+
+// This compares two real plans, so it doesn't depend on how the code or the model ranks the light.
+test "a team that has the courts to itself gets the same make-ups, whether or not it would share" {
+  each_week_of_season(each(0..seasons), :varied, (planned, tally) => {
+    week = Week { ..planned.timetable.week, fixtures: [], credits: [] }
+    for team in week.teams {
+      willing = plan(Week { ..week, teams: [Team { ..team, shares: true }] }, tally)
+      unwilling = plan(Week { ..week, teams: [Team { ..team, shares: false }] }, tally)
+      expect willing.timetable.bookings == unwilling.timetable.bookings
+    }
   })
 }
 
