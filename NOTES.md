@@ -65,6 +65,7 @@
 - A make-up can be on the same day as the basic session, but only at a time that the team asked for.
   So a team that asks for just one slot stays owed until it asks for more.
 - A make-up is in the light that's owed where possible. Otherwise it repays by the week's `values`.
+  Among empty courts, a willing team gets the make-up that it would get if it didn't share.
 - Only a make-up's dry minutes repay anything, and rain on one adds no new debt.
 - A team is displaced if it has no practice, and would have had one if no court were closed or taken
   by a match that it isn't in. The teams in those matches still count as busy while they play or

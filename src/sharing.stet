@@ -51,7 +51,14 @@ fn earns_make_up(week: Week, owed: CourtTime) -> Bool {
 // Puts the slots in the light that's owed first, but still an empty court before a shared one.
 fn in_kind_first(week: Week, owed: CourtTime, free: Choices) -> Choices {
   free.sorted_by(choice => {
-    (choice.portion == :far_half, -owed.in_common(court_time.booked(week, choice)).minutes())
+    // A near half becomes the whole court unless another team joins it.
+    is_shared = choice.portion == :far_half
+    given = court_time.booked(week, Booking {
+      ..choice,
+      portion: if is_shared { :far_half } else { :whole },
+    })
+
+    (is_shared, -owed.in_common(given).minutes())
   })
 }
 
