@@ -49,16 +49,22 @@ fn pack(timetable: Timetable, matches: Wanted, venue: Text?) -> Timetable? {
     }
   }
 
-  places = matches.map((_, choices) => {
-    end_to_end(choices.filter(choice => {
+  var places: Wanted = Map()
+  for purpose, choices in matches {
+    places[purpose] = end_to_end(choices.filter(choice => {
       (venue is none or venue == choice.slot.venue) and timetable.has_room_for(choice)
     }))
-  })
+  }
 
   // A curfew leaves a match fewer places, so it goes before the others can take them.
+  order = matches.keys().sorted_by(purpose => places[purpose].size)
   var packed = copy timetable
-  for choices in places.sorted_by(choices => choices.size) {
-    choice = try choices.first_where(choice => packed.has_room_for(choice))
+  for i, next in order {
+    invariant every purpose: Purpose {
+      packed.has(purpose) == (timetable.has(purpose) or order[..i].has(purpose))
+    }
+
+    choice = try places[next].first_where(choice => packed.has_room_for(choice))
     if not packed.add(choice) { panic("a choice is allowed, and nothing is in its way") }
   }
 

@@ -74,6 +74,13 @@ internal fn Timetable.in_the_way_of_each(
   self,
   choices: [Frozen<Booking>],
 ) -> List<(Frozen<Booking>, List<Purpose>)> {
+  claim every option in result {
+    choices.has(option.0) and every purpose: Purpose {
+      option.1.has(purpose)
+        == @bookings.any(other => other.purpose == purpose and option.0.clashes(@week, other))
+    }
+  }
+
   dates = Set.of(choices.map(choice => choice.slot.span.date))
   nearby = @bookings.filter(other => dates.has(other.slot.span.date))
   choices.map(choice => {
