@@ -3,7 +3,7 @@ import random
 import ./clock { Time, Weekday }
 import ./netball { Plan, plan }
 import ./samples { at, court, date_of, fixture, period, team, week_of }
-import ./week { Court, Fixture, Opening, Period, Team, Week }
+import ./week { Court, Fixture, Opening, Period, Request, Team, Week }
 
 // The courts are open from 09:00. T0 plays T1, T2 plays T3, and so on.
 fn saturday(courts: Size, until: Str, matches: Size, minutes: Int) -> Week {
@@ -143,5 +143,17 @@ test "nor does a curfew that leaves the juniors just enough of the day" {
   week.junior_curfew = at("12:00")
   for edit side in week.teams[..64] { side.kind = :junior_club }
   rng.shuffle(edit week.fixtures)
+  expect plan(week).unplaced_fixtures() == []
+}
+
+// It takes more effort to find this than a week of nine matches alone is given.
+test "a tight day of mixed lengths is filled, beside a week of practices" {
+  var week = saturday(3, "12:00", 9, 60)
+  for n, minutes in [40, 75, 75, 40, 75, 60, 60, 60, 40] { week.fixtures[n].minutes = minutes }
+  for edit game in week.fixtures { game.when = [Period { date: date_of(:sat) }] }
+
+  week.courts.push(court("Hall 1", [:mon, :tue, :wed], "09:00", "21:00"))
+  for edit side in week.teams { side = team(side.name, [Request { at: ["Hall"] }]) }
+
   expect plan(week).unplaced_fixtures() == []
 }

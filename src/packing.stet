@@ -49,12 +49,13 @@ fn pack(timetable: Timetable, matches: Wanted, venue: Text?) -> Timetable? {
     }
   }
 
-  var places: Wanted = Map()
-  for purpose, choices in matches {
-    places[purpose] = end_to_end(choices.filter(choice => {
+  places: Wanted = Map.of(matches.keys(), purpose => {
+    free = matches[purpose].filter(choice => {
       (venue is none or venue == choice.slot.venue) and timetable.has_room_for(choice)
-    }))
-  }
+    })
+
+    (purpose, end_to_end(free))
+  })
 
   // A curfew leaves a match fewer places, so it goes before the others can take them.
   order = matches.keys().sorted_by(purpose => places[purpose].size)

@@ -51,37 +51,29 @@ pub fn book_in_order(
   claim keeps_everyone(timetable, result)
   claim adds_only(wanted, timetable, result)
 
-  // How hard the search tries depends on how much it has booked. So matches that have no bearing on
-  // any practice are left until afterward, where they can't slow it down or change what it finds.
+  // How hard the search tries depends on how much it's given. So it isn't given matches that have
+  // no bearing on any practice, except to place one, or they'd slow it and change who it finds room
+  // for.
   matches = wanted.filter((purpose, _) => purpose is :fixture(_))
   with_bearing = Practices.of(timetable.week, wanted).matches_with_bearing(matches)
-  apart = matches.filter((game, _) => not with_bearing.has(game))
-  linked = wanted.filter((purpose, _) => not apart.has(purpose))
-
-  var booked = book_together(timetable, linked, moves_per_booking)
-  booked = book_together(booked, apart, moves_per_booking)
-  booked.widen_lone_halves()
-  booked
-}
-
-fn book_together(timetable: Timetable, wanted: Wanted, moves_per_booking: Size) -> Timetable {
-  claim keeps_everyone(timetable, result)
-  claim adds_only(wanted, timetable, result)
+  linked = wanted.filter((purpose, _) => not matches.has(purpose) or with_bearing.has(purpose))
 
   var booked = timetable
   loop {
     count_before = booked.bookings.size
     for purpose, _ in wanted {
-      if not booked.has(purpose)
-          and fit_in(booked, wanted, purpose, moves_per_booking) is some(fuller) {
-        booked = fuller
-      }
+      if booked.has(purpose) { continue }
+      movable = if linked.has(purpose) { linked } else { wanted }
+      if fit_in(booked, movable, purpose, moves_per_booking) is some(fuller) { booked = fuller }
     }
 
     // A move may have freed a court or a coach, for someone who was turned down or moved before it.
-    if booked.bookings.size == count_before { return booked }
+    if booked.bookings.size == count_before { break }
     move_up(edit booked, wanted)
   }
+
+  booked.widen_lone_halves()
+  booked
 }
 
 // Moves a booking to one of its choices in `wanted`, unless it's in one already.
