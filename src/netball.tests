@@ -140,6 +140,21 @@ test "a team is owed when its match takes its practice time because another has 
   expect planned.owed("Owls") == CourtTime { daylight: 60 }
 }
 
+test "when a coach's other match holds a team's match in place, it's owed only for its own coach" {
+  (coached, reason) = each((0, Reason.displaced), (2, Reason.all_taken))
+  courts = ["Park 1", "Park 2", "Hill 1"].map(name => court(name, [:mon], "17:00", "19:00"))
+  teams = [team("Ants", [request(:mon, "17:00", "18:00")])]
+    + ["Emus", "Owls", "Yaks"].map(name => Team { ..team(name), practices: 0 })
+  var week = week_of(courts, teams)
+  for number in [1, coached] { week.teams[number].coaches = ["Jo"] }
+
+  week.fixtures = [
+    fixture("Emus", "Yaks", [Period { ..period(:mon, "18:00", "19:00"), at: ["Hill"] }]),
+    fixture("Ants", "Owls", [Period { date: date_of(:mon), at: ["Park"] }]),
+  ]
+  expect plan(week).teams_without_practice() == [("Ants", reason)]
+}
+
 test "a team is owed its practice when a closure shuts out both that and its match" {
   planned = plan(Week {
     ..monday("18:00", [team("Ants")] + visitors()),
