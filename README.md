@@ -97,9 +97,25 @@ that lost at least half of its basic session hasn't used up its turn. Once the n
 out, leave the earlier files alone, and use `credits` for anything that was missed.
 
 It exits with 1 for a mistake in a file, 2 for a wrong option or a file that can't be read, and 3 if
-output was lost. A crowded 26-week season of 80 teams on 4 courts takes about 8 seconds, and one
-week of 240 teams on 12 courts takes about 20. Most of that goes on the teams that miss out.
-Keeping slots adds up to a fifth to those, and can double the time where few teams miss out.
+output was lost.
+
+Most of the time goes on the teams that miss out, and many do in these crowded weeks:
+
+| Teams | Courts | Weeks | Matches in each week | Seconds |
+|-|-|-|-|-|
+| 80 | 4 | 26 | None | 5 |
+| 80 | 4 | 26 | 40 on Saturday, when nobody can practise | 5 |
+| 80 | 4 | 26 | 20 on practice days, with shared coaches and half courts | 8 |
+| 160 | 8 | 1 | None, or 80 on Saturday | 3 |
+| 160 | 8 | 1 | 10 on a practice day, between teams that miss out | 16 |
+| 240 | 12 | 1 | None, or 120 on Saturday | 13 |
+| 240 | 12 | 1 | 60 on practice days, with shared coaches and half courts | 23 |
+
+Matches on a day when nobody can practise add little to those times, and less than double them even
+when some don't fit, or a midweek match could be played that day too. If both are so and their lengths
+are mixed, they can about triple them. And if a team with no practice has a match on a practice day,
+the week is planned once more to see if it was displaced, so each such match can add half as much
+again. Keeping slots adds up to a fifth, and can double the time where few teams miss out.
 
 ## A week's file
 
@@ -199,7 +215,7 @@ These are proved of the tally and the statements that `netball.plan` returns (sr
   promise a make-up, and a team can stay owed all season.
 - A team is owed for displacement only if it wanted a practice and has no basic session, and then
   for one session, or half of one if it's willing to share. Which of those teams are owed, and how
-  much in which light, is only tested, and REVIEWS.md has a case where it's wrong.
+  much in which light, is only tested.
 - A week counts as a team's turn just when it had a basic session that was more than half dry. So a
   team that's at least half rained off has still waited at least as long as any team that it was level
   with or ahead of. That teams choose by how long they've waited, and how ties go, is only tested.
@@ -240,20 +256,28 @@ It's only tested that every booking is on one of those dates, that no team has m
 wants, and that every unplaced match and every team with no practice is listed.
 
 Who gets court time is only tested, against a separate model that searches exhaustively and keeps its
-own tally. Over 900 four-week seasons, the two agree on which matches are placed, whose turn it is,
-who is displaced, why each team missed out, who gets each make-up and extra, and every minute that's
-owed. A third of those seasons are on the hour. The rest have practices of 45 to 60 minutes, matches
-of 40 to 75, dusk in mid-session, short showers, credits, and lights of unequal worth. In all of them,
-nobody has half a court or a later choice while a better court is empty, and entering rain leaves that
-week's timetable as it was. Examples test who is moved, dates and weekdays, reading the files, which
-mistake is named, and printing the plan.
+own tally. Over 900 four-week seasons, the two agree on which matches are placed, whose turn it is, who
+is displaced, why each team missed out, who gets each make-up and extra, and every minute that's owed.
+A third of those seasons are on the hour. The rest have practices of 45 to 60 minutes, matches of 40 to
+75, dusk in mid-session, short showers, credits, and lights of unequal worth. In all of them, nobody
+has half a court, a later choice or a make-up in the wrong light while a better court is empty, and
+entering rain leaves that week's timetable as it was. Examples test who is moved, dates and weekdays,
+reading the files, which mistake is named, and printing the plan.
 
 Another 900 seasons, of six weeks, mostly keep slots. There the two agree on who keeps a slot, who is
 listed as moved and what's remembered, and no match goes to a later entry of its `when`. In 900 more, teams
 are often renamed, and the two agree on the tally, the slots and the moves.
 
-The search's effort is limited, so with tangled coaches, half courts or match lengths it can miss a
-way to fit in one more team or match. That happened in none of 200,000 small, crowded weeks, and in
-one of 1,500 full ones, of two to four courts, that were made to have room for everyone. It's far
-likelier when the courts are full and each team asks for just three single hours: one team was left out
-of 65 of 400 such weeks (REVIEWS.md). The search can likewise miss a way to keep a slot.
+These are only tested too, on drawn weeks:
+
+- Matches that are alike fill a venue, in the order of the list (200 weekends).
+- Matches and closures that no practice could meet change no practice and no debt (300 tangled weeks).
+- With more courts than anyone needs, no team without a coach is displaced by its own match (2,000
+  evenings).
+- Saturday's matches at most double the time of a crowded week (test/saturdays.py).
+
+The search's effort is limited, so with tangled coaches, half courts or mixed match lengths it can miss
+a way to fit in a team or a match. That happened in none of 200,000 small, crowded weeks, and in one of
+1,500 full ones, of two to four courts, that were made to have room for everyone. It's far likelier
+when the courts are full and each team asks for just three single hours: one team was left out of 65 of
+400 such weeks (REVIEWS.md). The search can likewise miss a way to keep a slot.

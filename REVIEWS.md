@@ -1,5 +1,8 @@
 # Reviews
 
+These describe the program as it was. Bugs 1, 2, 3, 5 and 6 have since been mended. The owner has kept
+what the program does in bug 4 and in items 3, 5 and 12, and NOTES.md has those rules.
+
 ## 2027-01-09, at eac158e
 
 Two bugs were found. Neither breaks a proved rule.

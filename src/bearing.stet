@@ -36,9 +36,8 @@ fn Practices.could_clash_with(self, booking: Booking) -> Bool {
     and clashes_with_any(@week, booking, choices)
 }
 
-// The basic sessions that a closure or a match could have made a difference to. Either it's in the
-// way of where one goes when undisturbed, or that's so of another that one competes with, and so
-// on.
+// The basic sessions that a closure or a match could have made a difference to: those whose
+// undisturbed place it's in the way of, those that compete with one of them, and so on.
 pub fn upset_sessions(real: Timetable, undisturbed: Timetable) -> List<Purpose> {
   week = real.week
   games = real.bookings.filter(booking => not booking.is_practice())

@@ -51,9 +51,8 @@ pub fn book_in_order(
   claim keeps_everyone(timetable, result)
   claim adds_only(wanted, timetable, result)
 
-  // How hard the search tries depends on how much it's given. So it isn't given matches that have
-  // no bearing on any practice, except to place one, or they'd slow it and change who it finds room
-  // for.
+  // The more that a search is given, the harder it tries. So matches with no bearing on a practice
+  // are left out of the search for anything else. They'd cost it time, and change what it finds.
   matches = wanted.filter((purpose, _) => purpose is :fixture(_))
   with_bearing = Practices.of(timetable.week, wanted).matches_with_bearing(matches)
   linked = wanted.filter((purpose, _) => not matches.has(purpose) or with_bearing.has(purpose))
