@@ -1,14 +1,5 @@
 # Notes
 
-## Open questions
-- **Should matches also run end to end from the end of a closure?** "End to end" in rule 13 is taken as
-  README.md has it, from the start of a period or the court's opening. So a court that's open from
-  09:00 to 14:00, and closed until 11:00, takes three matches of 45 minutes. It takes four if their
-  `when` starts at 11:00.
-- **Is a team displaced if its own match takes its practice time because its own coach is at another
-  team's match?** More courts wouldn't help (rule 15), but it misses out because its coach is at that
-  other match, so it's displaced. If it's anyone else's coach, such as its opponents', it isn't.
-
 ## Rules that must always hold
 1. No junior is on court after their curfew.
 2. Nobody is sent to a court that's shut, or to an unlit one after dusk.
@@ -24,9 +15,12 @@
 11. Every moved team is listed, and no other.
 12. A renamed team carries on from where it was under its old name.
 13. Matches of one length, that can be played at the same times and have no team twice, are all placed
-    if they fit end to end at one venue.
+    if they fit end to end at one venue, from the start of their period or the court's opening. They
+    don't run end to end from the end of a closure.
 14. Nobody is owed for a match or a closure that has no bearing on any practice.
-15. A team isn't displaced by its own match when more courts wouldn't have helped it.
+15. A team isn't displaced by its own match when more courts wouldn't have helped it, with one
+    exception. It is displaced when its own coach, at another team's match, holds its match on its
+    practice time. Anyone else's coach, such as its opponents', doesn't count.
 
 ## Other rules
 - The prime hours are all those for which the secretary enters a court as open.
@@ -67,18 +61,6 @@
 - A make-up is in the light that's owed where possible. Otherwise it repays by the week's `values`.
   Among empty courts, a willing team gets the make-up that it would get if it didn't share.
 - Only a make-up's dry minutes repay anything, and rain on one adds no new debt.
-- A team is displaced if it has no practice, and would have had one if no court were closed or taken
-  by a match that it isn't in. The teams in those matches still count as busy while they play or
-  travel, so they can't practise or play this team then. Being moved to a later choice isn't
-  displacement.
-- A team isn't displaced by its own match, or by the time that it needs to travel to or from it. When
-  its own match takes the slot that it would have practised in, the next team in line is owed, though
-  with no match at all that team would have had no practice either.
-- A team isn't displaced just because the search, whose effort is limited, missed a session for it. A
-  closure or a match has to be in the way of that session, or of one that competes with it, and so on.
-- A match that isn't placed doesn't count against its teams. So when a closure shuts out both a team's
-  match and its practice, the practice is owed.
-- A team that misses out because its coach is at another team's match is displaced.
 - A team with no practice is told that it was displaced, if it was. Otherwise, if a usual time suits
   it, it's told that the courts or people are busy. Otherwise it's told that no session starts when it
   can come, if a practice at some other minute would fit one request and one entry of a court's hours,
@@ -93,6 +75,21 @@
 - Two teams can't swap names in one week, nor one take the name that another gives up that week.
 - Weeks can be skipped, but can't overlap. A fixture, closure, shower or credit that's dated outside
   its week is refused.
+
+### Who is displaced
+A team that wanted a practice and has none is displaced when all three of these hold. A team that's
+only moved to a later choice never is.
+
+1. **It would have had a session** if no court were closed, or taken by a match that it isn't in. The
+   teams in those matches still count as busy while they play or travel, but their coaches don't, so a
+   team is displaced by its coach's other match. Its own matches are still played, and may move. One
+   that wasn't placed doesn't count, so when a closure shuts out a team's match and its practice, the
+   practice is owed.
+2. **A closure or a match is in the way** of that session, or of one that competes with it, and so on.
+   It isn't enough that the search, whose effort is limited, missed the session.
+3. **It isn't down to the team's own match,** or to travelling to or from it (rule 15). When that match
+   takes the slot that the team would have practised in, the next team in line is owed, though with no
+   match at all that team would have had no practice either.
 
 ### In a week that keeps slots
 - An oversubscribed season, like that in test/season.py, takes at most triple the time. Others may
