@@ -77,6 +77,22 @@ test "a team that's moved three times stays moved, though its old slot is empty 
   ]
 }
 
+test "a team that sits out one week can lose its regular slot for good to a newcomer" {
+  alone = Week { ..keeping_week(), teams: [team("Owls")] }
+  resting = Week { ..alone, teams: [Team { ..team("Owls"), practices: 0 }, team("Terns")] }
+  both = Week { ..alone, teams: [team("Owls"), team("Terns")] }
+  moved = "Terns 17:00, Owls 18:00"
+  expect summaries(List.filled(3, alone) + [resting] + List.filled(3, both)) == [
+    "Owls 17:00",
+    "Owls 17:00",
+    "Owls 17:00",
+    "Terns 17:00",
+    "{moved}; {owls_to("18:00")}",
+    "{moved}; {owls_to("18:00")}",
+    "{moved}; {owls_to("18:00", "from now on")}",
+  ]
+}
+
 test "a slot never keeps a team from the session that it would have had" {
   var first = keeping_week(), second = keeping_week()
   second.teams.push(team("Kites", [request(:tue, "17:00", "18:00")]))

@@ -173,6 +173,21 @@ test "a team can't take a name that's still owed time, however little" with scen
   })
 }
 
+test "a week's own mistake is named first, then its date, and then an old name" with scenarios {
+  hawks = renamed("Hawks", "Kites")
+  (side, days, message) = each(
+    (Team { ..hawks, coaches: ["Jo"] }, 0, `"Jo" isn't one of the coaches`),
+    (hawks, 0, "the week of 2027-03-01 doesn't come after the last one planned"),
+    (hawks, 7, `"Hawks" was formerly "Kites", which isn't in the tally`),
+  )
+  first = Week { ..samples.owls_and_swifts(), teams: [team("Owls")], coaches: [] }
+  second = samples.days_later(days, Week { ..first, teams: [side] })
+  with_tool(() => {
+    expect run_command(write_season([first, second]))
+      == CommandResult { exit_code: 1, stderr: "netball: w1.json: {message}\n" }
+  })
+}
+
 test "weeks out of order, a missing file and no files are refused" with scenarios {
   with_tool(() => {
     expect run_command("2.json 1.json") == CommandResult {

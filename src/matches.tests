@@ -2,7 +2,7 @@
 import random
 import ./clock { Time, Weekday }
 import ./netball { Plan, plan }
-import ./samples { at, court, date_of, fixture, period, team, week_of }
+import ./samples { at, court, date_of, fixture, period, span, team, week_of }
 import ./week { Court, Fixture, Opening, Period, Request, Team, Week }
 
 // The courts are open from 09:00. T0 plays T1, T2 plays T3, and so on.
@@ -45,6 +45,26 @@ test "with room to spare, short matches start when a practice would" {
   expect plan(saturday(1, "15:00", 2, 45)).starts_on("Park 1") == ["09:00", "10:00"]
   expect plan(saturday(8, "15:00", 48, 45)).starts_on("Park {each(1..=8)}")
     == ["09:00", "10:00", "11:00", "12:00", "13:00", "14:00"]
+}
+
+test "matches don't run end to end from the end of a closure, unless their `when` starts then" {
+  var week = Week { ..saturday(1, "14:00", 4, 45), closures: [period(:sat, "00:00", "11:00")] }
+  expect plan(week).starts_on("Park 1") == ["11:00", "12:00", "13:00"]
+  expect plan(week).unplaced_fixtures() == week.fixtures[3..]
+
+  for edit listed in week.fixtures { listed.when = [period(:sat, "11:00", "24:00")] }
+  expect plan(week).starts_on("Park 1") == ["11:00", "11:45", "12:30", "13:15"]
+}
+
+test "matches of 75 and 45 minutes both get into two hours only if a time is entered" {
+  var week = saturday(1, "11:00", 2, 75)
+  week.fixtures[1].minutes = 45
+  expect plan(week).starts_on("Park 1") == ["09:00"]
+  expect plan(week).unplaced_fixtures() == week.fixtures[1..]
+
+  week.fixtures[1].when = [period(:sat, "10:15", "24:00")]
+  expect plan(week).timetable.bookings.map(booking => (booking.teams[0], booking.slot.span))
+    == [("T0", span(:sat, "09:00", "10:15")), ("T2", span(:sat, "10:15", "11:00"))]
 }
 
 // A weekend's league, and how many of its matches Park's courts hold.

@@ -1,5 +1,8 @@
 import json
-import ./samples { at, court, date_of, fixture, owls_and_swifts, period, request, team, week_of }
+import ./booking { Purpose }
+import ./samples {
+  at, court, date_of, days_later, fixture, owls_and_swifts, period, request, team, week_of,
+}
 import ./tally { Account }
 import ./week { Court, Credit, Period, Request, Team, Values }
 
@@ -173,6 +176,36 @@ test "a team whose coach is at another team's match is displaced" {
   for edit side in week.teams[..2] { side.coaches = ["Jo"] }
 
   expect plan(week).teams_without_practice() == [("Ants", :displaced)]
+}
+
+test "one closed hour can be owed to two teams, if one of them has a match that can move" {
+  courts = [
+    court("Park 1", [:tue], "17:00", "18:00"),
+    court("Hall 2", [:tue, :sat], "17:00", "18:00"),
+  ]
+  teams = ["Owls", "Swifts"].map(name => team(name, [Request { at: ["Park"] }]))
+    + [Team { ..team("Terns"), practices: 0 }]
+  when = [date_of(:tue), date_of(:sat)].map(date => Period { date, at: ["Hall"] })
+  week = Week { ..week_of(courts, teams), fixtures: [fixture("Owls", "Terns", when)] }
+
+  open = plan(week)
+  expect Set.of(open.timetable.bookings.map(booking => (booking.purpose, booking.slot.span.date)))
+    == Set.of([(Purpose.basic(0), date_of(:tue)), (Purpose.fixture(0), date_of(:sat))])
+  expect open.teams_without_practice() == [("Swifts", :all_taken)]
+  expect open.owed("Swifts") == CourtTime {}
+
+  closed = plan(Week { ..week, closures: [Period { date: date_of(:tue), at: ["Park"] }] })
+  expect closed.timetable.bookings.map(booking => (booking.purpose, booking.slot.span.date))
+    == [(:fixture(0), date_of(:tue))]
+  expect closed.teams_without_practice() == [("Owls", :displaced), ("Swifts", :displaced)]
+  expect closed.owed(each("Owls", "Swifts")) == CourtTime { daylight: 60 }
+}
+
+test "in a week that starts on Thursday, Friday comes before Monday" {
+  courts = [court("Park 1", [:mon, :fri], "17:00", "18:00")]
+  planned = plan(days_later(3, week_of(courts, [team("Owls"), team("Swifts")])))
+  expect planned.timetable.bookings.map(booking => "{booking.teams[0]} {booking.slot.span.date}")
+    == ["Owls 2027-03-05", "Swifts 2027-03-08"]
 }
 
 test "when there aren't enough sessions, teams take it in turns to miss out" {
@@ -382,6 +415,13 @@ fn with_account(account: Account) -> Tally { Tally { accounts: Map.of_pairs([("A
 test "a damaged tally is refused" {
   account = Account { owed: CourtTime { daylight: 0.2, floodlit: 922337203685477580.6 } }
   expect plan(monday("20:00", [team("Ants")]), with_account(account)) fails :damaged_account("Ants")
+}
+
+test "a damaged tally is named after a week that's been counted, and before an old name" {
+  week = monday("20:00", [samples.renamed("Hawks", "Kites")])
+  damaged = with_account(Account { streak: Int.max_value() })
+  expect plan(week, Tally { ..damaged, last_day: date_of(:sun) }) fails :already_planned(_)
+  expect plan(week, damaged) fails :damaged_account("Ants")
 }
 
 test "the largest account that's accepted can be planned at the highest values" {

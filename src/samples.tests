@@ -66,12 +66,17 @@ pub fn owls_and_swifts() -> Week {
   }
 }
 
+// The week, starting this many days later. The sun sets at 20:00.
+pub fn days_later(days: Int, take week: Week) -> Week {
+  var later = week
+  later.starts = later.starts.plus_days(days) else panic("it's in the season")
+  later.sunsets = Map.of(later.dates(), date => (date, at("20:00")))
+  later
+}
+
 // The week that's this many after the sample's, with three slots and these teams.
 pub fn later_week(weeks: Int, teams: [Team]) -> Week {
-  var week = Week { ..keeping_week(), keep_slots: false, teams }
-  week.starts = week.starts.plus_days(7 * weeks) else panic("it's in the season")
-  week.sunsets = Map.of(week.dates(), date => (date, at("20:00")))
-  week
+  days_later(7 * weeks, Week { ..keeping_week(), keep_slots: false, teams })
 }
 
 // The court is open until 20:00, so there's a slot to spare, and the week keeps slots.

@@ -168,3 +168,21 @@ test "a make-up that's rained off is still owed, once" {
   planned = plan(wet, owing([("Ants", hour_of_daylight)]))
   expect planned.tally.account("Ants").owed == CourtTime { daylight: 45 }
 }
+
+test "nothing limits a team's make-ups in one day" {
+  owls = Team { ..team("Owls"), kind: :junior_club }
+  week = week_of([court("Park 1", [:sat], "08:00", "18:00")], [owls])
+  closed = Week { ..week, closures: [period(:sat, "00:00", "24:00")] }
+  var sixth = plan(closed)
+  for _ in 1..6 { sixth = after(sixth, closed) }
+  expect sixth.statements[0].owed == CourtTime { daylight: 360 }
+
+  seventh = after(sixth, week)
+  bookings = seventh.timetable.bookings
+  expect bookings.map(booking => "{booking.slot.span.from}")
+    == ["08:00", "09:00", "10:00", "11:00", "12:00", "13:00", "14:00"]
+  expect bookings[0].purpose == :basic(0)
+  expect bookings[1..].all(booking => booking.purpose is :make_up(0, _))
+  expect seventh.statements[0].repaid == CourtTime { daylight: 360 }
+  expect seventh.statements[0].owed == CourtTime {}
+}
