@@ -88,6 +88,10 @@ pub fn Booking.clashes(self, week: Week, other: Booking) -> Bool {
     and (@needs_same_ground(other) or @needs_same_people(week, other))
 }
 
+internal fn Booking.clashes_with_any(self, week: Week, others: [Frozen<Booking>]) -> Bool {
+  others.any(other => @clashes(week, other))
+}
+
 pub fn Booking.is_on_court_with(self, other: Booking) -> Bool {
   @slot.span.overlaps(other.slot.span) and @slot.court == other.slot.court
 }

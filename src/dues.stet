@@ -1,8 +1,10 @@
-// What a week's bookings, rain and credits add up to for a team, in tenths of a minute on a whole
-// court. Like the promises, this is stated on the secretary's entries, apart from the code.
+// What a week's bookings, rain and credits add up to for a team, and what it can lose by being
+// displaced, in tenths of a minute on a whole court. Like the promises, this is stated on the
+// secretary's entries, apart from the code.
 import ./booking { Booking }
 import ./court_time { CourtTime }
 import ./promises
+import ./timetable { Timetable }
 import ./week { Slot, Week }
 
 pub type Light = daylight | floodlit
@@ -125,4 +127,18 @@ pub spec fn is_raining(week: Week, slot: Slot, minute: Int) -> Bool {
       and shower.from.minutes <= minute < shower.until.minutes
       and promises.names_place(shower.at, slot)
   }
+}
+
+// Only a team that wanted a practice and has none loses anything: one session, or half of one if
+// it would have shared the court.
+pub spec fn may_be_displaced_from(timetable: Timetable, number: Int, time: CourtTime) -> Bool {
+  lost = time.daylight.units + time.floodlit.units
+  session = 10 * timetable.week.practice_minutes
+  lost == 0
+    or (timetable.week.teams.get(number) is some(team)
+      and team.practices > 0
+      and (every booking in timetable.bookings {
+        not (booking.purpose is :basic(held) and held == number)
+      })
+      and (lost == session or (team.shares and 2 * lost == session)))
 }

@@ -5,11 +5,12 @@ import time { Date }
 import ./choices
 import ./consistency { is_consistent }
 import ./court_time { CourtTime }
-import ./dues
+import ./displacement
+import ./dues { may_be_displaced_from }
 import ./keeping
 import ./mistakes { Mistake }
 import ./regulars { Move, accounts_for_slot }
-import ./schedule { may_be_displaced_from }
+import ./schedule
 import ./search { has_same_essentials }
 import ./sharing
 import ./tally {
@@ -138,7 +139,7 @@ pub fn plan(week: Week, tally: Tally = Tally {}) -> Plan fails Mistake {
   // Slots decide only where and when, so who is displaced goes by the usual timetable.
   wanted = schedule.essential_choices(week, opening)
   usual = search.book_in_order(Timetable.new(week), wanted)
-  displaced = schedule.displaced(usual, opening)
+  displaced = displacement.time_lost(usual, opening)
   var timetable = if week.keep_slots { keeping.keep_slots(usual, wanted, opening) } else { usual }
   sharing.book_make_ups(edit timetable, opening)
   sharing.book_extras(edit timetable, opening)

@@ -1,3 +1,5 @@
+import ./search
+import ./timetable { Timetable }
 import ./full_weeks { full_week }
 import ./samples { court, fixture, period, request, team, week_of }
 import ./small_weeks {
