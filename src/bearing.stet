@@ -2,8 +2,7 @@
 import time { Date }
 import ./booking { Booking, Purpose }
 import ./chains
-import ./choices { Choices }
-import ./search { Wanted }
+import ./choices { Choices, Wanted }
 import ./week { Week }
 
 // Every way in which any of the wanted practices could be booked.

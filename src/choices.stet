@@ -5,6 +5,12 @@ import ./week { Fixture, Period, RegularSlot, Request, Slot, Team, Week }
 
 pub type Choices = List<Frozen<Booking>>
 
+// What a search is asked to book, in the order of choosing, with the choices for each.
+pub type Wanted = Map<Purpose, Choices>
+  where every purpose, choices in it {
+    every choice in choices { choice.purpose == purpose }
+  }
+
 // Each stretch for which a court's hours say that it's open.
 fn openings(week: Week) -> List<Slot> {
   var found = List<Slot>()

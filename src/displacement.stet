@@ -4,11 +4,11 @@
 import ./bearing { Practices }
 import ./booking { Booking, Purpose }
 import ./chains
-import ./choices { Choices }
+import ./choices { Choices, Wanted }
 import ./court_time { CourtTime }
 import ./dues { may_be_displaced_from }
 import ./schedule
-import ./search { Wanted }
+import ./search
 import ./tally { Tally }
 import ./timetable { Timetable }
 import ./week { Week }

@@ -1,8 +1,9 @@
 // Rearranges a week's matches and basic sessions, so that teams keep their regular slots.
 import ./booking { Purpose }
-import ./choices { Choices }
+import ./changes { has_same_essentials }
+import ./choices { Choices, Wanted }
 import ./clock { Weekday, weekday }
-import ./search { Wanted, has_same_essentials }
+import ./search
 import ./tally { Tally }
 import ./timetable { Timetable }
 import ./week { Fixture, RegularSlot, Slot, Week }

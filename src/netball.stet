@@ -2,6 +2,7 @@
 pub module
 
 import time { Date }
+import ./changes { has_same_essentials }
 import ./choices
 import ./consistency { is_consistent }
 import ./court_time { CourtTime }
@@ -11,7 +12,7 @@ import ./keeping
 import ./mistakes { Mistake }
 import ./regulars { Move, accounts_for_slot }
 import ./schedule
-import ./search { has_same_essentials }
+import ./search
 import ./sharing
 import ./tally {
   Statement, Tally, counts_turn, explains, follows_renamings, forgets_no_debt, has_sound_old_names,

@@ -3,8 +3,8 @@
 // Matches start when practices would if they can, which leaves gaps between them. To close the
 // gaps, most of a day's matches have to move at once, which moving one at a time seldom finds.
 import ./booking { Purpose }
-import ./choices { Choices }
-import ./search { Wanted, adds_just }
+import ./changes { adds_just }
+import ./choices { Choices, Wanted }
 import ./timetable { Timetable }
 
 // Whether the match's courts already hold all that they can, of matches that can go nowhere else.

@@ -1,8 +1,7 @@
 // Decides the order in which matches and basic sessions choose their court time.
 import ./booking { Purpose }
-import ./choices { Choices }
+import ./choices { Choices, Wanted }
 import ./court_time { CourtTime }
-import ./search { Wanted }
 import ./tally { Tally }
 import ./week { Week }
 

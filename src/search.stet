@@ -2,45 +2,14 @@
 // to other choices of theirs, but it never drops one.
 import ./bearing { Practices }
 import ./booking { Booking, Purpose }
-import ./choices { Choices }
+import ./changes { adds_just, adds_only, keeps_everyone }
+import ./choices { Wanted }
 import ./packing
 import ./timetable { Timetable }
 import ./untangle
 
 // An exhaustive search could take years, so untangling gives up after this much effort.
 const usual_moves_per_booking = 50
-
-pub type Wanted = Map<Purpose, Choices>
-  where every purpose, choices in it {
-    every choice in choices { choice.purpose == purpose }
-  }
-
-// It's the same week, and nobody has lost their booking to make room for someone else.
-pub spec fn keeps_everyone(before: Timetable, after: Timetable) -> Bool {
-  identical(after.week, before.week) and every purpose: Purpose {
-    if before.has(purpose) { after.has(purpose) }
-  }
-}
-
-// Nothing has been booked but what's wanted.
-pub spec fn adds_only(wanted: Wanted, before: Timetable, after: Timetable) -> Bool {
-  every purpose: Purpose {
-    if after.has(purpose) { before.has(purpose) or wanted.has(purpose) }
-  }
-}
-
-pub spec fn adds_just(newcomer: Purpose, before: Timetable, after: Timetable) -> Bool {
-  identical(after.week, before.week) and every purpose: Purpose {
-    after.has(purpose) == (before.has(purpose) or purpose == newcomer)
-  }
-}
-
-// It's the same week, with the same matches placed and the same teams given a basic session.
-pub spec fn has_same_essentials(before: Timetable, after: Timetable) -> Bool {
-  identical(after.week, before.week) and every purpose: Purpose {
-    if purpose is :fixture(_) | :basic(_) { after.has(purpose) == before.has(purpose) }
-  }
-}
 
 // Books as many as it can. If there isn't room for all, those earlier in `wanted` get it.
 pub fn book_in_order(

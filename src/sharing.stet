@@ -2,9 +2,10 @@
 //
 // Make-ups and then extras go in rounds, in each of which a team can get one more practice.
 import ./booking { Booking, Purpose }
+import ./changes { has_same_essentials, keeps_everyone }
 import ./choices { Choices }
 import ./court_time { CourtTime, Tenths }
-import ./search { has_same_essentials, keeps_everyone }
+import ./search
 import ./tally { Tally }
 import ./timetable { Timetable }
 import ./week { Slot, Week }

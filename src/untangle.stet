@@ -6,7 +6,7 @@
 // booking.
 import random
 import ./booking { Booking, Portion, Purpose }
-import ./search { Wanted }
+import ./choices { Wanted }
 import ./timetable { Timetable }
 import ./week { Slot, Week }
 
