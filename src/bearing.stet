@@ -33,3 +33,21 @@ pub fn Practices.matches_with_bearing(self, matches: Wanted) -> List<Purpose> {
 fn Practices.could_clash_with(self, booking: Booking) -> Bool {
   @by_date.get(booking.slot.span.date) is some(choices) and booking.clashes_with_any(@week, choices)
 }
+
+// What a search may move to make room. The more that it's given, the harder it tries, so matches
+// with no bearing on a practice are left out of the search for anything else. They'd cost it time,
+// and change what it finds.
+pub type Movable { all: read Wanted, with_bearing: Wanted }
+
+pub fn Movable.of(week: Week, wanted: Wanted) -> Movable {
+  matches = wanted.filter((purpose, _) => purpose is :fixture(_))
+  matches_with_bearing = Practices.of(week, wanted).matches_with_bearing(matches)
+  with_bearing =
+    wanted.filter((purpose, _) => not matches.has(purpose) or matches_with_bearing.has(purpose))
+  Movable { all: wanted, with_bearing }
+}
+
+// A match that has no bearing may itself move anything.
+pub fn Movable.to_fit_in(self, newcomer: Purpose) -> read Wanted {
+  if @with_bearing.has(newcomer) { @with_bearing } else { @all }
+}

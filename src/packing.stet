@@ -18,7 +18,7 @@ pub fn is_shut_out(timetable: Timetable, wanted: Wanted, newcomer: Purpose) -> B
 }
 
 // Only the matches that have a slot among their choices that the newcomer has too are moved.
-pub fn fit_in(timetable: Timetable, wanted: Wanted, newcomer: Purpose) -> Timetable? {
+pub fn lay_end_to_end(timetable: Timetable, wanted: Wanted, newcomer: Purpose) -> Timetable? {
   claim if result is some(done) { adds_just(newcomer, timetable, done) }
 
   if newcomer is not :fixture(_) { return none }

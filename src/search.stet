@@ -1,6 +1,7 @@
-// Fits in matches and basic sessions. When all of one's choices are taken, it moves other bookings
-// to other choices of theirs, but it never drops one.
-import ./bearing { Practices }
+// Fits bookings into a timetable: first a week's matches and basic sessions, and later each round
+// of make-ups or extras. When all of one's choices are taken, it moves other bookings that it was
+// given to other choices of theirs, but it never drops one. `fit_in` sets out how.
+import ./bearing { Movable }
 import ./booking { Booking, Purpose }
 import ./changes { adds_just, adds_only, keeps_everyone }
 import ./choices { Wanted }
@@ -20,19 +21,15 @@ pub fn book_in_order(
   claim keeps_everyone(timetable, result)
   claim adds_only(wanted, timetable, result)
 
-  // The more that a search is given, the harder it tries. So matches with no bearing on a practice
-  // are left out of the search for anything else. They'd cost it time, and change what it finds.
-  matches = wanted.filter((purpose, _) => purpose is :fixture(_))
-  with_bearing = Practices.of(timetable.week, wanted).matches_with_bearing(matches)
-  linked = wanted.filter((purpose, _) => not matches.has(purpose) or with_bearing.has(purpose))
-
+  movable = Movable.of(timetable.week, wanted)
   var booked = timetable
   loop {
     count_before = booked.bookings.size
     for purpose, _ in wanted {
       if booked.has(purpose) { continue }
-      movable = if linked.has(purpose) { linked } else { wanted }
-      if fit_in(booked, movable, purpose, moves_per_booking) is some(fuller) { booked = fuller }
+      if fit_in(booked, movable.to_fit_in(purpose), purpose, moves_per_booking) is some(fuller) {
+        booked = fuller
+      }
     }
 
     // A move may have freed a court or a coach, for someone who was turned down or moved before it.
@@ -83,29 +80,54 @@ fn could_have_alone(timetable: Timetable, choice: Booking) -> Bool {
   })
 }
 
-// Short chains of moves are tried first, since each move may cost a team a better choice.
+// Finds a place for one more booking, moving only what's in `wanted`. There are four stages, and
+// the first that gives an answer ends it.
 fn fit_in(
   timetable: Timetable,
   wanted: Wanted,
-  purpose: Purpose,
+  newcomer: Purpose,
   moves_per_booking: Size,
 ) -> Timetable? {
-  claim if result is some(done) { adds_just(purpose, timetable, done) }
+  claim if result is some(done) { adds_just(newcomer, timetable, done) }
 
-  // A search that fails is slow.
-  if packing.is_shut_out(timetable, wanted, purpose) { return none }
+  // 1. Turn a match away if its courts are plainly full, since a search that fails is slow.
+  if packing.is_shut_out(timetable, wanted, newcomer) { return none }
+
+  // 2. Take a free choice, or move a chain of bookings along, each of them once.
+  if by_chain_of_moves(timetable, wanted, newcomer) is some(done) { return done }
+
+  // 3. Move bookings again and again, for tangled coaches, half courts or long matches.
+  if by_untangling(timetable, wanted, newcomer, moves_per_booking) is some(done) { return done }
+
+  // 4. For a match, close the gaps between those that are like it.
+  packing.lay_end_to_end(timetable, wanted, newcomer)
+}
+
+// Short chains are tried first, since each move may cost a team a better choice.
+fn by_chain_of_moves(timetable: Timetable, wanted: Wanted, newcomer: Purpose) -> Timetable? {
+  claim if result is some(done) { adds_just(newcomer, timetable, done) }
 
   for max_moves in [1, 2, wanted.size] {
     var attempt = Attempt { wanted }
-    if attempt.place(timetable, [purpose], max_moves) is some(fuller) { return fuller }
+    if attempt.place(timetable, [newcomer], max_moves) is some(done) { return done }
   }
 
-  // Untangling wanders, so only those that are really in the way go where it proposes.
-  proposal = untangle.propose(timetable, wanted, purpose, moves_per_booking)
-    else return packing.fit_in(timetable, wanted, purpose)
+  none
+}
+
+// Untangling wanders, so only those that are really in the way go where it proposes.
+fn by_untangling(
+  timetable: Timetable,
+  wanted: Wanted,
+  newcomer: Purpose,
+  moves_per_booking: Size,
+) -> Timetable? {
+  claim if result is some(done) { adds_just(newcomer, timetable, done) }
+
+  proposal = try untangle.propose(timetable, wanted, newcomer, moves_per_booking)
   proposed: Wanted = proposal.group_by(choice => choice.purpose)
   var attempt = Attempt { wanted: proposed }
-  attempt.place(timetable, [purpose], wanted.size) else panic("a proposal has no clashes")
+  attempt.place(timetable, [newcomer], wanted.size) else panic("a proposal has no clashes")
 }
 
 // An attempt tries to move each booking once, which is enough when teams compete only for whole

@@ -51,7 +51,7 @@ type Board { week: Frozen<Week>, entries: List<Entry>, grounds: List<Ground> }
 // A match or a practice.
 data Entry {
   choices: List<Choice>,
-  linked: List<Int>,  // the other entries that have one of its teams or coaches
+  with_same_people: List<Int>,  // the other entries that have one of its teams or coaches
   held: Choice? = none,
   weight: Int = 0,
 }
@@ -76,9 +76,9 @@ fn Board.new(take week: Frozen<Week>, wanted: Wanted, purposes: [Purpose]) -> Bo
       }
     })
 
-    linked =
+    with_same_people =
       positions(firsts, other => other.purpose != first.purpose and first.has_people_of(other))
-    entries.push(Entry { choices, linked })
+    entries.push(Entry { choices, with_same_people })
   }
 
   samples = first_on.values()
@@ -141,7 +141,7 @@ fn Board.each_on_ground(self, choice: Choice, visit: fn(Int)) {
 }
 
 fn Board.each_with_people(self, entry: Entry, choice: Choice, visit: fn(Int)) {
-  for other in entry.linked {
+  for other in entry.with_same_people {
     if @entries[other].held is some(held)
         and choice.booking.needs_same_people(@week, held.booking) {
       visit(other)
