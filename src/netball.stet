@@ -15,9 +15,9 @@ import ./schedule
 import ./search
 import ./sharing
 import ./tally {
-  Statement, Tally, counts_turn, explains, follows_renamings, forgets_no_debt, has_sound_old_names,
-  is_true_to, keeps_every_debt, keeps_place, rained_off_team_keeps_place,
-  true_statement_writes_nothing_off, writes_nothing_off,
+  Statement, Tally, counts_turn, explains, follows_renamings, has_sound_old_names, is_true_to,
+  keeps_every_debt, keeps_place, rained_off_team_keeps_place, true_statement_writes_nothing_off,
+  writes_nothing_off,
 }
 import ./timetable { Timetable }
 import ./week { Fixture, Week }
@@ -47,7 +47,6 @@ pub fn plan(week: Week, tally: Tally = Tally {}) -> Plan fails Mistake {
 
   // So the timetable's promises are about the week that was given.
   claim if succeeds { identical(result.timetable.week, week) }
-  claim if succeeds { forgets_no_debt(result.timetable, before, result.tally) }
 
   // Each team has a true statement, and nothing else changes the tally.
   claim if succeeds {

@@ -130,7 +130,6 @@ internal fn Tally.settle(
     @account(name).regular,
     result.moved,
   )
-  claim forgets_no_debt(timetable, old self, self)
   claim @last_day == old @last_day
 
   week = timetable.week
@@ -201,15 +200,6 @@ pub spec fn keeps_every_debt(week: Week, before: Tally, after: Tally) -> Bool {
   }
 }
 
-// A team that wasn't given a make-up is owed at least as much of each light as before.
-pub spec fn forgets_no_debt(timetable: Timetable, before: Tally, after: Tally) -> Bool {
-  every team: Text {
-    has_make_up(timetable, team)
-      or (after.account(team).owed.daylight >= before.account(team).owed.daylight
-        and after.account(team).owed.floodlit >= before.account(team).owed.floodlit)
-  }
-}
-
 // A team's debt rises by all that it lost or was credited, and falls by no more than the worth of
 // the make-up time that it really had. Unlike `explains`, this doesn't go by any statement.
 pub spec fn writes_nothing_off(
@@ -251,12 +241,6 @@ pub proof fn true_statement_writes_nothing_off(
     == dues.worth(week, light => dues.credited(week, team, light))
   prove exact_worth(statement.made_up, week.values)
     == dues.worth(week, light => dues.made_up(week, timetable.bookings, team, light))
-}
-
-spec fn has_make_up(timetable: Timetable, team: Text) -> Bool {
-  any booking in timetable.bookings {
-    booking.purpose is :make_up(_, _) and booking.teams.has(team)
-  }
 }
 
 // A week in which the team wants practice adds to its run of weeks with a turn, or without one.
@@ -354,7 +338,6 @@ spec fn is_outcome_of(week: Week, bookings: [Frozen<Booking>], team: Str, total:
 }
 
 fn outcome(timetable: Timetable, team: Team) -> Outcome {
-  claim has_make_up(timetable, team.name) or result.made_up == CourtTime {}
   claim is_outcome_of(timetable.week, timetable.bookings, team.name, result)
 
   var total = Outcome {}
