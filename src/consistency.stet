@@ -1,8 +1,11 @@
-// What it means for a week's entries to agree with each other. The promises find teams, coaches and
-// courts by name, so they'd say nothing about one that's misspelled or listed twice.
+// What it means for a week's entries to agree with each other, and with the tally. The promises
+// find teams, coaches and courts by name, so they'd say nothing about one that's misspelled or
+// listed twice.
 import time { Date }
 import ./choices
 import ./clock { weekday }
+import ./court_time { CourtTime }
+import ./tally { Tally }
 import ./week { Court, Name, Opening, Period, Team, Week }
 
 pub spec fn is_consistent(week: Week) -> Bool {
@@ -89,4 +92,17 @@ pub spec fn are_places(week: Week, places: [Name]) -> Bool {
 pub spec fn is_in_week(week: Week, period: Period) -> Bool {
   opaque
   week.dates().has(period.date) and are_places(week, period.at)
+}
+
+// Each old name is in the tally, is no team's name this week, and is given by one team, whose new
+// name is owed nothing.
+pub spec fn has_sound_old_names(week: Week, tally: Tally) -> Bool {
+  every team in week.teams {
+    if team.formerly is some(formerly) {
+      tally.accounts.has(formerly)
+        and not is_team(week, formerly)
+        and (every other in week.teams { other.formerly != formerly or other.name == team.name })
+        and tally.account(team.name).owed == CourtTime {}
+    }
+  }
 }

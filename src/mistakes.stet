@@ -6,7 +6,7 @@ import time { Date }
 import ./choices
 import ./consistency
 import ./court_time { CourtTime }
-import ./tally { Tally, has_sound_old_names }
+import ./tally { Tally }
 import ./week { Court, Name, Period, RegularSlot, Team, Week }
 
 pub type Mistake =
@@ -96,7 +96,7 @@ pub fn check_week(week: Week) fails Mistake {
 
 // Fails for the first team that can't take over the record of its old name.
 internal fn check_old_names(week: Week, tally: Tally) fails Mistake {
-  claim succeeds == has_sound_old_names(week, tally)
+  claim succeeds == consistency.has_sound_old_names(week, tally)
 
   for team in week.teams {
     formerly = team.formerly else continue

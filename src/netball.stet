@@ -2,23 +2,24 @@
 pub module
 
 import time { Date }
+import ./bookkeeping {
+  counts_turn, explains, follows_renamings, is_true_to, keeps_every_debt, keeps_place,
+  rained_off_team_keeps_place, true_statement_writes_nothing_off, writes_nothing_off,
+}
 import ./changes { has_same_essentials }
 import ./choices
-import ./consistency { is_consistent }
+import ./consistency { has_sound_old_names, is_consistent }
 import ./court_time { CourtTime }
 import ./displacement
 import ./dues { may_be_displaced_from }
 import ./keeping
 import ./mistakes { Mistake }
 import ./regulars { Move, accounts_for_slot }
+import ./renaming
 import ./schedule
 import ./search
 import ./sharing
-import ./tally {
-  Statement, Tally, counts_turn, explains, follows_renamings, has_sound_old_names, is_true_to,
-  keeps_every_debt, keeps_place, rained_off_team_keeps_place, true_statement_writes_nothing_off,
-  writes_nothing_off,
-}
+import ./tally { Statement, Tally }
 import ./timetable { Timetable }
 import ./week { Fixture, Week }
 
@@ -40,7 +41,7 @@ pub fn plan(week: Week, tally: Tally = Tally {}) -> Plan fails Mistake {
 
   // A renamed team carries on from where it was, and no renaming writes off anyone's debt. The
   // claims below are about what happens from there.
-  spec before = tally.with_new_names(week)
+  spec before = renaming.with_new_names(tally, week)
 
   claim if succeeds { follows_renamings(week, tally, before) }
   claim if succeeds { keeps_every_debt(week, tally, before) }
@@ -134,7 +135,7 @@ pub fn plan(week: Week, tally: Tally = Tally {}) -> Plan fails Mistake {
   }
 
   mistakes.check_old_names(week, tally)
-  opening = tally.with_new_names(week)
+  opening = renaming.with_new_names(tally, week)
 
   // Slots decide only where and when, so who is displaced goes by the usual timetable.
   wanted = schedule.essential_choices(week, opening)

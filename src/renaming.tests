@@ -5,8 +5,7 @@ import ./netball { Plan, plan }
 import ./regulars { Regular }
 import ./report
 import ./samples { at, date_of, fixture, later_week, period, regular, renamed, team }
-import ./tally { Account, Tally }
-import ./week { Credit, Period, Team, Week }
+import ./week { Credit, Period, Team }
 
 // The tally is saved and read back between weeks.
 fn season(weeks: [Week]) -> List<Plan> {
