@@ -3,9 +3,28 @@
 import ./consistency
 import ./court_time { CourtTime, exact_worth, is_fair_repayment }
 import ./dues { Light, tenths }
+import ./regulars
 import ./tally { Account, Statement, Tally }
 import ./timetable { Timetable }
 import ./week { Values, Week }
+
+// The statement is this team's and is true, and leads from its one account to the other.
+pub spec fn is_settled(
+  timetable: Timetable,
+  number: Int,
+  statement: Statement,
+  before: Account,
+  after: Account,
+) -> Bool {
+  timetable.week.teams.get(number) is some(team)
+    and statement.team == team.name
+    and is_true_to(timetable, statement)
+    and explains(statement, before, after, timetable.week.values)
+    and counts_turn(timetable, number, before, after)
+    and regulars.accounts_for_slot(
+      timetable, number, before.regular, after.regular, statement.moved,
+    )
+}
 
 // Its time is just what the team's bookings, the rain and the credits come to.
 pub spec fn is_true_to(timetable: Timetable, statement: Statement) -> Bool {

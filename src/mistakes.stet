@@ -1,5 +1,5 @@
-// Finds entries that contradict each other. A misspelled coach would otherwise count as a second
-// person, and be sent to two venues at once.
+// Finds entries that contradict each other or the tally. A misspelled coach would otherwise count
+// as a second person, and be sent to two venues at once.
 pub module
 
 import time { Date }
@@ -94,8 +94,26 @@ pub fn check_week(week: Week) fails Mistake {
   }
 }
 
+// Fails with the first reason that the week can't follow on from the tally.
+internal fn check_tally(week: Week, tally: Tally) fails Mistake {
+  claim succeeds
+    == (not (tally.last_day is some(day) and week.starts <= day)
+      and tally.accounts.all((_, account) => account.is_plausible())
+      and consistency.has_sound_old_names(week, tally))
+
+  if tally.last_day is some(last_day) and week.starts <= last_day {
+    fail Mistake.already_planned(week.starts)
+  }
+
+  for team, account in tally.accounts {
+    if not account.is_plausible() { fail Mistake.damaged_account(team) }
+  }
+
+  check_old_names(week, tally)
+}
+
 // Fails for the first team that can't take over the record of its old name.
-internal fn check_old_names(week: Week, tally: Tally) fails Mistake {
+fn check_old_names(week: Week, tally: Tally) fails Mistake {
   claim succeeds == consistency.has_sound_old_names(week, tally)
 
   for team in week.teams {

@@ -4,7 +4,7 @@ pub module
 import time { Date }
 import ./bookkeeping {
   counts_turn, explains, follows_renamings, is_true_to, keeps_every_debt, keeps_place,
-  rained_off_team_keeps_place, true_statement_writes_nothing_off, writes_nothing_off,
+  writes_nothing_off,
 }
 import ./changes { has_same_essentials }
 import ./choices
@@ -18,6 +18,7 @@ import ./regulars { Move, accounts_for_slot }
 import ./renaming
 import ./schedule
 import ./search
+import ./settling { Settled }
 import ./sharing
 import ./tally { Statement, Tally }
 import ./timetable { Timetable }
@@ -29,7 +30,7 @@ pub data Plan {
   tally: Tally,                 // to pass on to the next week
 }
 
-// Fails with a Mistake if the week's entries contradict each other.
+// Fails with a Mistake if the week's entries contradict each other or the tally.
 pub fn plan(week: Week, tally: Tally = Tally {}) -> Plan fails Mistake {
   // A week is planned unless its entries contradict each other, it has been counted already, the
   // tally is damaged, or a team can't take over the record of its old name.
@@ -126,72 +127,21 @@ pub fn plan(week: Week, tally: Tally = Tally {}) -> Plan fails Mistake {
   claim if succeeds { result.tally.last_day == week.dates().last() }
 
   mistakes.check_week(week)
-  if tally.last_day is some(last_day) and week.starts <= last_day {
-    fail Mistake.already_planned(week.starts)
-  }
-
-  for team, account in tally.accounts {
-    if not account.is_plausible() { fail Mistake.damaged_account(team) }
-  }
-
-  mistakes.check_old_names(week, tally)
+  mistakes.check_tally(week, tally)
   opening = renaming.with_new_names(tally, week)
 
-  // Slots decide only where and when, so who is displaced goes by the usual timetable.
   wanted = schedule.essential_choices(week, opening)
   usual = search.book_in_order(Timetable.new(week), wanted)
+
+  // Slots decide only where and when, so who is displaced goes by the usual timetable.
   displaced = displacement.time_lost(usual, opening)
   var timetable = if week.keep_slots { keeping.keep_slots(usual, wanted, opening) } else { usual }
+
   sharing.book_make_ups(edit timetable, opening)
   sharing.book_extras(edit timetable, opening)
-  var next = Tally { ..copy opening, last_day: week.dates().last() }
-  var statements = List<Statement>()
-  for number in 0..week.teams.size {
-    invariant statements.size == number
-    invariant every i, statement in statements {
-      may_be_displaced_from(timetable, i, statement.displaced)
-    }
 
-    invariant every i, statement in statements {
-      name = week.teams[i].name
-      statement.team == name
-        and is_true_to(timetable, statement)
-        and explains(statement, opening.account(name), next.account(name), week.values)
-    }
-
-    invariant every i in 0..number {
-      name = week.teams[i].name
-      counts_turn(timetable, i, opening.account(name), next.account(name))
-    }
-
-    invariant every i, statement in statements {
-      name = week.teams[i].name
-      accounts_for_slot(
-        timetable,
-        i,
-        opening.account(name).regular,
-        next.account(name).regular,
-        statement.moved,
-      )
-    }
-
-    invariant every name: Text {
-      (any i in 0..number { week.teams[i].name == name })
-        or next.accounts.get(name) == opening.accounts.get(name)
-    }
-
-    statements.push(next.settle(timetable, number, displaced.get(number) else CourtTime {}))
-  }
-
-  prove every statement in statements {
-    writes_nothing_off(timetable, opening, next, statement.team, statement.displaced)
-  } by {
-    true_statement_writes_nothing_off(timetable, opening, next, statement)
-  }
-
-  proof rained_off_team_keeps_place(timetable, opening, next)
-
-  Plan { timetable, statements, tally: next }
+  Settled { statements, closing } = settling.settle_week(timetable, opening, displaced)
+  Plan { timetable, statements, tally: closing }
 }
 
 pub fn Plan.unplaced_fixtures(self) -> List<Fixture> {
