@@ -118,7 +118,7 @@ fn with_idle_entries(edit rng: random.Rng, take week: Week) -> Week {
   busier
 }
 
-fn Plan.practices(self) -> Set<Frozen<Booking>> {
+fn Plan.booked_practices(self) -> Set<Frozen<Booking>> {
   Set.of(@timetable.bookings.filter(booking => booking.is_practice()))
 }
 
@@ -134,7 +134,7 @@ test "matches and closures that no practice could meet change no practice and no
   quiet = plan(week)
   busy = plan(with_idle_entries(edit rng, week))
   expect busy.statements == quiet.statements
-  expect busy.practices() == quiet.practices()
+  expect busy.booked_practices() == quiet.booked_practices()
 }
 
 test "nobody is owed for matches that could have taken a practice's court, but didn't" {

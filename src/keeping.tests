@@ -1,46 +1,13 @@
-import json
 import ./clock { Weekday }
 import ./court_time { CourtTime }
 import ./full_weeks { full_week }
-import ./netball { Plan, plan }
-import ./report
+import ./netball { plan }
+import ./plans { season, summaries, summary }
 import ./samples { at, court, date_of, fixture, keeping_week, period, regular, request, team }
 import ./schedule
 import ./small_weeks { as_use, fits, practice_uses }
 import ./tally { Account }
 import ./week { Court, Period, Request, Team }
-
-// The tally is saved and read back between weeks.
-fn season(weeks: [Week]) -> List<Plan> {
-  var plans = List<Plan>(), tally = Tally {}
-  for week in weeks {
-    planned = plan(week, tally)
-    tally = json.decode_strict<Tally>(json.encode(Tally { ..planned.tally, last_day: none }))
-    plans.push(planned)
-  }
-
-  plans
-}
-
-// Every booking, earliest first, and then the lines that the report has for the moved teams.
-fn Plan.summary(self) -> Text {
-  bookings = @timetable.bookings
-    .sorted_by(
-      booking => (booking.slot.span.date, booking.slot.span.from.minutes, booking.teams[0][..])
-    )
-    .map(booking => {
-      half = if booking.portion == :whole { "" } else { " half" }
-      "{booking.teams.join(" v ")} {booking.slot.span.from}{half}"
-    })
-
-  listed = report.text(self)
-    .lines()
-    .filter(line => line.contains("  from "))
-    .map(line => "; {line.trim()}")
-  bookings.join(", ") + listed.join("")
-}
-
-fn summaries(weeks: [Week]) -> List<Text> { season(weeks).map(planned => planned.summary()) }
 
 fn after_a_first_week(week: Week) -> Text { summaries([keeping_week(), week])[1] }
 
@@ -102,7 +69,7 @@ test "a slot never keeps a team from the session that it would have had" {
   first.courts[0].open[0].until = at("19:00")
   second.courts = first.courts
   short = season([first, second])[1]
-  expect short.summary() == "Kites 17:00, Owls 18:00; {owls_to("18:00")}"
+  expect summary(short) == "Kites 17:00, Owls 18:00; {owls_to("18:00")}"
   expect short.teams_without_practice() == [("Swifts", :all_taken)]
   expect short.tally.account("Swifts").owed == CourtTime {}
 }
@@ -123,7 +90,7 @@ fn unlit_with_a_hall(sunset: Str) -> Week {
 
 test "a team whose slot runs past dusk is moved from now on" {
   plans = season(["20:00", "18:59", "20:00"].map(sunset => unlit_with_a_hall(sunset)))
-  expect plans[1].summary()
+  expect summary(plans[1])
     == "Owls 17:00, Swifts 17:00; "
       + "Swifts  from Tuesday 18:00 at Park  to Thursday 17:00 at Hall  from now on"
   expect plans[2].timetable.bookings == plans[1].timetable.bookings and plans[2].moves() == []
@@ -164,7 +131,7 @@ fn two_courts() -> Week {
 test "any court at the venue counts" {
   closed = Week { ..two_courts(), closures: [Period { date: date_of(:tue), at: ["Court 1"] }] }
   second = season([two_courts(), closed])[1]
-  expect second.summary() == "Owls 17:00" and second.timetable.bookings[0].slot.court == "Court 2"
+  expect summary(second) == "Owls 17:00" and second.timetable.bookings[0].slot.court == "Court 2"
 }
 
 test "teams share a court to keep a slot, but not while another is empty then and there" {

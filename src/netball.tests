@@ -1,27 +1,14 @@
 import json
 import ./booking { Purpose }
+import ./plans { after, owed_to, practice_count, season }
 import ./samples {
-  at, court, date_of, days_later, fixture, owls_and_swifts, period, request, team, week_of,
+  at, court, date_of, days_later, fixture, monday, owls_and_swifts, period, request, team, week_of,
 }
 import ./tally { Account }
 import ./week { Court, Credit, Period, Request, Team, Values }
 
-// One court, on Monday from 17:00. Its first hour is in daylight.
-fn monday(until: Str, teams: [Team]) -> Week {
-  week_of([court("Park 1", [:mon], "17:00", until)], teams)
-}
-
 fn visitors() -> List<Team> {
   ["Emus", "Owls"].map(name => Team { ..team(name), practices: 0 })
-}
-
-// Plans the week as if it came after an earlier plan's.
-fn Plan.then(self, week: Week) -> Plan { plan(week, Tally { ..@tally, last_day: none }) }
-
-fn Plan.owed(self, name: Str) -> CourtTime { @tally.account(name).owed }
-
-fn Plan.practices(self, name: Str) -> Int {
-  @timetable.bookings.count(booking => booking.is_practice() and booking.teams.has(name))
 }
 
 test "time lost to rain is owed in its own light, and adds up" {
@@ -31,9 +18,9 @@ test "time lost to rain is owed in its own light, and adds up" {
   }
 
   first = plan(wet)
-  expect first.owed("Ants") == CourtTime { daylight: 20 }
-  expect first.owed("Bees") == CourtTime { floodlit: 10 }
-  expect first.then(wet).owed("Ants") == CourtTime { daylight: 40 }
+  expect owed_to(first, "Ants") == CourtTime { daylight: 20 }
+  expect owed_to(first, "Bees") == CourtTime { floodlit: 10 }
+  expect owed_to(after(first, wet), "Ants") == CourtTime { daylight: 40 }
 }
 
 test "each side of a rained-off match is owed half of it" {
@@ -43,12 +30,13 @@ test "each side of a rained-off match is owed half of it" {
     rain: [period(:mon, "00:00", "24:00")],
   }
 
-  expect plan(week).owed(each("Emus", "Owls")) == CourtTime { daylight: 30 }
+  expect owed_to(plan(week), each("Emus", "Owls")) == CourtTime { daylight: 30 }
 }
 
 test "a team that's away for a week is still owed" {
   wet = Week { ..monday("18:00", [team("Ants")]), rain: [period(:mon, "17:00", "18:00")] }
-  expect plan(wet).then(monday("18:00", [team("Bees")])).owed("Ants") == CourtTime { daylight: 60 }
+  expect owed_to(after(plan(wet), monday("18:00", [team("Bees")])), "Ants")
+    == CourtTime { daylight: 60 }
 }
 
 test "only the team that would have had the court is owed for a match or a closure" {
@@ -59,8 +47,8 @@ test "only the team that would have had the court is owed for a match or a closu
       Week { ..week, closures: [period(:mon, "17:30", "17:45")] },
     )
   )
-  expect planned.owed("Ants") == CourtTime { daylight: 60 }
-  expect planned.owed("Bees") == CourtTime {}
+  expect owed_to(planned, "Ants") == CourtTime { daylight: 60 }
+  expect owed_to(planned, "Bees") == CourtTime {}
 }
 
 test "a team isn't owed for its own match, or for being moved" {
@@ -70,7 +58,7 @@ test "a team isn't owed for its own match, or for being moved" {
     fixtures: [fixture("Emus", "Owls", [period(:mon, "17:00", "18:00")])],
   }
 
-  expect plan(each(own, moved)).owed("Ants") == CourtTime {}
+  expect owed_to(plan(each(own, moved)), "Ants") == CourtTime {}
 }
 
 test "a team isn't owed for a practice that it couldn't reach from its own match" {
@@ -81,8 +69,8 @@ test "a team isn't owed for a practice that it couldn't reach from its own match
     travel_minutes: 15,
   }
 
-  expect plan(week).practices("Ants") == 0
-  expect plan(week).owed("Ants") == CourtTime {}
+  expect practice_count(plan(week), "Ants") == 0
+  expect owed_to(plan(week), "Ants") == CourtTime {}
 }
 
 test "a team is owed for a closure, even if its own match is then put at the time that it lost" {
@@ -93,8 +81,8 @@ test "a team is owed for a closure, even if its own match is then put at the tim
   }
 
   closed = plan(Week { ..open, closures: [Period { date: date_of(:mon), at: ["Park"] }] })
-  expect plan(open).practices("Ants") == 1 and closed.practices("Ants") == 0
-  expect closed.owed("Ants") == CourtTime { daylight: 60 }
+  expect practice_count(plan(open), "Ants") == 1 and practice_count(closed, "Ants") == 0
+  expect owed_to(closed, "Ants") == CourtTime { daylight: 60 }
 }
 
 test "a team isn't owed when its own match pushes another team into its slot" {
@@ -103,15 +91,15 @@ test "a team isn't owed when its own match pushes another team into its slot" {
     fixtures: [fixture("Ants", "Owls")],
   }
 
-  expect plan(week).practices("Ants") == 0
-  expect plan(week).owed("Ants") == CourtTime {}
+  expect practice_count(plan(week), "Ants") == 0
+  expect owed_to(plan(week), "Ants") == CourtTime {}
 }
 
 test "when a team plays through its own turn, the next in line is owed for the court" {
   teams = [team("Ants"), team("Bees")] + visitors()
   planned = plan(Week { ..monday("18:00", teams), fixtures: [fixture("Ants", "Owls")] })
-  expect planned.owed("Ants") == CourtTime {}
-  expect planned.owed("Bees") == CourtTime { daylight: 60 }
+  expect owed_to(planned, "Ants") == CourtTime {}
+  expect owed_to(planned, "Bees") == CourtTime { daylight: 60 }
 }
 
 // Owls can practise only at 17:00. Terns play these opponents at 18:00, and Owls play Swifts.
@@ -134,13 +122,13 @@ fn owls_after_a_match(court_count: Size, opponents: Str) -> Plan {
 test "a team isn't owed when its match takes its practice time because its opponents are busy" {
   planned = owls_after_a_match(2, "Swifts")
   expect planned.teams_without_practice() == [("Owls", :all_taken)]
-  expect planned.owed("Owls") == CourtTime {}
+  expect owed_to(planned, "Owls") == CourtTime {}
 }
 
 test "a team is owed when its match takes its practice time because another has the only court" {
   planned = owls_after_a_match(1, "Kites")
   expect planned.teams_without_practice() == [("Owls", :displaced)]
-  expect planned.owed("Owls") == CourtTime { daylight: 60 }
+  expect owed_to(planned, "Owls") == CourtTime { daylight: 60 }
 }
 
 test "when a coach's other match holds a team's match in place, it's owed only for its own coach" {
@@ -166,7 +154,7 @@ test "a team is owed its practice when a closure shuts out both that and its mat
   })
 
   expect planned.unplaced_fixtures().size == 1
-  expect planned.owed("Ants") == CourtTime { daylight: 60 }
+  expect owed_to(planned, "Ants") == CourtTime { daylight: 60 }
 }
 
 test "a team whose coach is at another team's match is displaced" {
@@ -192,13 +180,13 @@ test "one closed hour can be owed to two teams, if one of them has a match that 
   expect Set.of(open.timetable.bookings.map(booking => (booking.purpose, booking.slot.span.date)))
     == Set.of([(Purpose.basic(0), date_of(:tue)), (Purpose.fixture(0), date_of(:sat))])
   expect open.teams_without_practice() == [("Swifts", :all_taken)]
-  expect open.owed("Swifts") == CourtTime {}
+  expect owed_to(open, "Swifts") == CourtTime {}
 
   closed = plan(Week { ..week, closures: [Period { date: date_of(:tue), at: ["Park"] }] })
   expect closed.timetable.bookings.map(booking => (booking.purpose, booking.slot.span.date))
     == [(:fixture(0), date_of(:tue))]
   expect closed.teams_without_practice() == [("Owls", :displaced), ("Swifts", :displaced)]
-  expect closed.owed(each("Owls", "Swifts")) == CourtTime { daylight: 60 }
+  expect owed_to(closed, each("Owls", "Swifts")) == CourtTime { daylight: 60 }
 }
 
 test "in a week that starts on Thursday, Friday comes before Monday" {
@@ -212,22 +200,18 @@ test "when there aren't enough sessions, teams take it in turns to miss out" {
   week = monday("19:00", [team("Ants"), Team { ..team("Bees"), players: 20 }, team("Cubs")])
   var planned = plan(week), missed = List<Text>()
   for _ in 0..6 {
-    missed.extend(week.teams.map(side => side.name).filter(name => planned.practices(name) == 0))
-    planned = planned.then(week)
+    missed.extend(
+      week.teams.map(side => side.name).filter(name => practice_count(planned, name) == 0)
+    )
+    planned = after(planned, week)
   }
 
   expect missed == ["Cubs", "Ants", "Bees", "Cubs", "Ants", "Bees"]
 }
 
-// Plans the week once for each list of showers.
-fn season(week: Week, rain_by_week: [List<Period>]) -> List<Plan> {
-  var plans = List<Plan>()
-  for rain in rain_by_week {
-    wet = Week { ..week, rain }
-    plans.push(if plans.last() is some(earlier) { earlier.then(wet) } else { plan(wet) })
-  }
-
-  plans
+// The week, once for each list of showers.
+fn with_showers(week: Week, rain_by_week: [List<Period>]) -> List<Week> {
+  rain_by_week.map(rain => Week { ..week, rain })
 }
 
 // The teams that were given basic sessions, week after week.
@@ -241,22 +225,27 @@ fn turns(plans: [Plan]) -> List<Text> {
 fn tuesday_until(time: Str) -> List<Period> { [period(:tue, "00:00", time)] }
 
 test "a team that's rained off keeps its turn, and is still owed" {
-  plans = season(owls_and_swifts(), [tuesday_until("24:00"), [], tuesday_until("24:00"), []])
+  plans = season(with_showers(owls_and_swifts(), [
+    tuesday_until("24:00"),
+    [],
+    tuesday_until("24:00"),
+    [],
+  ]))
   expect turns(plans) == ["Owls", "Owls", "Swifts", "Swifts"]
-  expect plans[3].owed(each("Owls", "Swifts")) == CourtTime { daylight: 60 }
+  expect owed_to(plans[3], each("Owls", "Swifts")) == CourtTime { daylight: 60 }
   expect plans[0].teams_without_practice() == [("Swifts", :all_taken)]
 }
 
 test "a team keeps its turn if half of its session is rained off" {
-  plans = season(owls_and_swifts(), [[], tuesday_until("17:30"), []])
+  plans = season(with_showers(owls_and_swifts(), [[], tuesday_until("17:30"), []]))
   expect turns(plans) == ["Owls", "Swifts", "Swifts"]
-  expect plans[2].owed("Swifts") == CourtTime { daylight: 30 }
+  expect owed_to(plans[2], "Swifts") == CourtTime { daylight: 30 }
 }
 
 test "a team has had its turn if less than half of its session is rained off" {
-  plans = season(owls_and_swifts(), [[], tuesday_until("17:29"), []])
+  plans = season(with_showers(owls_and_swifts(), [[], tuesday_until("17:29"), []]))
   expect turns(plans) == ["Owls", "Swifts", "Owls"]
-  expect plans[2].owed("Swifts") == CourtTime { daylight: 29 }
+  expect owed_to(plans[2], "Swifts") == CourtTime { daylight: 29 }
 }
 
 test "half of a session goes by the clock, on half a court and in either light" {
@@ -269,12 +258,15 @@ test "half of a session goes by the clock, on half a court and in either light" 
     values: Values { daylight: 9, floodlit: 1 },
   }
 
-  expect turns(season(week, [[], tuesday_until("17:22"), []])[2..]) == ["Owls", "Swifts"]
-  expect turns(season(week, [[], tuesday_until("17:23"), []])[2..]) == ["Emus", "Ants"]
+  expect turns(season(with_showers(week, [[], tuesday_until("17:22"), []]))[2..])
+    == ["Owls", "Swifts"]
+  expect turns(season(with_showers(week, [[], tuesday_until("17:23"), []]))[2..])
+    == ["Emus", "Ants"]
 }
 
 test "the dry part of a rained-off session still counts when teams have waited as long" {
-  expect turns(season(owls_and_swifts(), [tuesday_until("17:30"), []])) == ["Owls", "Swifts"]
+  expect turns(season(with_showers(owls_and_swifts(), [tuesday_until("17:30"), []])))
+    == ["Owls", "Swifts"]
 }
 
 test "only rain on the basic session matters to a team's turn" {
@@ -297,7 +289,7 @@ test "a saved tally opens with its queue and its debts" {
   saved = `{"last_day":"2027-02-28","accounts":{"Owls":{"owed":{"daylight":60.0,"floodlit":0.0},`
     + `"practised":{"daylight":0.0,"floodlit":0.0},"player_weeks":10,"streak":1}}}`
   planned = plan(owls_and_swifts(), json.decode_strict<Tally>(saved))
-  expect turns([planned]) == ["Swifts"] and planned.owed("Owls") == CourtTime { daylight: 60 }
+  expect turns([planned]) == ["Swifts"] and owed_to(planned, "Owls") == CourtTime { daylight: 60 }
 }
 
 test "a venue with a similar name is another venue, and stays open" {
@@ -306,7 +298,7 @@ test "a venue with a similar name is another venue, and stays open" {
   planned = plan(week)
   expect turns([planned]) == ["Owls"] and planned.timetable.bookings[0].slot.court == "Court 2"
   expect planned.teams_without_practice() == [("Swifts", :displaced)]
-  expect planned.owed("Swifts") == CourtTime { daylight: 60 }
+  expect owed_to(planned, "Swifts") == CourtTime { daylight: 60 }
 }
 
 // Owls ask for just 17:30 to 18:30, on an empty court that's open from 17:00 to 21:00.
@@ -322,7 +314,7 @@ fn Plan.reasons(self) -> List<Text> {
 
 test "a team that can only come between the usual times is told so" {
   planned = plan(between_sessions())
-  expect planned.practices("Owls") == 0 and planned.owed("Owls") == CourtTime {}
+  expect practice_count(planned, "Owls") == 0 and owed_to(planned, "Owls") == CourtTime {}
   expect planned.reasons() == ["a court is open when it can come, but no session starts then"]
 }
 
@@ -365,9 +357,10 @@ test "a credit leaves its own week's timetable alone, and is repaid in the next"
   week = monday("19:00", [team("Ants")])
   credit = Credit { date: date_of(:mon), team: "Ants", daylight: 10, floodlit: 20 }
   first = plan(Week { ..week, credits: [credit, credit] })
-  expect first.practices("Ants") == 1
-    and first.owed("Ants") == CourtTime { daylight: 20, floodlit: 40 }
-  expect first.then(week).practices("Ants") == 2 and first.then(week).owed("Ants") == CourtTime {}
+  expect practice_count(first, "Ants") == 1
+    and owed_to(first, "Ants") == CourtTime { daylight: 20, floodlit: 40 }
+  expect practice_count(after(first, week), "Ants") == 2
+    and owed_to(after(first, week), "Ants") == CourtTime {}
 }
 
 test "each of a team's credits counts, and nobody else's does" {
@@ -378,36 +371,36 @@ test "each of a team's credits counts, and nobody else's does" {
     Credit { date: date_of(:fri), team: "Ants", daylight: 5, floodlit: 20 },
   ]
   planned = plan(Week { ..monday("19:00", [team("Ants"), team("Bees"), team("Cubs")]), credits })
-  expect planned.owed("Ants") == CourtTime { daylight: 15, floodlit: 20 }
-  expect planned.owed("Bees") == CourtTime { daylight: 1, floodlit: 2 }
-  expect planned.owed("Cubs") == CourtTime {}
+  expect owed_to(planned, "Ants") == CourtTime { daylight: 15, floodlit: 20 }
+  expect owed_to(planned, "Bees") == CourtTime { daylight: 1, floodlit: 2 }
+  expect owed_to(planned, "Cubs") == CourtTime {}
 }
 
 test "a closure is owed to the team whose turn it was" {
   week = monday("18:00", [team("Ants"), team("Bees")])
-  second = plan(week).then(Week { ..week, closures: [period(:mon, "17:00", "18:00")] })
-  expect second.owed("Ants") == CourtTime {}
-  expect second.owed("Bees") == CourtTime { daylight: 60 }
+  second = after(plan(week), Week { ..week, closures: [period(:mon, "17:00", "18:00")] })
+  expect owed_to(second, "Ants") == CourtTime {}
+  expect owed_to(second, "Bees") == CourtTime { daylight: 60 }
 }
 
 test "a team that has just missed out chooses first, however long it had a session before" {
   teams = [team("Ants"), team("Bees")]
   var planned = plan(monday("18:00", [team("Ants")]))
-  for _ in 0..3 { planned = planned.then(monday("18:00", [team("Ants")])) }
+  for _ in 0..3 { planned = after(planned, monday("18:00", [team("Ants")])) }
 
-  planned = planned.then(monday("18:00", teams))
-  expect planned.practices("Ants") == 0
-  expect planned.then(monday("18:00", teams)).practices("Ants") == 1
+  planned = after(planned, monday("18:00", teams))
+  expect practice_count(planned, "Ants") == 0
+  expect practice_count(after(planned, monday("18:00", teams)), "Ants") == 1
 }
 
 test "a team that has just had a session chooses last, however long it waited for it" {
   teams = [team("Ants"), team("Bees")]
   var planned = plan(week_of([], [team("Ants")]))
-  for _ in 0..3 { planned = planned.then(week_of([], [team("Ants")])) }
+  for _ in 0..3 { planned = after(planned, week_of([], [team("Ants")])) }
 
-  planned = planned.then(monday("18:00", teams))
-  expect planned.practices("Ants") == 1
-  expect planned.then(monday("18:00", teams)).practices("Ants") == 0
+  planned = after(planned, monday("18:00", teams))
+  expect practice_count(planned, "Ants") == 1
+  expect practice_count(after(planned, monday("18:00", teams)), "Ants") == 0
 }
 
 fn with_account(account: Account) -> Tally { Tally { accounts: Map.of_pairs([("Ants", account)]) } }
@@ -430,7 +423,7 @@ test "the largest account that's accepted can be planned at the highest values" 
   account = Account { owed: huge, practised: huge, player_weeks: most, streak: each(most, -most) }
   teams = ["Ants", "Bees"].map(name => Team { ..team(name), practices: 2 })
   week = Week { ..monday("20:00", teams), values: Values { daylight: 65535, floodlit: 65535 } }
-  expect plan(week, with_account(account)).practices("Ants") == 2
+  expect practice_count(plan(week, with_account(account)), "Ants") == 2
 }
 
 test "a week is planned or refused, whatever its tally and values" (
@@ -442,5 +435,5 @@ test "a week is planned or refused, whatever its tally and values" (
     [Team { ..team("Ants"), practices: 2 }, team("Bees")],
   )
   planned = plan(Week { ..week, values }, with_account(account)) catch _ { return }
-  expect planned.practices("Ants") >= 2 and planned.practices("Bees") == 1
+  expect practice_count(planned, "Ants") >= 2 and practice_count(planned, "Bees") == 1
 }

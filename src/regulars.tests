@@ -1,4 +1,5 @@
-import ./netball { Plan, plan }
+import ./netball { plan }
+import ./plans { season }
 import ./samples { at, keeping_week, period, regular, request, team }
 import ./tally { Tally }
 import ./week { Team, Week }
@@ -14,18 +15,6 @@ fn resting() -> Week {
 
 fn by_hand(week: Week, from: Str) -> Week {
   Week { ..week, teams: [Team { ..week.teams[0], regular: regular(:tue, from) }] }
-}
-
-// The tally is saved and read back between weeks.
-fn season(weeks: [Week]) -> List<Plan> {
-  var plans = List<Plan>(), tally = Tally {}
-  for week in weeks {
-    planned = plan(week, tally)
-    tally = json.decode_strict<Tally>(json.encode(Tally { ..planned.tally, last_day: none }))
-    plans.push(planned)
-  }
-
-  plans
 }
 
 // Owls' regular time after each week, and the time that they're listed as moved to.

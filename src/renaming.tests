@@ -1,34 +1,11 @@
 // Seasons in which teams change their names.
-import json
 import ./court_time { CourtTime }
-import ./netball { Plan, plan }
+import ./netball { plan }
 import ./regulars { Regular }
 import ./report
+import ./plans { season, summaries, summary }
 import ./samples { at, date_of, fixture, later_week, period, regular, renamed, team }
 import ./week { Credit, Period, Team }
-
-// The tally is saved and read back between weeks.
-fn season(weeks: [Week]) -> List<Plan> {
-  var plans = List<Plan>(), tally = Tally {}
-  for week in weeks {
-    planned = plan(week, tally)
-    tally = json.decode_strict<Tally>(json.encode(planned.tally))
-    plans.push(planned)
-  }
-
-  plans
-}
-
-// Every booking, earliest first, and then the lines that the report has for the moved teams.
-fn Plan.summary(self) -> Text {
-  bookings = @timetable.bookings
-    .sorted_by(booking => booking.slot.span.from.minutes)
-    .map(booking => "{booking.teams.join(" v ")} {booking.slot.span.from}")
-  listed = report.text(self).lines().filter(line => line.contains("  from "))
-  bookings.join(", ") + listed.map(line => "; {line.trim()}").join("")
-}
-
-fn summaries(weeks: [Week]) -> List<Text> { season(weeks).map(planned => planned.summary()) }
 
 fn first_week(rain: [Period] = []) -> Week {
   Week { ..later_week(0, [team("Owls"), team("Swifts")]), rain }
@@ -46,14 +23,14 @@ test "a renamed team is repaid, and a new team with its old name starts afresh" 
     owls_become_hawks(1),
     later_week(2, [team("Hawks"), team("Swifts"), team("Owls")]),
   ])
-  expect plans[1].summary() == "Hawks 17:00, Swifts 18:00, Hawks 19:00"
+  expect summary(plans[1]) == "Hawks 17:00, Swifts 18:00, Hawks 19:00"
   hawks = plans[1].statements[0]
   expect hawks.brought_forward == CourtTime { daylight: 60 }
   expect hawks.repaid == CourtTime { daylight: 60 } and hawks.owed == CourtTime {}
   expect not report.text(plans[1]).contains("Owls")
   expect plans[1].tally.accounts.keys() == ["Hawks", "Swifts"]
 
-  expect plans[2].summary() == "Owls 17:00, Hawks 18:00, Swifts 19:00"
+  expect summary(plans[2]) == "Owls 17:00, Hawks 18:00, Swifts 19:00"
   expect plans[2].tally.accounts.all((_, account) => account.owed == CourtTime {})
 }
 
@@ -73,7 +50,7 @@ test "a renamed team's practice this season still counts" {
     first_week([period(:tue, "18:00", "18:10")]),
     later_week(1, [team("Owls"), renamed("Terns", "Swifts")]),
   ])[1]
-  expect second.summary() == "Terns 17:00, Owls 18:00"
+  expect summary(second) == "Terns 17:00, Owls 18:00"
   expect second.tally.account("Terns").owed == CourtTime { daylight: 10 }
 }
 
@@ -103,7 +80,7 @@ test "a slot that's entered as a team is renamed replaces its old one" {
   var week = keeping(owls_become_hawks(1))
   week.teams[0].regular = regular(:tue, "19:00")
   second = season([keeping(first_week()), week])[1]
-  expect second.summary() == "Swifts 18:00, Hawks 19:00"
+  expect summary(second) == "Swifts 18:00, Hawks 19:00"
   expect second.tally.regular_slot("Hawks") == regular(:tue, "19:00")
 }
 
@@ -124,7 +101,7 @@ test "a team that was left out can come back renamed, and a credit has to use it
 
 test "a fixture has to use the new name" {
   var week = Week { ..owls_become_hawks(1), fixtures: [fixture("Hawks", "Swifts")] }
-  expect season([first_week(), week])[1].summary().contains("Hawks v Swifts")
+  expect summary(season([first_week(), week])[1]).contains("Hawks v Swifts")
   week.fixtures[0].home = "Owls"
   expect season([first_week(), week]) fails :unknown_team("Owls")
 }

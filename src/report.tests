@@ -1,3 +1,4 @@
+import ./plans { after }
 import ./samples { court, date_of, fixture, keeping_week, period, request, team, week_of }
 import ./tally { Account, Tally }
 import ./week { Credit, Team }
@@ -110,7 +111,7 @@ test "a report lists the teams that were moved just before the tally, in the wee
   week.sunsets[date_of(:thu)] = week.sunsets[date_of(:tue)]
   week.teams[1].requests = [request(:thu, "17:00", "18:00")]
   week.teams.push(team("Kites", [request(:mon, "17:00", "18:00")]))
-  expect text(netball.plan(week, Tally { ..first.tally, last_day: none })).contains("""
+  expect text(after(first, week)).contains("""
     Teams with no practice
       Kites  no open court suits its requests and its curfew
 

@@ -85,3 +85,8 @@ pub fn keeping_week() -> Week {
   week.courts[0].open[0].until = at("20:00")
   week
 }
+
+// One court, on Monday from 17:00. Its first hour is in daylight.
+pub fn monday(until: Str, teams: [Team]) -> Week {
+  week_of([court("Park 1", [:mon], "17:00", until)], teams)
+}

@@ -1,7 +1,9 @@
+import ./clock { weekday }
 import ./search
 import ./timetable { Timetable }
 import ./full_weeks { full_week }
-import ./samples { court, fixture, period, request, team, week_of }
+import ./plans { in_brief }
+import ./samples { court, fixture, monday, period, request, team, week_of }
 import ./small_weeks {
   as_use, crowded_uneven_week, essential_wishes, fits, grant_in_order, small_week,
 }
@@ -11,19 +13,11 @@ fn essentials(week: Week) -> Timetable {
   search.book_in_order(Timetable.new(week), essential_choices(week, Tally {}))
 }
 
-// One line for each booking, in order of the teams' names.
+// Each booking and its day, in order of the teams' names.
 fn lines(timetable: Timetable) -> List<Text> {
   timetable.bookings
-    .map(booking => {
-      span = booking.slot.span
-      half = if booking.portion == :whole { "" } else { " half" }
-      "{booking.teams.join(" v ")} {span.date.day} {span.from}{half}"
-    })
+    .map(booking => "{in_brief(booking)} {weekday(booking.slot.span.date).name}")
     .sorted()
-}
-
-fn monday(until: Str, teams: [Team]) -> Week {
-  week_of([court("Park 1", [:mon], "17:00", until)], teams)
 }
 
 fn willing(name: Str) -> Team { Team { ..team(name), shares: true } }
@@ -31,7 +25,7 @@ fn willing(name: Str) -> Team { Team { ..team(name), shares: true } }
 test "each team gets its first choice if that's free" {
   late_first = [request(:mon, "19:00", "20:00"), request(:mon, "17:00", "20:00")]
   week = monday("20:00", [team("Ants", late_first), team("Bees", late_first)])
-  expect lines(essentials(week)) == ["Ants 1 19:00", "Bees 1 17:00"]
+  expect lines(essentials(week)) == ["Ants 19:00 mon", "Bees 17:00 mon"]
 }
 
 test "a chain of teams moves along to let in one with a single choice" {
@@ -41,7 +35,8 @@ test "a chain of teams moves along to let in one with a single choice" {
     team("Cubs", [request(:mon, "19:00", "21:00")]),
     team("Dogs", [request(:mon, "17:00", "18:00")]),
   ])
-  expect lines(essentials(week)) == ["Ants 1 18:00", "Bees 1 19:00", "Cubs 1 20:00", "Dogs 1 17:00"]
+  expect lines(essentials(week))
+    == ["Ants 18:00 mon", "Bees 19:00 mon", "Cubs 20:00 mon", "Dogs 17:00 mon"]
 }
 
 test "one team is moved where that will do, rather than two" {
@@ -51,29 +46,30 @@ test "one team is moved where that will do, rather than two" {
     team("Cubs", [request(:mon, "20:00", "22:00")]),
     team("Dogs", [request(:mon, "17:00", "18:00"), request(:mon, "20:00", "21:00")]),
   ])
-  expect lines(essentials(week)) == ["Ants 1 17:00", "Bees 1 18:00", "Cubs 1 21:00", "Dogs 1 20:00"]
+  expect lines(essentials(week))
+    == ["Ants 17:00 mon", "Bees 18:00 mon", "Cubs 21:00 mon", "Dogs 20:00 mon"]
 }
 
 test "a match moves for a practice if it can, but is never dropped for one" {
   teams = [team("Ants", [request(:mon, "17:00", "18:00")])]
     + ["Bees", "Cubs"].map(name => Team { ..team(name), practices: 0 })
   flexible = Week { ..monday("19:00", teams), fixtures: [fixture("Bees", "Cubs")] }
-  expect lines(essentials(flexible)) == ["Ants 1 17:00", "Bees v Cubs 1 18:00"]
+  expect lines(essentials(flexible)) == ["Ants 17:00 mon", "Bees v Cubs 18:00 mon"]
   fixed = Week { ..flexible, fixtures: [fixture("Bees", "Cubs", [period(:mon, "17:00", "18:00")])] }
-  expect lines(essentials(fixed)) == ["Bees v Cubs 1 17:00"]
+  expect lines(essentials(fixed)) == ["Bees v Cubs 17:00 mon"]
 }
 
 test "willing teams pair up only when courts are short" {
   pair = [willing("Ants"), willing("Bees")]
-  expect lines(essentials(monday("19:00", pair))) == ["Ants 1 17:00", "Bees 1 18:00"]
+  expect lines(essentials(monday("19:00", pair))) == ["Ants 17:00 mon", "Bees 18:00 mon"]
   expect lines(essentials(monday("19:00", pair + [team("Cubs")])))
-    == ["Ants 1 18:00 half", "Bees 1 18:00 half", "Cubs 1 17:00"]
+    == ["Ants 18:00 half mon", "Bees 18:00 half mon", "Cubs 17:00 mon"]
 }
 
 test "two teams don't share a court while one of them could have an empty one" {
   bees = Team { ..willing("Bees"), requests: [request(:mon, "17:00", "18:00")] }
   expect lines(essentials(monday("19:00", [willing("Ants"), bees])))
-    == ["Ants 1 18:00", "Bees 1 17:00"]
+    == ["Ants 18:00 mon", "Bees 17:00 mon"]
 }
 
 test "a team gets its first choice back when the team that it moved for moves on" {
@@ -85,7 +81,8 @@ test "a team gets its first choice back when the team that it moved for moves on
     Team { ..team("Cubs", [Request { days: [:mon, :wed], at: ["Hill"] }]), coaches: ["Jo"] },
     team("Dogs", [Request { days: [:mon], at: ["Hill"] }]),
   ])
-  expect lines(essentials(week)) == ["Ants 1 17:00", "Bees 4 17:00", "Cubs 3 17:00", "Dogs 1 17:00"]
+  expect lines(essentials(week))
+    == ["Ants 17:00 mon", "Bees 17:00 thu", "Cubs 17:00 wed", "Dogs 17:00 mon"]
 }
 
 test "a team that moves up leaves its court to one that chose before it" {
@@ -98,14 +95,14 @@ test "a team that moves up leaves its court to one that chose before it" {
     Team { ..team("Emus", [Request { days: [:mon, :wed], at: ["Hill"] }]), coaches: ["Jo"] },
     team("Owls", [Request { days: [:mon], at: ["Hill"] }]),
   ])
-  expect lines(essentials(week))[..2] == ["Ants 2 17:00", "Bees 1 17:00"]
+  expect lines(essentials(week))[..2] == ["Ants 17:00 tue", "Bees 17:00 mon"]
 }
 
 test "a shared coach's teams at two venues take turns" {
   courts = [court("Park 1", [:mon], "17:00", "19:00"), court("Hill 1", [:mon], "17:00", "18:00")]
   ants = Team { ..team("Ants", [Request { at: ["Park"] }]), coaches: ["Jo"] }
   bees = Team { ..team("Bees", [Request { at: ["Hill"] }]), coaches: ["Jo"] }
-  expect lines(essentials(week_of(courts, [ants, bees]))) == ["Ants 1 18:00", "Bees 1 17:00"]
+  expect lines(essentials(week_of(courts, [ants, bees]))) == ["Ants 18:00 mon", "Bees 17:00 mon"]
 }
 
 fn expect_same_as_model(timetable: Timetable) {

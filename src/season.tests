@@ -8,6 +8,7 @@ import ./ledger { Amount, Entry, Ledger, amount, dry_time, entry, session_of, ti
 import ./netball { Plan, plan }
 import ./regulars { Move }
 import ./report
+import ./plans { undated_tally }
 import ./samples
 import ./small_weeks {
   Shape, Use, as_use, essential_wishes, fits, grant_in_order, keep_in_order, match_uses,
@@ -37,7 +38,7 @@ fn each_week_of_season(seed: Int, season: Season, examine: fn(Plan, Tally)) {
     if season == :renaming { week = with_renamings(edit rng, edit names, week) }
     planned = plan(week, tally)
     examine(planned, tally)
-    tally = Tally { ..planned.tally, last_day: none }
+    tally = undated_tally(planned)
   }
 }
 
@@ -240,7 +241,7 @@ test "when there aren't enough sessions, they go to the teams whose turn it is" 
 test "of any two teams, a lone slot in the next week goes to the one whose turn it is" {
   each_week_with_ledger(each(0..seasons), :varied, (planned, _, after) => {
     week = planned.timetable.week
-    tally = Tally { ..planned.tally, last_day: none }
+    tally = undated_tally(planned)
     rivals = week.teams.map(side => Team { ..samples.team(side.name), players: side.players })
     for i, first in rivals {
       for second in rivals[i + 1..] {
@@ -583,7 +584,7 @@ test "the teams that are in their slots are those that the model keeps there" {
   each_week_with_ledger(each(0..seasons), each(Season.settled, :renaming), (planned, before, _) => {
     week = planned.timetable.week
     usual = plan(without_slots(week), tally)
-    tally = Tally { ..planned.tally, last_day: none }
+    tally = undated_tally(planned)
     if not week.keep_slots { return }
 
     wishes = Map.of(essentials(usual), held => {
@@ -637,7 +638,7 @@ test "a season in which teams are renamed is the same as one in which they aren'
   var rng = random.new(u32(seed)), names = Map<Text, Text>(), tally = Tally {}
   each_week_of_season(seed, each(Season.varied, :settled), (usual, _) => {
     planned = plan(with_renamings(edit rng, edit names, usual.timetable.week), tally)
-    tally = Tally { ..planned.tally, last_day: none }
+    tally = undated_tally(planned)
     expect planned.timetable.bookings.map(booking => Booking { ..booking })
       == usual.timetable.bookings.map(booking => {
         Booking { ..booking, teams: booking.teams.map(name => names[name]) }

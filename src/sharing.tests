@@ -1,5 +1,6 @@
 import ./clock { Weekday }
 import ./netball { Plan, plan }
+import ./plans { after, owed_to }
 import ./samples { at, court, date_of, period, request, slot, team, week_of }
 import ./tally { Account }
 import ./week { Request, Team, Values, Week }
@@ -19,10 +20,6 @@ fn seconds(planned: Plan) -> List<Text> {
       "{practice.teams[0]} {if practice.portion == :whole { "whole" } else { "half" }}"
     })
     .sorted()
-}
-
-fn after(earlier: Plan, week: Week) -> Plan {
-  plan(week, Tally { ..earlier.tally, last_day: none })
 }
 
 test "everyone has a second practice before anyone has a third" {
@@ -86,13 +83,13 @@ test "a make-up comes before anyone's extra, and clears the debt" {
   courts = [court("Hill 1", [:mon], "09:00", "11:00"), court("Park 1", [:tue], "17:00", "18:00")]
   planned = plan(week_of(courts, teams), owing([("Bees", hour_of_daylight)]))
   expect seconds(planned) == ["Bees whole"]
-  expect planned.tally.account("Bees").owed == CourtTime {}
+  expect owed_to(planned, "Bees") == CourtTime {}
 }
 
 test "a make-up never costs a team its basic session" {
   week = week_of([court("Park 1", [:mon], "16:00", "18:00")], [team("Ants"), team("Bees")])
   planned = plan(week, owing([("Ants", hour_of_daylight)]))
-  expect seconds(planned).is_empty() and planned.tally.account("Ants").owed == hour_of_daylight
+  expect seconds(planned).is_empty() and owed_to(planned, "Ants") == hour_of_daylight
 }
 
 test "the team that's owed most has the only spare hour" {
@@ -112,7 +109,7 @@ test "a debt earns a make-up for each session that it's at least half of" {
   tally = owing([("Ants", CourtTime { daylight: Tenths(minutes) })])
   planned = plan(with_spare([:tue], "18:00", [team("Ants")]), tally)
   expect seconds(planned).size == make_ups
-  expect planned.tally.account("Ants").owed == CourtTime { daylight: Tenths(left) }
+  expect owed_to(planned, "Ants") == CourtTime { daylight: Tenths(left) }
 }
 
 test "a make-up is in the light that's owed, if there is any" {
@@ -166,7 +163,7 @@ test "a make-up that's rained off is still owed, once" {
   week = week_of([court("Park 1", [:mon], "16:00", "18:00")], [team("Ants")])
   wet = Week { ..week, rain: [period(:mon, "17:15", "18:00")] }
   planned = plan(wet, owing([("Ants", hour_of_daylight)]))
-  expect planned.tally.account("Ants").owed == CourtTime { daylight: 45 }
+  expect owed_to(planned, "Ants") == CourtTime { daylight: 45 }
 }
 
 test "nothing limits a team's make-ups in one day" {
