@@ -3,13 +3,15 @@ import ./court_time { CourtTime }
 import ./full_weeks { full_week }
 import ./netball { plan }
 import ./plans { season, summaries, summary }
-import ./samples { at, court, date_of, fixture, keeping_week, period, regular, request, team }
+import ./samples {
+  at, court, date_of, fixture, tuesday_keeping_slots, period, regular, request, team,
+}
 import ./schedule
 import ./small_weeks { as_use, fits, practice_uses }
 import ./tally { Account }
 import ./week { Court, Period, Request, Team }
 
-fn after_a_first_week(week: Week) -> Text { summaries([keeping_week(), week])[1] }
+fn after_a_first_week(week: Week) -> Text { summaries([tuesday_keeping_slots(), week])[1] }
 
 const as_at_first = "Owls 17:00, Swifts 18:00"
 
@@ -18,34 +20,40 @@ fn owls_to(time: Str, how_long: Str = "this week") -> Text {
 }
 
 fn closed_at_five() -> Week {
-  Week { ..keeping_week(), closures: [period(:tue, "17:00", "18:00")] }
+  Week { ..tuesday_keeping_slots(), closures: [period(:tue, "17:00", "18:00")] }
 }
 
 test "teams that would swap after a shower keep their slots" {
-  weeks = [Week { ..keeping_week(), rain: [period(:tue, "18:00", "18:10")] }, keeping_week()]
+  weeks = [
+    Week { ..tuesday_keeping_slots(), rain: [period(:tue, "18:00", "18:10")] },
+    tuesday_keeping_slots(),
+  ]
   expect summaries(weeks) == [as_at_first, as_at_first]
   expect summaries(weeks.map(week => Week { ..week, keep_slots: false }))
     == [as_at_first, "Swifts 17:00, Owls 18:00"]
 }
 
 test "a closure moves only the team that it shuts out, and only for that week" {
-  expect summaries([keeping_week(), closed_at_five(), keeping_week()])
+  expect summaries([tuesday_keeping_slots(), closed_at_five(), tuesday_keeping_slots()])
     == [as_at_first, "Swifts 18:00, Owls 19:00; {owls_to("19:00")}", as_at_first]
 }
 
 test "a team that's moved three times stays moved, though its old slot is empty again" {
   moved = "Swifts 18:00, Owls 19:00"
-  expect summaries([keeping_week()] + List.filled(3, closed_at_five()) + [keeping_week()]) == [
-    as_at_first,
-    "{moved}; {owls_to("19:00")}",
-    "{moved}; {owls_to("19:00")}",
-    "{moved}; {owls_to("19:00", "from now on")}",
-    moved,
-  ]
+  expect summaries(
+    [tuesday_keeping_slots()] + List.filled(3, closed_at_five()) + [tuesday_keeping_slots()]
+  )
+    == [
+      as_at_first,
+      "{moved}; {owls_to("19:00")}",
+      "{moved}; {owls_to("19:00")}",
+      "{moved}; {owls_to("19:00", "from now on")}",
+      moved,
+    ]
 }
 
 test "a team that sits out one week can lose its regular slot for good to a newcomer" {
-  alone = Week { ..keeping_week(), teams: [team("Owls")] }
+  alone = Week { ..tuesday_keeping_slots(), teams: [team("Owls")] }
   resting = Week { ..alone, teams: [Team { ..team("Owls"), practices: 0 }, team("Terns")] }
   both = Week { ..alone, teams: [team("Owls"), team("Terns")] }
   moved = "Terns 17:00, Owls 18:00"
@@ -61,7 +69,7 @@ test "a team that sits out one week can lose its regular slot for good to a newc
 }
 
 test "a slot never keeps a team from the session that it would have had" {
-  var first = keeping_week(), second = keeping_week()
+  var first = tuesday_keeping_slots(), second = tuesday_keeping_slots()
   second.teams.push(team("Kites", [request(:tue, "17:00", "18:00")]))
   expect summaries([first, second])[1]
     == "Kites 17:00, Swifts 18:00, Owls 19:00; {owls_to("19:00")}"
@@ -75,13 +83,13 @@ test "a slot never keeps a team from the session that it would have had" {
 }
 
 test "a slot that's entered by hand comes before one that's remembered" {
-  var week = keeping_week()
+  var week = tuesday_keeping_slots()
   week.teams[1].regular = regular(:tue, "17:00")
   expect after_a_first_week(week) == "Swifts 17:00, Owls 18:00; {owls_to("18:00")}"
 }
 
 fn unlit_with_a_hall(sunset: Str) -> Week {
-  var week = keeping_week()
+  var week = tuesday_keeping_slots()
   week.courts[0].lit = false
   week.courts.push(Court { ..court("Court 2", [:thu], "17:00", "20:00"), venue: "Hall" })
   week.sunsets = Map.of(Weekday.all, day => (date_of(day), at(sunset)))
@@ -99,7 +107,7 @@ test "a team whose slot runs past dusk is moved from now on" {
 }
 
 fn with_match(when: [Period]) -> Week {
-  var week = Week { ..keeping_week(), fixtures: [fixture("Emus", "Yaks", when)] }
+  var week = Week { ..tuesday_keeping_slots(), fixtures: [fixture("Emus", "Yaks", when)] }
   week.teams += ["Emus", "Yaks"].map(name => Team { ..team(name), practices: 0 })
   week
 }
@@ -117,13 +125,12 @@ test "a match with no `when` can move to a later day" {
   var week = with_match([])
   week.courts[0].open[0].until = at("19:00")
   week.courts.push(court("Hall 1", [:thu], "16:00", "17:00"))
-  week.sunsets[date_of(:thu)] = at("20:00")
   expect after_a_first_week(week) == "{as_at_first}, Emus v Yaks 16:00"
 }
 
 // Owls are the only team, and Park has a second court.
 fn two_courts() -> Week {
-  var week = Week { ..keeping_week(), teams: [team("Owls")] }
+  var week = Week { ..tuesday_keeping_slots(), teams: [team("Owls")] }
   week.courts.push(Court { ..week.courts[0], name: "Court 2" })
   week
 }
@@ -146,7 +153,7 @@ test "teams share a court to keep a slot, but not while another is empty then an
 }
 
 test "the other teams choose from what's left in their turns" {
-  week = Week { ..keeping_week(), teams: [team("Emus"), team("Kites"), team("Owls")] }
+  week = Week { ..tuesday_keeping_slots(), teams: [team("Emus"), team("Kites"), team("Owls")] }
   expect after_a_first_week(week) == "Owls 17:00, Emus 18:00, Kites 19:00"
 }
 

@@ -1,6 +1,6 @@
 // These tests run the real main on a simulated machine.
 import server/scenarios { CommandResult, run_command, write_file }
-import ./samples { later_week, renamed, team }
+import ./samples { tuesday_evening, renamed, team }
 import ./week { Court, Credit, Team }
 
 const week1: [u8] = embed "../examples/week1.json"
@@ -71,7 +71,7 @@ test "a regular slot that can't be set is refused, with the team's name" with sc
     (true, "17:00", "Prak", `no session that suits "Swifts" starts on Tuesday 17:00 at Prak`),
     (false, "17:00", "Park", `"Swifts" has a regular slot, but the week doesn't keep slots`),
   )
-  source = json.encode(Week { ..samples.keeping_week(), keep_slots })
+  source = json.encode(Week { ..samples.tuesday_keeping_slots(), keep_slots })
   entry = "\"regular\": \{\"day\": \"tue\", \"from\": \"{from}\", \"venue\": \"{venue}\"}"
   with_tool(() => {
     write_file("x.json", source.replace(`"Swifts"`, "\"Swifts\", {entry}"))
@@ -88,7 +88,7 @@ fn write_season(weeks: [Week]) -> Text {
 
 test "a renamed team has its make-up, and only earlier weeks print its old name" with scenarios {
   first = Week {
-    ..later_week(0, [team("Owls"), team("Swifts")]),
+    ..tuesday_evening(0, [team("Owls"), team("Swifts")]),
     rain: [samples.period(:tue, "17:00", "18:00")],
   }
 
@@ -107,7 +107,7 @@ test "a renamed team has its make-up, and only earlier weeks print its old name"
 
     """
   with_tool(() => {
-    files = write_season([first, later_week(1, [renamed("Hawks", "Owls"), team("Swifts")])])
+    files = write_season([first, tuesday_evening(1, [renamed("Hawks", "Owls"), team("Swifts")])])
     before = run_command("w0.json").stdout
     expect before.contains("Owls") and not before.contains("Hawks")
     expect run_command("--all {files}") == CommandResult { stdout: "{before}\n{second}" }
@@ -117,7 +117,7 @@ test "a renamed team has its make-up, and only earlier weeks print its old name"
 // Each week has these teams.
 fn expect_refused(lists: [List<Team>], message: Str) {
   with_tool(() => {
-    files = write_season(List.filled_by(lists.size, i => later_week(i, lists[i])))
+    files = write_season(List.filled_by(lists.size, i => tuesday_evening(i, lists[i])))
     expect run_command("--all {files}")
       == CommandResult { exit_code: 1, stderr: "netball: w{lists.size - 1}.json: {message}\n" }
   })
@@ -163,12 +163,12 @@ test "two teams can't give the same old name" with scenarios {
 }
 
 test "a team can't take a name that's still owed time, however little" with scenarios {
-  var first = later_week(0, [team("Owls"), team("Hawks")])
+  var first = tuesday_evening(0, [team("Owls"), team("Hawks")])
   (daylight, floodlit) = each((u16(1), u16(0)), (u16(0), u16(1)))
   first.credits = [Credit { date: first.starts, team: "Hawks", daylight, floodlit }]
   message = `"Owls" can't become "Hawks", as the tally still owes time to that name`
   with_tool(() => {
-    expect run_command(write_season([first, later_week(1, [renamed("Hawks", "Owls")])]))
+    expect run_command(write_season([first, tuesday_evening(1, [renamed("Hawks", "Owls")])]))
       == CommandResult { exit_code: 1, stderr: "netball: w1.json: {message}\n" }
   })
 }

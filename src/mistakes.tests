@@ -1,7 +1,7 @@
 import random
 import ./netball
 import ./samples {
-  at, court, date_of, fixture, keeping_week, period, regular, request, team, week_of,
+  at, court, date_of, fixture, tuesday_keeping_slots, period, regular, request, team, week_of,
 }
 import ./small_weeks { crowded_uneven_week, suitable_slots, uses_at_any_minute }
 import ./week { Credit, Opening, Request, Team }
@@ -133,23 +133,26 @@ fn with_regular(week: Week, slot: RegularSlot) -> Week {
 }
 
 test "a regular slot has to be the start of a session, at a venue" {
-  check_week(with_regular(keeping_week(), regular(:tue, each("17:00", "19:00"))))
+  check_week(with_regular(tuesday_keeping_slots(), regular(:tue, each("17:00", "19:00"))))
   slot = each(
     regular(:tue, each("16:00", "17:30", "20:00")),
     regular(:wed, "17:00"),
     regular(:tue, "17:00", each("Prak", "park", "Court 1", "")),
   )
-  expect check_week(with_regular(keeping_week(), slot)) fails :unsuitable_slot("Owls", slot)
+  expect check_week(with_regular(tuesday_keeping_slots(), slot)) fails :unsuitable_slot(
+    "Owls",
+    slot,
+  )
 }
 
 test "a regular slot can be closed, or be for a team that wants no practice this week" {
-  var week = Week { ..keeping_week(), closures: [period(:tue, "00:00", "24:00")] }
+  var week = Week { ..tuesday_keeping_slots(), closures: [period(:tue, "00:00", "24:00")] }
   week.teams[0].practices = each(0, 1)
   check_week(with_regular(week, regular(:tue, "17:00")))
 }
 
 test "one court has to be both asked for and light enough for a regular slot" {
-  var week = with_regular(keeping_week(), regular(:tue, "19:00"))
+  var week = with_regular(tuesday_keeping_slots(), regular(:tue, "19:00"))
   week.courts.push(Court { ..week.courts[0], name: "Court 2", lit: false })
   week.teams[0].requests = [Request { ..request(:tue, "19:00", "20:00"), at: ["Court 2"] }]
   check_week(week)

@@ -1,11 +1,11 @@
 import ./netball { plan }
 import ./plans { season }
-import ./samples { at, keeping_week, period, regular, request, team }
+import ./samples { at, tuesday_keeping_slots, period, regular, request, team }
 import ./tally { Tally }
 import ./week { Team, Week }
 
 // Owls are the only team, so they have 17:00 unless it's closed.
-fn open() -> Week { Week { ..keeping_week(), teams: [team("Owls")] } }
+fn open() -> Week { Week { ..tuesday_keeping_slots(), teams: [team("Owls")] } }
 
 fn closed_until(time: Str) -> Week { Week { ..open(), closures: [period(:tue, "17:00", time)] } }
 

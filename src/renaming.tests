@@ -4,15 +4,15 @@ import ./netball { plan }
 import ./regulars { Regular }
 import ./report
 import ./plans { season, summaries, summary }
-import ./samples { at, date_of, fixture, later_week, period, regular, renamed, team }
+import ./samples { at, date_of, fixture, tuesday_evening, period, regular, renamed, team }
 import ./week { Credit, Period, Team }
 
 fn first_week(rain: [Period] = []) -> Week {
-  Week { ..later_week(0, [team("Owls"), team("Swifts")]), rain }
+  Week { ..tuesday_evening(0, [team("Owls"), team("Swifts")]), rain }
 }
 
 fn owls_become_hawks(weeks: Int) -> Week {
-  later_week(weeks, [renamed("Hawks", "Owls"), team("Swifts")])
+  tuesday_evening(weeks, [renamed("Hawks", "Owls"), team("Swifts")])
 }
 
 fn keeping(week: Week) -> Week { Week { ..week, keep_slots: true } }
@@ -21,7 +21,7 @@ test "a renamed team is repaid, and a new team with its old name starts afresh" 
   plans = season([
     first_week([period(:tue, "17:00", "18:00")]),
     owls_become_hawks(1),
-    later_week(2, [team("Hawks"), team("Swifts"), team("Owls")]),
+    tuesday_evening(2, [team("Hawks"), team("Swifts"), team("Owls")]),
   ])
   expect summary(plans[1]) == "Hawks 17:00, Swifts 18:00, Hawks 19:00"
   hawks = plans[1].statements[0]
@@ -37,8 +37,8 @@ test "a renamed team is repaid, and a new team with its old name starts afresh" 
 test "renamed teams keep their places in the queue" {
   var weeks: List<Week> = [
     first_week(),
-    later_week(1, [renamed("Hawks", "Owls"), renamed("Terns", "Swifts")]),
-    later_week(2, [team("Hawks"), team("Terns")]),
+    tuesday_evening(1, [renamed("Hawks", "Owls"), renamed("Terns", "Swifts")]),
+    tuesday_evening(2, [team("Hawks"), team("Terns")]),
   ]
   for edit week in weeks { week.courts[0].open[0].until = at("18:00") }
   expect summaries(weeks) == ["Owls 17:00", "Terns 17:00", "Hawks 17:00"]
@@ -48,7 +48,7 @@ test "renamed teams keep their places in the queue" {
 test "a renamed team's practice this season still counts" {
   second = season([
     first_week([period(:tue, "18:00", "18:10")]),
-    later_week(1, [team("Owls"), renamed("Terns", "Swifts")]),
+    tuesday_evening(1, [team("Owls"), renamed("Terns", "Swifts")]),
   ])[1]
   expect summary(second) == "Terns 17:00, Owls 18:00"
   expect second.tally.account("Terns").owed == CourtTime { daylight: 10 }
@@ -57,9 +57,9 @@ test "a renamed team's practice this season still counts" {
 test "a renamed team keeps its slot and its count of moves, and being renamed isn't a move" {
   var weeks = [
     first_week(),
-    later_week(1, [team("Owls"), team("Swifts")]),
+    tuesday_evening(1, [team("Owls"), team("Swifts")]),
     owls_become_hawks(2),
-    later_week(3, [team("Hawks"), team("Swifts")]),
+    tuesday_evening(3, [team("Hawks"), team("Swifts")]),
   ].map(week => keeping(week))
   expect summaries(weeks)[2..] == ["Hawks 17:00, Swifts 18:00", "Hawks 17:00, Swifts 18:00"]
 
@@ -87,7 +87,7 @@ test "a slot that's entered as a team is renamed replaces its old one" {
 test "a team that was left out can come back renamed, and a credit has to use its new name" {
   var first = first_week([period(:tue, "17:00", "18:00")]), third = owls_become_hawks(2)
   first.sunsets[date_of(:tue)] = at("17:20")
-  tally = season([first, later_week(1, [team("Swifts")])])[1].tally
+  tally = season([first, tuesday_evening(1, [team("Swifts")])])[1].tally
   third.teams[0].practices = 0
   third.credits = [Credit { date: third.starts, team: "Hawks", daylight: 5 }]
   planned = plan(third, tally)
@@ -124,10 +124,10 @@ test "a team inherits nothing from an earlier one that had its new name" {
 }
 
 test "renaming a team leaves the rows for absent teams in their order" {
-  var first = later_week(0, ["Owls", "Swifts", "Kites", "Wrens"].map(name => team(name)))
+  var first = tuesday_evening(0, ["Owls", "Swifts", "Kites", "Wrens"].map(name => team(name)))
   first.credits =
     first.teams.map(side => Credit { date: first.starts, team: side.name, daylight: 5 })
-  last = season([first, owls_become_hawks(1), later_week(2, [])])[2]
+  last = season([first, owls_become_hawks(1), tuesday_evening(2, [])])[2]
   expect report.text(last).lines().last_items(4).filter_map(line => line.words().first())
     == ["Hawks", "Swifts", "Kites", "Wrens"]
 }

@@ -1,5 +1,5 @@
 import ./plans { after }
-import ./samples { court, date_of, fixture, keeping_week, period, request, team, week_of }
+import ./samples { court, date_of, fixture, tuesday_keeping_slots, period, request, team, week_of }
 import ./tally { Account, Tally }
 import ./week { Credit, Team }
 
@@ -103,12 +103,11 @@ test "a report has make-ups, extras and every unplaced match, and no absent team
 }
 
 test "a report lists the teams that were moved just before the tally, in the week's order" {
-  first = netball.plan(keeping_week())
+  first = netball.plan(tuesday_keeping_slots())
   expect not text(first).contains("moved")
 
-  var week = Week { ..keeping_week(), closures: [period(:tue, "17:00", "19:00")] }
+  var week = Week { ..tuesday_keeping_slots(), closures: [period(:tue, "17:00", "19:00")] }
   week.courts.push(court("Hall 1", [:thu], "17:00", "18:00"))
-  week.sunsets[date_of(:thu)] = week.sunsets[date_of(:tue)]
   week.teams[1].requests = [request(:thu, "17:00", "18:00")]
   week.teams.push(team("Kites", [request(:mon, "17:00", "18:00")]))
   expect text(after(first, week)).contains("""

@@ -57,6 +57,19 @@ pub fn week_of(courts: [Court], teams: [Team]) -> Week {
   }
 }
 
+// The week, starting this many days later. The sun sets at 20:00.
+pub fn days_later(days: Int, take week: Week) -> Week {
+  var later = week
+  later.starts = later.starts.plus_days(days) else panic("it's in the season")
+  later.sunsets = Map.of(later.dates(), date => (date, at("20:00")))
+  later
+}
+
+// One court, on Monday from 17:00. Its first hour is in daylight.
+pub fn monday(until: Str, teams: [Team]) -> Week {
+  week_of([court("Park 1", [:mon], "17:00", until)], teams)
+}
+
 // Court 1 at Park has one slot, on Tuesday from 17:00. The sun sets at 20:00.
 pub fn owls_and_swifts() -> Week {
   only_court = Court { ..court("Court 1", [:tue], "17:00", "18:00"), venue: "Park" }
@@ -66,27 +79,14 @@ pub fn owls_and_swifts() -> Week {
   }
 }
 
-// The week, starting this many days later. The sun sets at 20:00.
-pub fn days_later(days: Int, take week: Week) -> Week {
-  var later = week
-  later.starts = later.starts.plus_days(days) else panic("it's in the season")
-  later.sunsets = Map.of(later.dates(), date => (date, at("20:00")))
-  later
-}
-
-// The week that's this many after the sample's, with three slots and these teams.
-pub fn later_week(weeks: Int, teams: [Team]) -> Week {
-  days_later(7 * weeks, Week { ..keeping_week(), keep_slots: false, teams })
-}
-
-// The court is open until 20:00, so there's a slot to spare, and the week keeps slots.
-pub fn keeping_week() -> Week {
-  var week = Week { ..owls_and_swifts(), keep_slots: true }
+// The same court is open until 20:00, so it has three slots. The sample week is 0 weeks later.
+pub fn tuesday_evening(weeks_later: Int, teams: [Team]) -> Week {
+  var week = Week { ..owls_and_swifts(), teams }
   week.courts[0].open[0].until = at("20:00")
-  week
+  days_later(7 * weeks_later, week)
 }
 
-// One court, on Monday from 17:00. Its first hour is in daylight.
-pub fn monday(until: Str, teams: [Team]) -> Week {
-  week_of([court("Park 1", [:mon], "17:00", until)], teams)
+// Owls and Swifts have that evening, with an hour to spare, and keep their regular slots.
+pub fn tuesday_keeping_slots() -> Week {
+  Week { ..tuesday_evening(0, [team("Owls"), team("Swifts")]), keep_slots: true }
 }

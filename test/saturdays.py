@@ -5,12 +5,10 @@ Nobody can practise on Saturday, so those matches should at most double the time
 """
 import datetime
 import itertools
-import json
-import os
 import random
 import re
-import resource
-import subprocess
+
+from program import run
 
 DAYS = ["mon", "tue", "wed"]
 HOURS = [
@@ -50,18 +48,6 @@ def with_saturday(week, minutes):
         for home, away in zip(names[::2], names[1::2])
     ]
     return {**week, "fixtures": week["fixtures"] + games}
-
-
-def run(weeks):
-    """Returns what's printed, and the processor time that it took."""
-    files = [f"week{number}.json" for number in range(len(weeks))]
-    for name, week in zip(files, weeks):
-        with open(name, "w") as file:
-            json.dump(week, file)
-
-    before = resource.getrusage(resource.RUSAGE_CHILDREN).ru_utime
-    printed = subprocess.check_output([os.environ["PROGRAM"], "--all", *files], text=True)
-    return printed, resource.getrusage(resource.RUSAGE_CHILDREN).ru_utime - before
 
 
 def run_with_saturdays(what, weeks, minutes=60):

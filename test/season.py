@@ -8,11 +8,10 @@ import collections
 import datetime
 import itertools
 import json
-import os
 import random
 import re
-import resource
-import subprocess
+
+from program import run
 
 WEEKS, COURTS, TEAMS = 26, 4, 80
 DAYS = ["mon", "tue", "wed", "thu", "fri"]
@@ -67,16 +66,8 @@ for week in range(WEEKS):
     })
 
 
-def run(**settings):
-    """Returns what's printed for the season, and the processor time that it took."""
-    files = [f"week{number}.json" for number in range(WEEKS)]
-    for name, week in zip(files, weeks):
-        with open(name, "w") as file:
-            json.dump({**week, **settings}, file)
-
-    before = resource.getrusage(resource.RUSAGE_CHILDREN).ru_utime
-    printed = subprocess.check_output([os.environ["PROGRAM"], "--all", *files], text=True)
-    return printed, resource.getrusage(resource.RUSAGE_CHILDREN).ru_utime - before
+def keeping_slots(weeks):
+    return [{**week, "keep_slots": True} for week in weeks]
 
 
 Booking = collections.namedtuple("Booking", "start end court half purpose teams")
@@ -156,11 +147,11 @@ def check_moves(printed):
         assert [re.split(r"  +", line.strip()) for line in listed.splitlines()] == expected, page
 
 
-usual, usual_seconds = run()
+usual, usual_seconds = run(weeks)
 check_timetables(usual)
 assert "Teams moved" not in usual
 
-kept, kept_seconds = run(keep_slots=True)
+kept, kept_seconds = run(keeping_slots(weeks))
 check_timetables(kept)
 check_moves(kept)
 assert kept_seconds <= 3 * usual_seconds, (kept_seconds, usual_seconds)
@@ -177,6 +168,6 @@ for week in range(WEEKS):
         for team, name in zip(weeks[week]["teams"], teams):
             team["formerly"] = with_names_of(week - 1, name)
 
-renamed, _ = run(keep_slots=True)
+renamed, _ = run(keeping_slots(weeks))
 pages = kept.split("Week of")[1:]
 assert renamed.split("Week of")[1:] == [with_names_of(week, page) for week, page in enumerate(pages)]
