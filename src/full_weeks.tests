@@ -2,9 +2,9 @@
 // a timetable that the model accepts, so there's known to be room for everyone.
 import random
 import ./clock { Time, Weekday }
+import ./models/uses { Use, fits, practice_uses }
 import ./netball { plan }
 import ./samples { court, date_of, fixture, team, week_of }
-import ./small_weeks { Use, fits, practice_uses }
 import ./week { Name, Period, Request, Team, Week }
 
 // The use's hour at its venue, hidden among two other wishes.

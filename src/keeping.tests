@@ -1,15 +1,14 @@
-import ./clock { Weekday }
 import ./court_time { CourtTime }
 import ./full_weeks { full_week }
+import ./models/uses { as_use, fits, practice_uses }
 import ./netball { plan }
 import ./plans { season, summaries, summary }
 import ./samples {
-  at, court, date_of, fixture, tuesday_keeping_slots, period, regular, request, team,
+  at, court, date_of, fixture, period, regular, request, team, tuesday_keeping_slots,
 }
 import ./schedule
-import ./small_weeks { as_use, fits, practice_uses }
 import ./tally { Account }
-import ./week { Court, Period, Request, Team }
+import ./week { Court, Period, Team }
 
 fn after_a_first_week(week: Week) -> Text { summaries([tuesday_keeping_slots(), week])[1] }
 

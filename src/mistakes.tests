@@ -1,10 +1,11 @@
 import random
+import ./drawn/small_weeks { crowded_uneven_week }
+import ./models/uses { suitable_slots, uses_at_any_minute }
 import ./netball
 import ./samples {
-  at, court, date_of, fixture, tuesday_keeping_slots, period, regular, request, team, week_of,
+  at, court, date_of, fixture, period, regular, request, team, tuesday_keeping_slots, week_of,
 }
-import ./small_weeks { crowded_uneven_week, suitable_slots, uses_at_any_minute }
-import ./week { Credit, Opening, Request, Team }
+import ./week { Credit, Opening, Request }
 
 fn sample() -> Week {
   week_of([court("Park 1", [:mon], "16:00", "20:00")], [team("Ants"), team("Bees")])

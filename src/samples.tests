@@ -8,6 +8,8 @@ pub fn at(text: Str) -> Time { Time.read(text) else panic("a test's time is well
 // A day in the sample week, which starts on Monday 1 March 2027.
 pub fn date_of(day: Weekday) -> Date { Date { year: 2027, month: 3, day: 1 + Int(day) } }
 
+pub fn day_of(date: Date) -> Weekday { Weekday.all[date.day - 1] }
+
 pub fn span(day: Weekday, from: Str, until: Str) -> Span {
   Span { date: date_of(day), from: at(from), until: at(until) }
 }

@@ -1,12 +1,12 @@
 import ./clock { weekday }
-import ./search
-import ./timetable { Timetable }
+import ./drawn/small_weeks { crowded_uneven_week, small_week }
 import ./full_weeks { full_week }
+import ./models/granting { essential_wishes, grant_in_order }
+import ./models/uses { as_use, fits }
 import ./plans { in_brief }
 import ./samples { court, fixture, monday, period, request, team, week_of }
-import ./small_weeks {
-  as_use, crowded_uneven_week, essential_wishes, fits, grant_in_order, small_week,
-}
+import ./search
+import ./timetable { Timetable }
 import ./week { Request, Team }
 
 fn essentials(week: Week) -> Timetable {

@@ -3,20 +3,26 @@ import json
 import random
 import ./booking { Booking, Purpose }
 import ./court_time { CourtTime }
+import ./drawn/small_weeks {
+  Shape, week_like, week_of_busy_people, week_of_narrow_requests, week_with_rain, with_renamings,
+}
 import ./full_weeks { full_week }
-import ./ledger { Amount, Entry, Ledger, amount, dry_time, entry, session_of, time_in }
+import ./models/granting {
+  essential_wishes, extras_due, grant_in_order, in_kind, keep_in_order, make_ups_due, stage,
+}
+import ./models/ledger { Amount, Entry, Ledger, amount, dry_time, entry, session_of, time_in }
+import ./models/missing_out { is_displaced, true_reason }
+import ./models/uses {
+  Use, as_use, essentials, fits, possible_uses, practice_uses, practices, rank_of, suitable_slots,
+  uses,
+}
 import ./netball { Plan, plan }
+import ./plans { undated_tally }
 import ./regulars { Move }
 import ./report
-import ./plans { undated_tally }
 import ./samples
-import ./small_weeks {
-  Shape, Use, as_use, essential_wishes, fits, grant_in_order, keep_in_order, match_uses,
-  practice_uses, suitable_slots, uses_at_any_minute, week_like, week_of_busy_people,
-  week_of_narrow_requests, week_with_rain, with_renamings,
-}
 import ./tally { Statement, Tally }
-import ./week { Name, Team, Week }
+import ./week { Team, Week }
 
 // In a varied season, a team's name is all that stays the same from week to week. In a settled one,
 // the weeks are much alike, and most of them keep slots. A renaming one is like that, but its teams
@@ -58,22 +64,7 @@ fn each_week_with_ledger(seed: Int, season: Season, examine: fn(Plan, Ledger, Le
   })
 }
 
-fn uses(planned: Plan) -> List<Use> {
-  planned.timetable.bookings.map(booking => as_use(planned.timetable.week, booking))
-}
-
 fn without(all: [Use], position: Size) -> List<Use> { all[..position] + all[position + 1..] }
-
-fn practices(all: [Use], name: Str) -> Int {
-  all.count(use => use.teams is [only] and only.name == name)
-}
-
-fn possible_uses(week: Week, purpose: Purpose) -> List<Use> {
-  match purpose {
-    :fixture(number) => match_uses(week, number)
-    :basic(number) | :make_up(number, _) | :extra(number, _) => practice_uses(week, number)
-  }
-}
 
 const seasons = 300
 
@@ -89,29 +80,6 @@ test "every booking fits the model, and a court is halved only if it's shared" {
         == (bookings.count(other => other.slot == booking.slot) == 1)
     }
   })
-}
-
-// Bookings are made in this order, and none gives way to one of a later stage.
-fn stage(purpose: Purpose) -> (Int, Int) {
-  match purpose {
-    :fixture(_) | :basic(_) => (0, 0)
-    :make_up(_, round) => (1, round)
-    :extra(_, round) => (2, round)
-  }
-}
-
-// How much of the whole court's time would be in a light that's still owed, if this is a make-up.
-fn in_kind(planned: Plan, purpose: Purpose, use: Use) -> Int {
-  :make_up(number, round) = purpose else return 0
-  week = planned.timetable.week
-  earlier = planned.timetable.bookings.filter(booking => {
-    booking.purpose is :make_up(team, its_round) and team == number and its_round < round
-  })
-
-  owed =
-    amount(planned.statements[number].brought_forward).after(time_in(week, earlier), week.values)
-  time = dry_time(week, use, false)
-  min(owed.daylight, time.daylight) + min(owed.floodlit, time.floodlit)
 }
 
 // A booking could go to any use that `may_move_to` allows.
@@ -252,51 +220,6 @@ test "of any two teams, a lone slot in the next week goes to the one whose turn 
   })
 }
 
-// Whether the team would have a session if no court were closed, or taken by a match that it isn't
-// in. The teams in those matches are still busy, and so are any of these coaches that are there.
-fn fits_undisturbed(planned: Plan, turns: [Size], number: Size, busy_coaches: [Name]) -> Bool {
-  week = Week { ..planned.timetable.week, closures: [] }
-  name = week.teams[number].name
-  games = planned.timetable.bookings.filter(booking => booking.teams.size == 2)
-  own = games.filter(game => game.teams.has(name)).map(game => game.purpose)
-  others = games.filter(game => not game.teams.has(name)).map(game => as_use(week, game))
-  wishes = (own + turns.map(turn => Purpose.basic(turn))).map(purpose => {
-    possible = possible_uses(week, purpose).filter(use => {
-      not others.any(game => {
-        use.needs_people_of(week, game) and game.teams.any(side => {
-          use.teams.has(side) or side.coaches.any(coach => {
-            busy_coaches.has(coach) and use.teams.any(other => other.coaches.has(coach))
-          })
-        })
-      })
-    })
-
-    (purpose, possible)
-  })
-
-  grant_in_order(week, wishes).has(:basic(number))
-}
-
-fn is_displaced(planned: Plan, turns: [Size], number: Size) -> Bool {
-  week = Week { ..planned.timetable.week, closures: [] }
-  team = week.teams[number]
-  if practices(uses(planned), team.name) > 0 { return false }
-  if not fits_undisturbed(planned, turns, number, []) { return false }
-
-  // What keeps the team or its coaches from each of its practices, whatever courts there are.
-  booked = essentials(planned).map(booking => as_use(week, booking))
-  calls =
-    practice_uses(week, number).map(use => booked.filter(other => use.needs_people_of(week, other)))
-  calls.any(others => others.is_empty())
-    or not calls.any(others => others.any(other => other.teams.has(team)))
-    or fits_undisturbed(
-      planned,
-      turns,
-      number,
-      week.coaches.filter(name => not team.coaches.has(name)),
-    )
-}
-
 test "a team is owed for displacement just when the model would have had a session for it" {
   each_week_with_ledger(each(0..seasons), :varied, (planned, before, _) => {
     week = planned.timetable.week
@@ -366,19 +289,6 @@ test "where those teams have few courts, the model agrees on who is displaced" {
   }
 }
 
-fn true_reason(planned: Plan, number: Size) -> Text {
-  week = planned.timetable.week
-  if planned.statements[number].displaced != CourtTime {} {
-    "displaced by a match or a closure"
-  } else if not practice_uses(week, number).is_empty() {
-    "the courts or the people that it needs are busy"
-  } else if not uses_at_any_minute(week, number).is_empty() {
-    "a court is open when it can come, but no session starts then"
-  } else {
-    "no open court suits its requests and its curfew"
-  }
-}
-
 fn expect_true_reasons(planned: Plan) {
   var expected = List<(Text, Text)>()
   for number, team in planned.timetable.week.teams {
@@ -397,54 +307,6 @@ test "each team with no practice is listed, with the reason that the model finds
 
 test "the reasons are as true when requests and closures leave only a few minutes to spare" {
   expect_true_reasons(plan(week_of_narrow_requests(u32(each(0..2000)))))
-}
-
-// The uses that would leave every earlier booking as it is.
-fn still_open(week: Week, earlier: [Use], number: Size) -> List<Use> {
-  practice_uses(week, number).filter(use => not earlier.any(other => use.is_on_court_with(other)))
-}
-
-fn with_sessions(week: Week, earlier: [Use]) -> List<Size> {
-  List
-    .filled_by(week.teams.size, number => Size(number))
-    .filter(number => practices(earlier, week.teams[number].name) > 0)
-}
-
-fn make_ups_due(
-  week: Week,
-  books: Ledger,
-  earlier: [Frozen<Booking>],
-  round: Size,
-) -> Set<Purpose> {
-  taken = earlier.map(booking => as_use(week, booking))
-  debts = with_sessions(week, taken).map(number => {
-    given = earlier.filter(booking => booking.purpose is :make_up(team, _) and team == number)
-    (number, books.of(week.teams[number]).owed.after(time_in(week, given), week.values))
-  })
-
-  wishes = debts
-    .filter(((_, owed)) => owed.daylight + owed.floodlit >= week.practice_minutes * 10 / 2)
-    .sorted_by(((_, owed)) => -owed.worth(week.values))
-    .map(((number, _)) => (Purpose.make_up(number, round), still_open(week, taken, number)))
-  grant_in_order(week, wishes, taken)
-}
-
-fn extras_due(week: Week, books: Ledger, earlier: [Frozen<Booking>], round: Size) -> Set<Purpose> {
-  taken = earlier.map(booking => as_use(week, booking))
-  wishes = with_sessions(week, taken)
-    .filter(number => week.teams[number].practices > round)
-    .sorted_by(number => {
-      team = week.teams[number]
-      own = earlier.filter(booking => booking.teams == [team.name])
-      books.of(team).share(week, team, time_in(week, own))
-    })
-    .map(number => {
-      busy_days = taken.filter(use => use.teams == [week.teams[number]]).map(use => use.day)
-      possible = still_open(week, taken, number).filter(use => not busy_days.has(use.day))
-      (Purpose.extra(number, round), possible)
-    })
-
-  grant_in_order(week, wishes, taken)
 }
 
 // Where each one goes is left to the plan, so every round starts from the plan's earlier rounds.
@@ -511,14 +373,6 @@ test "a week and a tally read back from JSON as they were written" {
 
 fn without_slots(week: Week) -> Week {
   Week { ..week, keep_slots: false, teams: week.teams.map(team => Team { ..team, regular: none }) }
-}
-
-fn essentials(planned: Plan) -> List<Frozen<Booking>> {
-  planned.timetable.bookings.filter(booking => booking.purpose is :fixture(_) | :basic(_))
-}
-
-fn rank_of(week: Week, booking: Booking) -> Int {
-  as_use(week, booking).rank(week, booking.purpose) else panic("it was asked for")
 }
 
 fn expect_slots_cost_nothing(planned: Plan, tally: Tally) {

@@ -1,9 +1,8 @@
 // A model of the tally, which keeps its own books from week to week and counts minute by minute.
-// Like the model of the timetable, it calls none of the library's functions.
-import ./booking { Booking }
-import ./court_time { CourtTime }
-import ./small_weeks { Use, as_use, suitable_slots }
-import ./week { Period, RegularSlot, Team, Values, Week }
+import ../booking { Booking }
+import ../court_time { CourtTime }
+import ../week { Period, RegularSlot, Team, Values, Week }
+import ./uses { Use, as_use, suitable_slots }
 
 // Tenths of a minute on a whole court.
 pub data Amount { daylight: Int = 0, floodlit: Int = 0 }
@@ -66,7 +65,7 @@ pub data Record {
   practised: Amount = Amount {},
   // These two have an item for each week in which it wanted practice.
   squads: List<Int> = [],
-  had_session: List<Bool> = [],
+  had_turn: List<Bool> = [],
   slot: RegularSlot? = none,
   sessions_since: List<RegularSlot> = [],  // its basic sessions since it took that slot
 }
@@ -118,7 +117,7 @@ pub fn Ledger.turns(self, week: Week) -> List<Size> {
   List.filled_by(week.teams.size, number => Size(number)).sorted_by(number => {
     team = week.teams[number]
     record = @of(team)
-    latest_first = record.had_session.reversed()
+    latest_first = record.had_turn.reversed()
     weeks_without = latest_first.find(true) else latest_first.size
     weeks_with = latest_first.find(false) else latest_first.size
     (-weeks_without, weeks_with, record.share(week, team))
@@ -160,7 +159,7 @@ pub fn Ledger.enter(
   record.practised = total([record.practised, practised])
   if team.practices > 0 {
     record.squads.push(team.players)
-    record.had_session.push(bookings.any(booking => {
+    record.had_turn.push(bookings.any(booking => {
       booking.teams == [team.name] and booking.purpose is :basic(_) and is_mostly_dry(week, booking)
     }))
   }
