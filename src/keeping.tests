@@ -1,5 +1,5 @@
 import ./court_time { CourtTime }
-import ./full_weeks { full_week }
+import ./drawn/full_weeks { full_week }
 import ./models/uses { as_use, fits, practice_uses }
 import ./netball { plan }
 import ./plans { season, summaries, summary }

@@ -1,8 +1,9 @@
 import ./clock { weekday }
+import ./drawn/full_weeks { full_week }
 import ./drawn/small_weeks { crowded_uneven_week, small_week }
-import ./full_weeks { full_week }
 import ./models/granting { essential_wishes, grant_in_order }
 import ./models/uses { as_use, fits }
+import ./netball { plan }
 import ./plans { in_brief }
 import ./samples { court, fixture, monday, period, request, team, week_of }
 import ./search
@@ -121,6 +122,12 @@ test "nor does anyone in a thousand weeks whose sessions have odd lengths and ti
 
 test "nor does anyone in four small weeks that take many moves to untangle" {
   expect_same_as_model(essentials(crowded_uneven_week(each(20470, 22063, 24120, 33297))))
+}
+
+test "in a full week with room for everyone, every match is placed and every team has a session" {
+  planned = plan(full_week(u32(each(0..300))))
+  expect planned.unplaced_fixtures() == []
+  expect planned.teams_without_practice() == []
 }
 
 fn search_with(week: Week, moves_per_booking: Size) -> Timetable {

@@ -3,10 +3,9 @@ import json
 import random
 import ./booking { Booking, Purpose }
 import ./court_time { CourtTime }
-import ./drawn/small_weeks {
-  Shape, week_like, week_of_busy_people, week_of_narrow_requests, week_with_rain, with_renamings,
-}
-import ./full_weeks { full_week }
+import ./drawn/full_weeks { full_week }
+import ./drawn/seasons { Season, each_week_of_season, each_week_with_ledger, seasons }
+import ./drawn/small_weeks { week_of_busy_people, week_of_narrow_requests, with_renamings }
 import ./models/granting {
   essential_wishes, extras_due, grant_in_order, in_kind, keep_in_order, make_ups_due, stage,
 }
@@ -24,49 +23,7 @@ import ./samples
 import ./tally { Statement, Tally }
 import ./week { Team, Week }
 
-// In a varied season, a team's name is all that stays the same from week to week. In a settled one,
-// the weeks are much alike, and most of them keep slots. A renaming one is like that, but its teams
-// often change their names.
-type Season = varied | settled | renaming
-
-// Calls `examine` with each week's plan and the tally that it started from.
-fn each_week_of_season(seed: Int, season: Season, examine: fn(Plan, Tally)) {
-  shape = each(Shape.all)
-  var rng = random.new(u32(seed)), tally = Tally {}, names = Map<Text, Text>()
-  first: Week? = if season != :varied { week_with_rain(edit rng, shape) } else { none }
-  for _ in 0..if season != :varied { 6 } else { 4 } {
-    var week = if first is some(model) {
-      week_like(edit rng, model, shape)
-    } else {
-      week_with_rain(edit rng, shape)
-    }
-
-    if season == :renaming { week = with_renamings(edit rng, edit names, week) }
-    planned = plan(week, tally)
-    examine(planned, tally)
-    tally = undated_tally(planned)
-  }
-}
-
-// The same, with the model's own books as they were before the week and after it.
-fn each_week_with_ledger(seed: Int, season: Season, examine: fn(Plan, Ledger, Ledger)) {
-  var books = Ledger {}
-  each_week_of_season(seed, season, (planned, _) => {
-    week = planned.timetable.week
-    books.follow_renamings(week)
-    before = books
-    for number, team in week.teams {
-      displaced = amount(planned.statements[number].displaced)
-      books.enter(week, planned.timetable.bookings, team, displaced)
-    }
-
-    examine(planned, before, books)
-  })
-}
-
 fn without(all: [Use], position: Size) -> List<Use> { all[..position] + all[position + 1..] }
-
-const seasons = 300
 
 test "every booking fits the model, and a court is halved only if it's shared" {
   each_week_of_season(each(0..seasons), each(Season.all), (planned, _) => {

@@ -1,11 +1,10 @@
 // Weeks of a real association's size, which are too large to search exhaustively. Each is made from
 // a timetable that the model accepts, so there's known to be room for everyone.
 import random
-import ./clock { Time, Weekday }
-import ./models/uses { Use, fits, practice_uses }
-import ./netball { plan }
-import ./samples { court, date_of, fixture, team, week_of }
-import ./week { Name, Period, Request, Team, Week }
+import ../clock { Time, Weekday }
+import ../models/uses { Use, fits, practice_uses }
+import ../samples { court, date_of, fixture, team, week_of }
+import ../week { Name, Period, Request, Team, Week }
 
 // The use's hour at its venue, hidden among two other wishes.
 fn wishes(edit rng: random.Rng, held: Use, all: [Use]) -> List<(Weekday, Period)> {
@@ -61,10 +60,4 @@ pub fn full_week(seed: u32) -> Week {
 
   rng.shuffle(edit week.teams)
   week
-}
-
-test "in a full week with room for everyone, every match is placed and every team has a session" {
-  planned = plan(full_week(u32(each(0..300))))
-  expect planned.unplaced_fixtures() == []
-  expect planned.teams_without_practice() == []
 }
