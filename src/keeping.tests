@@ -134,7 +134,7 @@ fn two_courts() -> Week {
   week
 }
 
-test "any court at the venue counts" {
+test "any court at the venue counts as a team's regular slot" {
   closed = Week { ..two_courts(), closures: [Period { date: date_of(:tue), at: ["Court 1"] }] }
   second = season([two_courts(), closed])[1]
   expect summary(second) == "Owls 17:00" and second.timetable.bookings[0].slot.court == "Court 2"
@@ -151,7 +151,7 @@ test "teams share a court to keep a slot, but not while another is empty then an
   ]
 }
 
-test "the other teams choose from what's left in their turns" {
+test "teams with no regular slot choose from what's left, in their turns" {
   week = Week { ..tuesday_keeping_slots(), teams: [team("Emus"), team("Kites"), team("Owls")] }
   expect after_a_first_week(week) == "Owls 17:00, Emus 18:00, Kites 19:00"
 }

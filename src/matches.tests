@@ -35,7 +35,7 @@ test "eight courts hold 64 short matches in six hours, and only those listed aft
   }
 }
 
-test "longer days and more courts are filled too" {
+test "long days on up to twelve courts are filled with short matches" {
   (courts, until, matches, minutes) =
     each((5, "18:00", 60, 45), (12, "17:00", 129, 40), (12, "17:00", 144, 40))
   expect plan(saturday(courts, until, matches, minutes)).unplaced_fixtures() == []
@@ -74,7 +74,7 @@ test "matches that are alike are placed, in the order of the list, until one ven
   expect not week.fixtures.first_items(room).any(game => unplaced.has(game))
 }
 
-test "other kinds of match on other days don't change that" {
+test "matches that are alike fill a venue, whatever kinds of match are on other days" {
   var rng = random.new(u32(each(0..50)))
   League { week: weekend, room } = weekend_league(edit rng)
   var week = weekend
@@ -90,7 +90,7 @@ test "other kinds of match on other days don't change that" {
   expect not week.fixtures.first_items(3 + room).any(game => unplaced.has(game))
 }
 
-test "nor does a curfew that leaves the juniors just enough of the day" {
+test "short matches fill a venue when a curfew leaves the juniors just enough of the day" {
   var rng = random.new(u32(each(0..10))), week = saturday(8, "15:00", 64, 45)
   week.junior_curfew = at("12:00")
   for edit side in week.teams[..64] { side.kind = :junior_club }

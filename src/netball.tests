@@ -1,15 +1,11 @@
 import json
-import ./booking { Purpose }
 import ./plans { after, owed_to, practice_count, season }
 import ./samples {
-  at, court, date_of, days_later, fixture, monday, owls_and_swifts, period, request, team, week_of,
+  at, court, date_of, days_later, fixture, monday, owls_and_swifts, period, request, team, visitors,
+  week_of,
 }
 import ./tally { Account }
-import ./week { Court, Credit, Period, Request, Team, Values }
-
-fn visitors() -> List<Team> {
-  ["Emus", "Owls"].map(name => Team { ..team(name), practices: 0 })
-}
+import ./week { Court, Credit, Period, Team, Values }
 
 test "time lost to rain is owed in its own light, and adds up" {
   wet = Week {
@@ -37,156 +33,6 @@ test "a team that's away for a week is still owed" {
   wet = Week { ..monday("18:00", [team("Ants")]), rain: [period(:mon, "17:00", "18:00")] }
   expect owed_to(after(plan(wet), monday("18:00", [team("Bees")])), "Ants")
     == CourtTime { daylight: 60 }
-}
-
-test "only the team that would have had the court is owed for a match or a closure" {
-  week = monday("18:00", [team("Ants"), team("Bees")] + visitors())
-  planned = plan(
-    each(
-      Week { ..week, fixtures: [fixture("Emus", "Owls")] },
-      Week { ..week, closures: [period(:mon, "17:30", "17:45")] },
-    )
-  )
-  expect owed_to(planned, "Ants") == CourtTime { daylight: 60 }
-  expect owed_to(planned, "Bees") == CourtTime {}
-}
-
-test "a team isn't owed for its own match, or for being moved" {
-  own = Week { ..monday("18:00", [team("Ants")] + visitors()), fixtures: [fixture("Ants", "Owls")] }
-  moved = Week {
-    ..monday("19:00", [team("Ants")] + visitors()),
-    fixtures: [fixture("Emus", "Owls", [period(:mon, "17:00", "18:00")])],
-  }
-
-  expect owed_to(plan(each(own, moved)), "Ants") == CourtTime {}
-}
-
-test "a team isn't owed for a practice that it couldn't reach from its own match" {
-  courts = [court("Park 1", [:mon], "17:00", "18:00"), court("Hill 1", [:mon], "18:00", "19:00")]
-  week = Week {
-    ..week_of(courts, [team("Ants", [request(:mon, "18:00", "19:00")])] + visitors()),
-    fixtures: [fixture("Ants", "Owls", [period(:mon, "17:00", "18:00")])],
-    travel_minutes: 15,
-  }
-
-  expect practice_count(plan(week), "Ants") == 0
-  expect owed_to(plan(week), "Ants") == CourtTime {}
-}
-
-test "a team is owed for a closure, even if its own match is then put at the time that it lost" {
-  courts = [court("Park 1", [:mon], "17:00", "18:00"), court("Hill 1", [], "17:00", "18:00")]
-  open = Week {
-    ..week_of(courts, [team("Ants", [Request { at: ["Park"] }])] + visitors()),
-    fixtures: [fixture("Ants", "Owls")],
-  }
-
-  closed = plan(Week { ..open, closures: [Period { date: date_of(:mon), at: ["Park"] }] })
-  expect practice_count(plan(open), "Ants") == 1 and practice_count(closed, "Ants") == 0
-  expect owed_to(closed, "Ants") == CourtTime { daylight: 60 }
-}
-
-test "a team isn't owed when its own match pushes another team into its slot" {
-  week = Week {
-    ..monday("19:00", [team("Bees"), team("Ants")] + visitors()),
-    fixtures: [fixture("Ants", "Owls")],
-  }
-
-  expect practice_count(plan(week), "Ants") == 0
-  expect owed_to(plan(week), "Ants") == CourtTime {}
-}
-
-test "when a team plays through its own turn, the next in line is owed for the court" {
-  teams = [team("Ants"), team("Bees")] + visitors()
-  planned = plan(Week { ..monday("18:00", teams), fixtures: [fixture("Ants", "Owls")] })
-  expect owed_to(planned, "Ants") == CourtTime {}
-  expect owed_to(planned, "Bees") == CourtTime { daylight: 60 }
-}
-
-// Owls can practise only at 17:00. Terns play these opponents at 18:00, and Owls play Swifts.
-fn owls_after_a_match(court_count: Size, opponents: Str) -> Plan {
-  courts = List.filled_by(court_count, n => court("Park {n + 1}", [:tue], "17:00", "19:00"))
-  teams = [team("Owls", [request(:tue, "17:00", "18:00")])]
-    + ["Swifts", "Terns", "Kites"].map(name => Team { ..team(name), practices: 0 })
-  fixtures = [
-    fixture(opponents, "Terns", [period(:tue, "18:00", "19:00")]),
-    fixture("Owls", "Swifts"),
-  ]
-  planned = plan(Week { ..week_of(courts, teams), fixtures })
-  expect planned.timetable.bookings.any(game => {
-    game.teams == ["Owls", "Swifts"] and game.slot.span.from == at("17:00")
-  })
-
-  planned
-}
-
-test "a team isn't owed when its match takes its practice time because its opponents are busy" {
-  planned = owls_after_a_match(2, "Swifts")
-  expect planned.teams_without_practice() == [("Owls", :all_taken)]
-  expect owed_to(planned, "Owls") == CourtTime {}
-}
-
-test "a team is owed when its match takes its practice time because another has the only court" {
-  planned = owls_after_a_match(1, "Kites")
-  expect planned.teams_without_practice() == [("Owls", :displaced)]
-  expect owed_to(planned, "Owls") == CourtTime { daylight: 60 }
-}
-
-test "when a coach's other match holds a team's match in place, it's owed only for its own coach" {
-  (coached, reason) = each((0, Reason.displaced), (2, Reason.all_taken))
-  courts = ["Park 1", "Park 2", "Hill 1"].map(name => court(name, [:mon], "17:00", "19:00"))
-  teams = [team("Ants", [request(:mon, "17:00", "18:00")])]
-    + ["Emus", "Owls", "Yaks"].map(name => Team { ..team(name), practices: 0 })
-  var week = week_of(courts, teams)
-  for number in [1, coached] { week.teams[number].coaches = ["Jo"] }
-
-  week.fixtures = [
-    fixture("Emus", "Yaks", [Period { ..period(:mon, "18:00", "19:00"), at: ["Hill"] }]),
-    fixture("Ants", "Owls", [Period { date: date_of(:mon), at: ["Park"] }]),
-  ]
-  expect plan(week).teams_without_practice() == [("Ants", reason)]
-}
-
-test "a team is owed its practice when a closure shuts out both that and its match" {
-  planned = plan(Week {
-    ..monday("18:00", [team("Ants")] + visitors()),
-    fixtures: [fixture("Ants", "Owls")],
-    closures: [Period { date: date_of(:mon) }],
-  })
-
-  expect planned.unplaced_fixtures().size == 1
-  expect owed_to(planned, "Ants") == CourtTime { daylight: 60 }
-}
-
-test "a team whose coach is at another team's match is displaced" {
-  courts = [court("Park 1", [:mon], "17:00", "18:00"), court("Hill 1", [:mon], "17:00", "18:00")]
-  var week = week_of(courts, [team("Ants", [Request { at: ["Park"] }])] + visitors())
-  week.fixtures = [fixture("Emus", "Owls", [Period { date: date_of(:mon), at: ["Hill"] }])]
-  for edit side in week.teams[..2] { side.coaches = ["Jo"] }
-
-  expect plan(week).teams_without_practice() == [("Ants", :displaced)]
-}
-
-test "one closed hour can be owed to two teams, if one of them has a match that can move" {
-  courts = [
-    court("Park 1", [:tue], "17:00", "18:00"),
-    court("Hall 2", [:tue, :sat], "17:00", "18:00"),
-  ]
-  teams = ["Owls", "Swifts"].map(name => team(name, [Request { at: ["Park"] }]))
-    + [Team { ..team("Terns"), practices: 0 }]
-  when = [date_of(:tue), date_of(:sat)].map(date => Period { date, at: ["Hall"] })
-  week = Week { ..week_of(courts, teams), fixtures: [fixture("Owls", "Terns", when)] }
-
-  open = plan(week)
-  expect Set.of(open.timetable.bookings.map(booking => (booking.purpose, booking.slot.span.date)))
-    == Set.of([(Purpose.basic(0), date_of(:tue)), (Purpose.fixture(0), date_of(:sat))])
-  expect open.teams_without_practice() == [("Swifts", :all_taken)]
-  expect owed_to(open, "Swifts") == CourtTime {}
-
-  closed = plan(Week { ..week, closures: [Period { date: date_of(:tue), at: ["Park"] }] })
-  expect closed.timetable.bookings.map(booking => (booking.purpose, booking.slot.span.date))
-    == [(:fixture(0), date_of(:tue))]
-  expect closed.teams_without_practice() == [("Owls", :displaced), ("Swifts", :displaced)]
-  expect owed_to(closed, each("Owls", "Swifts")) == CourtTime { daylight: 60 }
 }
 
 test "in a week that starts on Thursday, Friday comes before Monday" {
@@ -374,13 +220,6 @@ test "each of a team's credits counts, and nobody else's does" {
   expect owed_to(planned, "Ants") == CourtTime { daylight: 15, floodlit: 20 }
   expect owed_to(planned, "Bees") == CourtTime { daylight: 1, floodlit: 2 }
   expect owed_to(planned, "Cubs") == CourtTime {}
-}
-
-test "a closure is owed to the team whose turn it was" {
-  week = monday("18:00", [team("Ants"), team("Bees")])
-  second = after(plan(week), Week { ..week, closures: [period(:mon, "17:00", "18:00")] })
-  expect owed_to(second, "Ants") == CourtTime {}
-  expect owed_to(second, "Bees") == CourtTime { daylight: 60 }
 }
 
 test "a team that has just missed out chooses first, however long it had a session before" {

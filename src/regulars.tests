@@ -67,7 +67,7 @@ test "a week with no session, or that doesn't keep slots, leaves the slot and th
     == ["17:00", "17:00 moved to 18:00", "18:00 moved to 18:00"]
 }
 
-test "a session that's rained off counts like any other" {
+test "a session that's rained off counts toward moving a regular slot, like any other" {
   weeks = [open()] + List.filled(3, closed_until("18:00"))
   expect history(weeks.map(week => Week { ..week, rain: [period(:tue, "00:00", "24:00")] }))
     == history(weeks)

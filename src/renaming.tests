@@ -99,7 +99,7 @@ test "a team that was left out can come back renamed, and a credit has to use it
   expect plan(third, tally) fails :unknown_team("Owls")
 }
 
-test "a fixture has to use the new name" {
+test "a fixture has to use a renamed team's new name" {
   var week = Week { ..owls_become_hawks(1), fixtures: [fixture("Hawks", "Swifts")] }
   expect summary(season([first_week(), week])[1]).contains("Hawks v Swifts")
   week.fixtures[0].home = "Owls"

@@ -29,6 +29,11 @@ pub fn team(name: Str, requests: [Request] = []) -> Team {
   Team { name, kind: :senior_club, players: 10, practices: 1, requests }
 }
 
+// Two teams that play matches, and want no practice.
+pub fn visitors() -> List<Team> {
+  ["Emus", "Owls"].map(name => Team { ..team(name), practices: 0 })
+}
+
 pub fn renamed(name: Str, formerly: Str) -> Team { Team { ..team(name), formerly } }
 
 pub fn request(day: Weekday, from: Str, until: Str) -> Request {

@@ -10,7 +10,7 @@ import ./search
 import ./timetable { Timetable }
 import ./week { Request, Team }
 
-fn essentials(week: Week) -> Timetable {
+fn usual_timetable(week: Week) -> Timetable {
   search.book_in_order(Timetable.new(week), essential_choices(week, Tally {}))
 }
 
@@ -26,7 +26,7 @@ fn willing(name: Str) -> Team { Team { ..team(name), shares: true } }
 test "each team gets its first choice if that's free" {
   late_first = [request(:mon, "19:00", "20:00"), request(:mon, "17:00", "20:00")]
   week = monday("20:00", [team("Ants", late_first), team("Bees", late_first)])
-  expect lines(essentials(week)) == ["Ants 19:00 mon", "Bees 17:00 mon"]
+  expect lines(usual_timetable(week)) == ["Ants 19:00 mon", "Bees 17:00 mon"]
 }
 
 test "a chain of teams moves along to let in one with a single choice" {
@@ -36,7 +36,7 @@ test "a chain of teams moves along to let in one with a single choice" {
     team("Cubs", [request(:mon, "19:00", "21:00")]),
     team("Dogs", [request(:mon, "17:00", "18:00")]),
   ])
-  expect lines(essentials(week))
+  expect lines(usual_timetable(week))
     == ["Ants 18:00 mon", "Bees 19:00 mon", "Cubs 20:00 mon", "Dogs 17:00 mon"]
 }
 
@@ -47,7 +47,7 @@ test "one team is moved where that will do, rather than two" {
     team("Cubs", [request(:mon, "20:00", "22:00")]),
     team("Dogs", [request(:mon, "17:00", "18:00"), request(:mon, "20:00", "21:00")]),
   ])
-  expect lines(essentials(week))
+  expect lines(usual_timetable(week))
     == ["Ants 17:00 mon", "Bees 18:00 mon", "Cubs 21:00 mon", "Dogs 20:00 mon"]
 }
 
@@ -55,21 +55,21 @@ test "a match moves for a practice if it can, but is never dropped for one" {
   teams = [team("Ants", [request(:mon, "17:00", "18:00")])]
     + ["Bees", "Cubs"].map(name => Team { ..team(name), practices: 0 })
   flexible = Week { ..monday("19:00", teams), fixtures: [fixture("Bees", "Cubs")] }
-  expect lines(essentials(flexible)) == ["Ants 17:00 mon", "Bees v Cubs 18:00 mon"]
+  expect lines(usual_timetable(flexible)) == ["Ants 17:00 mon", "Bees v Cubs 18:00 mon"]
   fixed = Week { ..flexible, fixtures: [fixture("Bees", "Cubs", [period(:mon, "17:00", "18:00")])] }
-  expect lines(essentials(fixed)) == ["Bees v Cubs 17:00 mon"]
+  expect lines(usual_timetable(fixed)) == ["Bees v Cubs 17:00 mon"]
 }
 
 test "willing teams pair up only when courts are short" {
   pair = [willing("Ants"), willing("Bees")]
-  expect lines(essentials(monday("19:00", pair))) == ["Ants 17:00 mon", "Bees 18:00 mon"]
-  expect lines(essentials(monday("19:00", pair + [team("Cubs")])))
+  expect lines(usual_timetable(monday("19:00", pair))) == ["Ants 17:00 mon", "Bees 18:00 mon"]
+  expect lines(usual_timetable(monday("19:00", pair + [team("Cubs")])))
     == ["Ants 18:00 half mon", "Bees 18:00 half mon", "Cubs 17:00 mon"]
 }
 
 test "two teams don't share a court while one of them could have an empty one" {
   bees = Team { ..willing("Bees"), requests: [request(:mon, "17:00", "18:00")] }
-  expect lines(essentials(monday("19:00", [willing("Ants"), bees])))
+  expect lines(usual_timetable(monday("19:00", [willing("Ants"), bees])))
     == ["Ants 18:00 mon", "Bees 17:00 mon"]
 }
 
@@ -82,7 +82,7 @@ test "a team gets its first choice back when the team that it moved for moves on
     Team { ..team("Cubs", [Request { days: [:mon, :wed], at: ["Hill"] }]), coaches: ["Jo"] },
     team("Dogs", [Request { days: [:mon], at: ["Hill"] }]),
   ])
-  expect lines(essentials(week))
+  expect lines(usual_timetable(week))
     == ["Ants 17:00 mon", "Bees 17:00 thu", "Cubs 17:00 wed", "Dogs 17:00 mon"]
 }
 
@@ -96,14 +96,15 @@ test "a team that moves up leaves its court to one that chose before it" {
     Team { ..team("Emus", [Request { days: [:mon, :wed], at: ["Hill"] }]), coaches: ["Jo"] },
     team("Owls", [Request { days: [:mon], at: ["Hill"] }]),
   ])
-  expect lines(essentials(week))[..2] == ["Ants 17:00 tue", "Bees 17:00 mon"]
+  expect lines(usual_timetable(week))[..2] == ["Ants 17:00 tue", "Bees 17:00 mon"]
 }
 
 test "a shared coach's teams at two venues take turns" {
   courts = [court("Park 1", [:mon], "17:00", "19:00"), court("Hill 1", [:mon], "17:00", "18:00")]
   ants = Team { ..team("Ants", [Request { at: ["Park"] }]), coaches: ["Jo"] }
   bees = Team { ..team("Bees", [Request { at: ["Hill"] }]), coaches: ["Jo"] }
-  expect lines(essentials(week_of(courts, [ants, bees]))) == ["Ants 18:00 mon", "Bees 17:00 mon"]
+  expect lines(usual_timetable(week_of(courts, [ants, bees])))
+    == ["Ants 18:00 mon", "Bees 17:00 mon"]
 }
 
 fn expect_same_as_model(timetable: Timetable) {
@@ -113,15 +114,15 @@ fn expect_same_as_model(timetable: Timetable) {
 }
 
 test "in a thousand crowded weeks, nobody misses out who could have been fitted in" {
-  expect_same_as_model(essentials(small_week(u32(each(0..1000)))))
+  expect_same_as_model(usual_timetable(small_week(u32(each(0..1000)))))
 }
 
-test "nor does anyone in a thousand weeks whose sessions have odd lengths and times" {
-  expect_same_as_model(essentials(crowded_uneven_week(u32(each(0..1000)))))
+test "in a thousand weeks of odd lengths and times, nobody misses out who could be fitted in" {
+  expect_same_as_model(usual_timetable(crowded_uneven_week(u32(each(0..1000)))))
 }
 
-test "nor does anyone in four small weeks that take many moves to untangle" {
-  expect_same_as_model(essentials(crowded_uneven_week(each(20470, 22063, 24120, 33297))))
+test "in four weeks that take many moves to untangle, nobody misses out who could be fitted in" {
+  expect_same_as_model(usual_timetable(crowded_uneven_week(each(20470, 22063, 24120, 33297))))
 }
 
 test "in a full week with room for everyone, every match is placed and every team has a session" {

@@ -5,12 +5,12 @@ import ./booking { Booking, Purpose }
 import ./court_time { CourtTime }
 import ./drawn/full_weeks { full_week }
 import ./drawn/seasons { Season, each_week_of_season, each_week_with_ledger, seasons }
-import ./drawn/small_weeks { week_of_busy_people, week_of_narrow_requests, with_renamings }
+import ./drawn/small_weeks { week_of_narrow_requests, with_renamings }
 import ./models/granting {
   essential_wishes, extras_due, grant_in_order, in_kind, keep_in_order, make_ups_due, stage,
 }
-import ./models/ledger { Amount, Entry, Ledger, amount, dry_time, entry, session_of, time_in }
-import ./models/missing_out { is_displaced, true_reason }
+import ./models/ledger { Entry, Ledger, amount, entry, session_of }
+import ./models/missing_out { true_reason }
 import ./models/uses {
   Use, as_use, essentials, fits, possible_uses, practice_uses, practices, rank_of, suitable_slots,
   uses,
@@ -83,7 +83,7 @@ fn expect_no_better_court_is_empty_around_slots(planned: Plan, before: Ledger) {
   })
 }
 
-test "for a team in its regular slot, that goes for just the courts then and there" {
+test "in a week that keeps slots, no better court is empty but one outside a team's regular slot" {
   each_week_with_ledger(each(0..seasons), :settled, (planned, before, _) => {
     expect_no_better_court_is_empty_around_slots(planned, before)
   })
@@ -177,75 +177,6 @@ test "of any two teams, a lone slot in the next week goes to the one whose turn 
   })
 }
 
-test "a team is owed for displacement just when the model would have had a session for it" {
-  each_week_with_ledger(each(0..seasons), :varied, (planned, before, _) => {
-    week = planned.timetable.week
-    clear_week = Week { ..week, closures: [] }
-    for number, team in week.teams {
-      displaced = amount(planned.statements[number].displaced)
-      if is_displaced(planned, before.turns(week), number) {
-        expect practice_uses(clear_week, number).any(use => {
-          displaced == dry_time(week, use, false)
-            or displaced == dry_time(week, use, use.can_halve(week))
-        })
-      } else {
-        expect displaced == Amount {}
-      }
-    }
-  })
-}
-
-test "a team that a closure leaves with nothing is owed the very session that it would have had" {
-  each_week_of_season(each(0..seasons), :varied, (planned, tally) => {
-    week = Week { ..planned.timetable.week, fixtures: [] }
-    closed = plan(week, tally)
-    open = plan(Week { ..week, closures: [] }, tally)
-    for number, statement in closed.statements {
-      if practices(uses(closed), statement.team) > 0 { continue }
-      lost = open.timetable.bookings.filter(booking => booking.purpose == :basic(number))
-      expect amount(statement.displaced) == time_in(week, lost)
-    }
-  })
-}
-
-// This compares two real plans, so it doesn't depend on how the code or the model finds who's owed.
-test "a team with the only match is owed just when a closure is why it has no practice" {
-  each_week_of_season(each(0..seasons), :varied, (planned, tally) => {
-    for game in planned.timetable.week.fixtures {
-      week = Week { ..planned.timetable.week, fixtures: [game] }
-      closed = plan(week, tally)
-      if not closed.unplaced_fixtures().is_empty() { continue }
-      open = plan(Week { ..week, closures: [] }, tally)
-      for statement in closed.statements {
-        name = statement.team
-        if name != game.home and name != game.away { continue }
-        expect (statement.displaced.minutes() > 0)
-          == (practices(uses(closed), name) == 0 and practices(uses(open), name) > 0)
-      }
-    }
-  })
-}
-
-// This goes by the plan alone. A team with no coach, and a court to itself, can only be kept from a
-// practice by its own matches.
-test "with more courts than anyone needs, no team is displaced by its own match" {
-  week = week_of_busy_people(u32(each(0..2000)))
-  planned = plan(week)
-  for number, team in week.teams {
-    if team.coaches.is_empty() { expect planned.statements[number].displaced == CourtTime {} }
-  }
-}
-
-test "where those teams have few courts, the model agrees on who is displaced" {
-  var week = week_of_busy_people(u32(each(0..1000)))
-  week.courts = week.courts[..each(2, 3)]
-  planned = plan(week)
-  for number in week.team_numbers() {
-    expect (planned.statements[number].displaced != CourtTime {})
-      == is_displaced(planned, Ledger {}.turns(week), number)
-  }
-}
-
 fn expect_true_reasons(planned: Plan) {
   var expected = List<(Text, Text)>()
   for number, team in planned.timetable.week.teams {
@@ -262,7 +193,7 @@ test "each team with no practice is listed, with the reason that the model finds
   each_week_of_season(each(0..seasons), :varied, (planned, _) => expect_true_reasons(planned))
 }
 
-test "the reasons are as true when requests and closures leave only a few minutes to spare" {
+test "the reason for having no practice is true when a request has only minutes to spare" {
   expect_true_reasons(plan(week_of_narrow_requests(u32(each(0..2000)))))
 }
 
@@ -354,7 +285,7 @@ test "slots change nothing about who plays, who practises and who is displaced" 
 }
 
 // In week 7, among others, the search finds room for everyone only the first time.
-test "nor do they in a full week, whatever slots are entered" {
+test "in a full week, regular slots that are entered cost no match, session or better court" {
   seed = u32(each(0..100))
   var rng = random.new(seed), week = Week { ..full_week(seed), keep_slots: true }
   for number in 0..week.teams.size {

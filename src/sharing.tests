@@ -28,7 +28,7 @@ test "everyone has a second practice before anyone has a third" {
     == ["Ants whole", "Bees whole"]
 }
 
-test "a team has no more than it wants, and no two on one day" {
+test "a team has no more practices than it wants, and no two on one day" {
   expect seconds(plan(with_spare([:tue, :wed, :thu], "20:00", [keen("Ants"), team("Bees")])))
     == ["Ants whole", "Ants whole"]
   expect seconds(plan(with_spare([:tue], "20:00", [keen("Ants")]))) == ["Ants whole"]
@@ -98,7 +98,7 @@ test "the team that's owed most has the only spare hour" {
   expect seconds(plan(week, tally)) == ["Bees whole"]
 }
 
-test "the most that's owed goes by worth, and not by minutes" {
+test "who has a make-up first goes by the worth of a debt, and not by its minutes" {
   week = week_of([court("Park 1", [:mon], "15:00", "18:00")], [team("Ants"), team("Bees")])
   tally = owing([("Ants", CourtTime { floodlit: 60 }), ("Bees", CourtTime { daylight: 45 })])
   expect seconds(plan(Week { ..week, values: Values { daylight: 2 } }, tally)) == ["Bees whole"]
