@@ -35,7 +35,7 @@ pub fn Booking.is_second(self) -> Bool { @purpose is not (:fixture(_) | :basic(_
 pub fn Booking.is_allowed(self, week: Week) -> Bool {
   is_available(week, @slot)
     and @is_wanted(week)
-    and week.teams.all(team => not @teams.has(team.name) or @suits(week, team))
+    and week.teams.all(team => not @teams.has(team.name) or @meets_needs_of(week, team))
 }
 
 fn is_available(week: Week, slot: Slot) -> Bool {
@@ -76,7 +76,8 @@ fn Booking.is_wanted(self, week: Week) -> Bool {
   }
 }
 
-fn Booking.suits(self, week: Week, team: Team) -> Bool {
+// It ends by the team's curfew, is on half a court only if that will do, and has all its coaches.
+fn Booking.meets_needs_of(self, week: Week, team: Team) -> Bool {
   @slot.span.until.minutes <= week.curfew(team).minutes
     and (@portion == :whole or week.may_share(team))
     and team.coaches.all(coach => @coaches.has(coach))

@@ -21,7 +21,7 @@ pub spec fn is_settled(
     and is_true_to(timetable, statement)
     and explains(statement, before, after, timetable.week.values)
     and counts_turn(timetable, number, before, after)
-    and regulars.accounts_for_slot(
+    and regulars.accounts_for_regular(
       timetable, number, before.regular, after.regular, statement.moved,
     )
 }

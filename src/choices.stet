@@ -38,7 +38,7 @@ pub fn practice_slots(week: Week) -> List<Slot> {
   divide(openings(week), open => open.divide(week.practice_minutes))
 }
 
-// Whether the team could practise then and there, if nothing were closed or booked.
+// Whether a regular slot suits the team: it could practise then, if nothing were closed or booked.
 pub fn suits(week: Week, team: Team, regular: RegularSlot) -> Bool {
   practice_slots(week).any(slot => {
     slot.as_regular() == regular

@@ -71,8 +71,8 @@ spec fn applies_on(hours: Opening, date: Date) -> Bool {
 
 pub spec fn has_sound_regular(week: Week, team: Team) -> Bool {
   opaque
-  if team.regular is some(slot) {
-    week.keep_slots and choices.suits(week, team, slot)
+  if team.regular is some(regular) {
+    week.keep_slots and choices.suits(week, team, regular)
   } else {
     true
   }

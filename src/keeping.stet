@@ -9,19 +9,19 @@ import ./timetable { Timetable }
 import ./week { Fixture, RegularSlot, Slot, Week }
 
 // `usual` is how the week would go if it didn't keep slots, and was booked from `all_wanted`.
-pub fn keep_slots(usual: Timetable, all_wanted: Wanted, tally: Tally) -> Timetable {
+pub fn keep_regular_slots(usual: Timetable, all_wanted: Wanted, tally: Tally) -> Timetable {
   claim has_same_essentials(usual, result)
 
   var wanted: Wanted = choices_of_those_booked(usual, all_wanted), kept = List<Purpose>()
   var fitted = with_lone_halves(usual, wanted)
-  for (purpose, slot) in in_order_of_keeping(usual.week, wanted, tally) {
-    // There's always a timetable with everyone in it, and with every slot that's been kept.
+  for (purpose, regular) in in_order_of_keeping(usual.week, wanted, tally) {
+    // There's always a timetable with everyone in it, and every regular slot that's been kept.
     invariant has_same_essentials(usual, fitted)
     invariant every other, _ in wanted { usual.has(other) }
 
     // allow(slow-guard): it costs less than the search
-    wanted[purpose] = all_wanted[purpose].filter(choice => choice.slot.as_regular() == slot)
-    if fits_its_day(fitted, wanted, purpose, slot.day)
+    wanted[purpose] = all_wanted[purpose].filter(choice => choice.slot.as_regular() == regular)
+    if fits_its_day(fitted, wanted, purpose, regular.day)
         and search.book_again(fitted, wanted, purpose) is some(rearranged) {
       fitted = rearranged
       kept.push(purpose)
@@ -82,7 +82,7 @@ fn with_lone_halves(usual: Timetable, wanted: Wanted) -> Timetable {
   narrowed
 }
 
-// The basic sessions of the teams that have slots. Those that were entered this week come first.
+// The basic sessions of the teams that have regular slots. Those entered this week come first.
 fn in_order_of_keeping(week: Week, wanted: Wanted, tally: Tally) -> List<(Purpose, RegularSlot)> {
   claim every session in result { wanted.has(session.0) }
 
@@ -90,18 +90,18 @@ fn in_order_of_keeping(week: Week, wanted: Wanted, tally: Tally) -> List<(Purpos
   for purpose, _ in wanted {
     :basic(number) = purpose else continue
     team = week.teams[number]
-    if team.regular is some(slot) {
-      entered.push((purpose, slot))
-    } else if tally.regular_slot(team.name) is some(slot) {
-      remembered.push((purpose, slot))
+    if team.regular is some(regular) {
+      entered.push((purpose, regular))
+    } else if tally.regular_slot(team.name) is some(regular) {
+      remembered.push((purpose, regular))
     }
   }
 
   entered + remembered
 }
 
-// A search that fails is slow. Most fail on the matches and slots that have to be on the same day,
-// which are few enough to try by themselves first.
+// A search that fails is slow. Most fail on the matches and sessions that have to be on the same
+// day, which are few enough to try by themselves first.
 fn fits_its_day(fitted: Timetable, wanted: Wanted, purpose: Purpose, day: Weekday) -> Bool {
   tied = fitted.with_only(
     held => wanted[held.purpose].all(choice => weekday(choice.slot.span.date) == day)
@@ -109,7 +109,7 @@ fn fits_its_day(fitted: Timetable, wanted: Wanted, purpose: Purpose, day: Weekda
   search.book_again(tied, wanted, purpose) is not none
 }
 
-// The matches, then the teams that keep their slots, and then the others, still in their turns.
+// The matches, then the teams that keep their regular slots, and then the others in their turns.
 fn others_last(wanted: Wanted, kept: [Purpose]) -> Wanted {
   claim every purpose, _ in result { wanted.has(purpose) }
 

@@ -22,7 +22,7 @@ fn closed_at_five() -> Week {
   Week { ..tuesday_keeping_slots(), closures: [period(:tue, "17:00", "18:00")] }
 }
 
-test "teams that would swap after a shower keep their slots" {
+test "teams that would swap after a shower keep their regular slots" {
   weeks = [
     Week { ..tuesday_keeping_slots(), rain: [period(:tue, "18:00", "18:10")] },
     tuesday_keeping_slots(),
@@ -37,7 +37,7 @@ test "a closure moves only the team that it shuts out, and only for that week" {
     == [as_at_first, "Swifts 18:00, Owls 19:00; {owls_to("19:00")}", as_at_first]
 }
 
-test "a team that's moved three times stays moved, though its old slot is empty again" {
+test "a team that's moved three times stays moved, though its old regular slot is empty again" {
   moved = "Swifts 18:00, Owls 19:00"
   expect summaries(
     [tuesday_keeping_slots()] + List.filled(3, closed_at_five()) + [tuesday_keeping_slots()]
@@ -67,7 +67,7 @@ test "a team that sits out one week can lose its regular slot for good to a newc
   ]
 }
 
-test "a slot never keeps a team from the session that it would have had" {
+test "a regular slot never keeps a team from the session that it would have had" {
   var first = tuesday_keeping_slots(), second = tuesday_keeping_slots()
   second.teams.push(team("Kites", [request(:tue, "17:00", "18:00")]))
   expect summaries([first, second])[1]
@@ -81,7 +81,7 @@ test "a slot never keeps a team from the session that it would have had" {
   expect short.tally.account("Swifts").owed == CourtTime {}
 }
 
-test "a slot that's entered by hand comes before one that's remembered" {
+test "a regular slot that's entered by hand comes before one that's remembered" {
   var week = tuesday_keeping_slots()
   week.teams[1].regular = regular(:tue, "17:00")
   expect after_a_first_week(week) == "Swifts 17:00, Owls 18:00; {owls_to("18:00")}"
@@ -95,7 +95,7 @@ fn unlit_with_a_hall(sunset: Str) -> Week {
   week
 }
 
-test "a team whose slot runs past dusk is moved from now on" {
+test "a team whose regular slot runs past dusk is moved from now on" {
   plans = season(["20:00", "18:59", "20:00"].map(sunset => unlit_with_a_hall(sunset)))
   expect summary(plans[1])
     == "Owls 17:00, Swifts 17:00; "
@@ -111,7 +111,7 @@ fn with_match(when: [Period]) -> Week {
   week
 }
 
-test "a match moves for a slot, but not to a later entry of its `when`" {
+test "a match moves for a regular slot, but not to a later entry of its `when`" {
   expect after_a_first_week(with_match([period(:tue, "00:00", "24:00")]))
     == "{as_at_first}, Emus v Yaks 19:00"
   expect after_a_first_week(with_match([
@@ -140,7 +140,7 @@ test "any court at the venue counts as a team's regular slot" {
   expect summary(second) == "Owls 17:00" and second.timetable.bookings[0].slot.court == "Court 2"
 }
 
-test "teams share a court to keep a slot, but not while another is empty then and there" {
+test "teams share a court to keep a regular slot, but not while another is empty then and there" {
   teams = ["Owls", "Swifts"].map(name => Team { ..team(name), shares: true })
   week = Week { ..two_courts(), teams }
   closed = Week { ..week, closures: [Period { date: date_of(:tue), at: ["Court 1"] }] }
@@ -156,8 +156,9 @@ test "teams with no regular slot choose from what's left, in their turns" {
   expect after_a_first_week(week) == "Owls 17:00, Emus 18:00, Kites 19:00"
 }
 
-// A full week, in which each team's slot is entered from a timetable that has room for everyone.
-fn full_week_with_slots(seed: u32) -> Week {
+// A full week, in which each team's regular slot is entered from a timetable with room for
+// everyone.
+fn full_week_with_regulars(seed: u32) -> Week {
   var week = Week { ..full_week(seed), keep_slots: true }
   wanted = schedule.essential_choices(week, Tally {})
   for booking in search.book_in_order(Timetable.new(week), wanted, 1000).bookings {
@@ -167,13 +168,14 @@ fn full_week_with_slots(seed: u32) -> Week {
   week
 }
 
-test "in a full week whose slots all fit together, nobody is moved" {
-  expect plan(full_week_with_slots(u32(each(0..100)))).moves() == []
+test "in a full week whose regular slots all fit together, nobody is moved" {
+  expect plan(full_week_with_regulars(u32(each(0..100)))).moves() == []
 }
 
-// In these weeks the usual search misses a team, and the others' slots then leave its court empty.
-test "no second practice takes a court that slots have freed for a team with none" {
-  var week = full_week_with_slots(each(3249, 3752, 8650)), tally = Tally {}
+// In these weeks the search misses a team, and the others' regular slots then leave its court
+// empty.
+test "no second practice takes a court that regular slots have freed for a team with none" {
+  var week = full_week_with_regulars(each(3249, 3752, 8650)), tally = Tally {}
   for edit side in week.teams {
     side.practices *= 2
     tally.accounts[side.name] = Account { owed: CourtTime { daylight: 60 } }

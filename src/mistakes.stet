@@ -46,7 +46,7 @@ pub Mistake is Shown {
       :venue_spelled_twice(first, second) =>
         "the venues \"{first}\" and \"{second}\" differ only in capitals or spaces"
       :slots_not_kept(team) => "\"{team}\" has a regular slot, but the week doesn't keep slots"
-      :unsuitable_slot(team, slot) => "no session that suits \"{team}\" starts on {slot}"
+      :unsuitable_slot(team, regular) => "no session that suits \"{team}\" starts on {regular}"
       :unknown_old_name(team, formerly) =>
         "\"{team}\" was formerly \"{formerly}\", which isn't in the tally"
       :old_name_in_use(team, formerly) =>
@@ -192,9 +192,9 @@ fn check_hours(court: Court, date: Date) {
 fn check_regular(week: Week, team: Team) {
   claim succeeds == consistency.has_sound_regular(week, team)
 
-  slot = team.regular else return
+  regular = team.regular else return
   if not week.keep_slots { fail Mistake.slots_not_kept(team.name) }
-  if not choices.suits(week, team, slot) { fail Mistake.unsuitable_slot(team.name, slot) }
+  if not choices.suits(week, team, regular) { fail Mistake.unsuitable_slot(team.name, regular) }
 }
 
 fn check_team(week: Week, name: Str) {

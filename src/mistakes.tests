@@ -1,6 +1,6 @@
 import random
 import ./drawn/small_weeks { crowded_uneven_week }
-import ./models/uses { suitable_slots, uses_at_any_minute }
+import ./models/uses { suitable_regulars, uses_at_any_minute }
 import ./netball
 import ./samples {
   at, court, date_of, fixture, period, regular, request, team, tuesday_keeping_slots, week_of,
@@ -129,20 +129,20 @@ test "an entry left over from another week is refused" {
   }) fails :outside_week(date)
 }
 
-fn with_regular(week: Week, slot: RegularSlot) -> Week {
-  Week { ..week, teams: [Team { ..week.teams[0], regular: slot }] + week.teams[1..] }
+fn with_regular(week: Week, entered: RegularSlot) -> Week {
+  Week { ..week, teams: [Team { ..week.teams[0], regular: entered }] + week.teams[1..] }
 }
 
 test "a regular slot has to be the start of a session, at a venue" {
   check_week(with_regular(tuesday_keeping_slots(), regular(:tue, each("17:00", "19:00"))))
-  slot = each(
+  entered = each(
     regular(:tue, each("16:00", "17:30", "20:00")),
     regular(:wed, "17:00"),
     regular(:tue, "17:00", each("Prak", "park", "Court 1", "")),
   )
-  expect check_week(with_regular(tuesday_keeping_slots(), slot)) fails :unsuitable_slot(
+  expect check_week(with_regular(tuesday_keeping_slots(), entered)) fails :unsuitable_slot(
     "Owls",
-    slot,
+    entered,
   )
 }
 
@@ -163,14 +163,14 @@ test "one court has to be both asked for and light enough for a regular slot" {
 
 test "a regular slot is refused just when the model says that it doesn't suit" {
   week = Week { ..crowded_uneven_week(u32(each(0..300))), keep_slots: true }
-  suitable = suitable_slots(week, 0)
+  suitable = suitable_regulars(week, 0)
   anyone = Week { ..week, teams: [team("Anyone")], closures: [], twilight_minutes: 600 }
   for use in uses_at_any_minute(anyone, 0).filter(use => use.from % 5 == 0) {
-    slot = use.start()
-    if suitable.has(slot) {
-      check_week(with_regular(week, slot))
+    entered = use.start()
+    if suitable.has(entered) {
+      check_week(with_regular(week, entered))
     } else {
-      expect check_week(with_regular(week, slot)) fails :unsuitable_slot("Team 0", slot)
+      expect check_week(with_regular(week, entered)) fails :unsuitable_slot("Team 0", entered)
     }
   }
 }

@@ -14,7 +14,7 @@ import ./displacement
 import ./dues { may_be_displaced_from }
 import ./keeping
 import ./mistakes { Mistake }
-import ./regulars { Move, accounts_for_slot }
+import ./regulars { Move, accounts_for_regular }
 import ./renaming
 import ./schedule
 import ./search
@@ -103,17 +103,17 @@ pub fn plan(week: Week, tally: Tally = Tally {}) -> Plan fails Mistake {
     }
   }
 
-  // Keeping slots neither takes away a match or a basic session, nor adds one.
+  // Keeping regular slots neither takes away a match or a basic session, nor adds one.
   claim if succeeds {
     usual = search.book_in_order(Timetable.new(week), schedule.essential_choices(week, before))
     has_same_essentials(usual, result.timetable)
   }
 
-  // Just the teams that are moved are listed, and a slot changes only by hand or "from now on".
+  // Just the moved teams are listed, and a regular slot changes only by hand or "from now on".
   claim if succeeds {
     every number, statement in result.statements {
       name = week.teams[number].name
-      accounts_for_slot(
+      accounts_for_regular(
         result.timetable,
         number,
         before.account(name).regular,
@@ -133,9 +133,13 @@ pub fn plan(week: Week, tally: Tally = Tally {}) -> Plan fails Mistake {
   wanted = schedule.essential_choices(week, opening)
   usual = search.book_in_order(Timetable.new(week), wanted)
 
-  // Slots decide only where and when, so who is displaced goes by the usual timetable.
+  // Regular slots decide only where and when, so who is displaced goes by the usual timetable.
   displaced = displacement.time_lost(usual, opening)
-  var timetable = if week.keep_slots { keeping.keep_slots(usual, wanted, opening) } else { usual }
+  var timetable = if week.keep_slots {
+    keeping.keep_regular_slots(usual, wanted, opening)
+  } else {
+    usual
+  }
 
   sharing.book_make_ups(edit timetable, opening)
   sharing.book_extras(edit timetable, opening)

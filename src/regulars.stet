@@ -24,12 +24,12 @@ pub data Move is Json {
 
 // Brings what's remembered of the team up to date, and returns its move if it was moved.
 internal fn record_week(edit remembered: Regular?, timetable: Timetable, number: Size) -> Move? {
-  claim accounts_for_slot(timetable, number, old remembered, remembered, result)
+  claim accounts_for_regular(timetable, number, old remembered, remembered, result)
 
   week = timetable.week
   team = week.teams[number]
   if not week.keep_slots { return none }
-  if team.regular is some(slot) { remembered = Regular { slot } }
+  if team.regular is some(entered) { remembered = Regular { slot: entered } }
   session = try timetable.bookings.first_where(booking => booking.purpose == :basic(number))
   to = session.slot.as_regular()
   before = replace(edit remembered, Regular { slot: to })
@@ -44,8 +44,8 @@ internal fn record_week(edit remembered: Regular?, timetable: Timetable, number:
   Move { team: team.name, from, to, is_permanent }
 }
 
-// Only a week that keeps slots lists a team as moved, or changes what's remembered of its slot.
-pub spec fn accounts_for_slot(
+// Only a week that keeps slots lists a team as moved, or changes what's remembered of it.
+pub spec fn accounts_for_regular(
   timetable: Timetable,
   number: Int,
   before: Regular?,
@@ -54,27 +54,27 @@ pub spec fn accounts_for_slot(
 ) -> Bool {
   team = timetable.week.teams.get(number) else return false
   if not timetable.week.keep_slots { return after == before and moved is none }
-  slot = (team.regular else before?.slot) else return moved is none
-  is_listed_just_if_moved(timetable, number, slot, moved)
+  regular = (team.regular else before?.slot) else return moved is none
+  is_listed_just_if_moved(timetable, number, regular, moved)
     and (if moved is some(move) { move.team == team.name })
-    and after?.slot == if moved is some(move) and move.is_permanent { move.to } else { slot }
+    and after?.slot == if moved is some(move) and move.is_permanent { move.to } else { regular }
 }
 
 spec fn is_listed_just_if_moved(
   timetable: Timetable,
   number: Int,
-  slot: RegularSlot,
+  regular: RegularSlot,
   moved: Move?,
 ) -> Bool {
   match moved {
-    some(move) => move.from == slot and any booking in timetable.bookings {
+    some(move) => move.from == regular and any booking in timetable.bookings {
       booking.purpose is :basic(team)
         and team == number
         and starts_in(booking.slot, move.to)
-        and not starts_in(booking.slot, slot)
+        and not starts_in(booking.slot, regular)
     }
     none => every booking in timetable.bookings {
-      if booking.purpose is :basic(team) and team == number { starts_in(booking.slot, slot) }
+      if booking.purpose is :basic(team) and team == number { starts_in(booking.slot, regular) }
     }
   }
 }

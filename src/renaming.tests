@@ -54,7 +54,7 @@ test "a renamed team's practice this season still counts" {
   expect second.tally.account("Terns").owed == CourtTime { daylight: 10 }
 }
 
-test "a renamed team keeps its slot and its count of moves, and being renamed isn't a move" {
+test "a renamed team keeps its regular slot and count of moves, and being renamed isn't a move" {
   var weeks = [
     first_week(),
     tuesday_evening(1, [team("Owls"), team("Swifts")]),
@@ -71,12 +71,12 @@ test "a renamed team keeps its slot and its count of moves, and being renamed is
   expect summaries(weeks)[2..] == ["{moved}  this week", "{moved}  from now on"]
 }
 
-test "a slot outlasts a renaming in a week that doesn't keep slots" {
+test "a regular slot outlasts a renaming in a week that doesn't keep slots" {
   expect season([keeping(first_week()), owls_become_hawks(1)])[1].tally.regular_slot("Hawks")
     == regular(:tue, "17:00")
 }
 
-test "a slot that's entered as a team is renamed replaces its old one" {
+test "a regular slot that's entered as a team is renamed replaces its old one" {
   var week = keeping(owls_become_hawks(1))
   week.teams[0].regular = regular(:tue, "19:00")
   second = season([keeping(first_week()), week])[1]

@@ -12,8 +12,8 @@ import ./models/granting {
 import ./models/ledger { Entry, Ledger, amount, entry, session_of }
 import ./models/missing_out { true_reason }
 import ./models/uses {
-  Use, as_use, essentials, fits, possible_uses, practice_uses, practices, rank_of, suitable_slots,
-  uses,
+  Use, as_use, essentials, fits, possible_uses, practice_uses, practices, rank_of,
+  suitable_regulars, uses,
 }
 import ./netball { Plan, plan }
 import ./plans { undated_tally }
@@ -74,18 +74,18 @@ test "nobody has half a court, or a later choice, while a court that they'd rath
   })
 }
 
-fn expect_no_better_court_is_empty_around_slots(planned: Plan, before: Ledger) {
+fn expect_no_better_court_is_empty_around_regulars(planned: Plan, before: Ledger) {
   week = planned.timetable.week
   expect_no_better_court_is_empty(planned, (booking, use) => {
     :basic(number) = booking.purpose else return true
     held = as_use(week, booking).start()
-    not week.keep_slots or before.slot_of(week.teams[number]) != held or use.start() == held
+    not week.keep_slots or before.regular_of(week.teams[number]) != held or use.start() == held
   })
 }
 
-test "in a week that keeps slots, no better court is empty but one outside a team's regular slot" {
+test "nobody is left with a better court empty, unless it's to stay in their regular slot" {
   each_week_with_ledger(each(0..seasons), :settled, (planned, before, _) => {
-    expect_no_better_court_is_empty_around_slots(planned, before)
+    expect_no_better_court_is_empty_around_regulars(planned, before)
   })
 }
 
@@ -259,13 +259,13 @@ test "a week and a tally read back from JSON as they were written" {
   })
 }
 
-fn without_slots(week: Week) -> Week {
+fn without_regulars(week: Week) -> Week {
   Week { ..week, keep_slots: false, teams: week.teams.map(team => Team { ..team, regular: none }) }
 }
 
-fn expect_slots_cost_nothing(planned: Plan, tally: Tally) {
+fn expect_regulars_cost_nothing(planned: Plan, tally: Tally) {
   week = planned.timetable.week
-  usual = plan(without_slots(week), tally)
+  usual = plan(without_regulars(week), tally)
   expect Set.of(essentials(planned).map(booking => booking.purpose))
     == Set.of(essentials(usual).map(booking => booking.purpose))
   expect planned.statements.map(statement => statement.displaced)
@@ -278,9 +278,9 @@ fn expect_slots_cost_nothing(planned: Plan, tally: Tally) {
   }
 }
 
-test "slots change nothing about who plays, who practises and who is displaced" {
+test "regular slots change nothing about who plays, who practises and who is displaced" {
   each_week_of_season(each(0..seasons), :settled, (planned, tally) => {
-    expect_slots_cost_nothing(planned, tally)
+    expect_regulars_cost_nothing(planned, tally)
   })
 }
 
@@ -290,11 +290,11 @@ test "in a full week, regular slots that are entered cost no match, session or b
   var rng = random.new(seed), week = Week { ..full_week(seed), keep_slots: true }
   for number in 0..week.teams.size {
     if rng.below(8) == 0 {
-      week.teams[number].regular = rng.choice(suitable_slots(week, number))
+      week.teams[number].regular = rng.choice(suitable_regulars(week, number))
     }
   }
 
-  // Owls leave their first choice for their slot, so Swifts should move up.
+  // Owls leave their first choice for their regular slot, so Swifts should move up.
   saturday = [samples.request(:sat, "17:00", "20:00")]
   week.courts.push(samples.court("Yard 1", [:sat], "17:00", "20:00"))
   week.teams += [
@@ -303,8 +303,8 @@ test "in a full week, regular slots that are entered cost no match, session or b
   ]
 
   planned = plan(week)
-  expect_slots_cost_nothing(planned, Tally {})
-  expect_no_better_court_is_empty_around_slots(planned, Ledger {})
+  expect_regulars_cost_nothing(planned, Tally {})
+  expect_no_better_court_is_empty_around_regulars(planned, Ledger {})
   all = uses(planned)
   for i, booking in planned.timetable.bookings {
     expect (booking.portion == :whole)
@@ -316,16 +316,16 @@ test "a week that doesn't keep slots is planned as if none were remembered" {
   each_week_of_season(each(0..seasons), :settled, (planned, tally) => {
     var forgetful = copy tally
     for _, edit account in forgetful.accounts { account.regular = none }
-    week = without_slots(planned.timetable.week)
+    week = without_regulars(planned.timetable.week)
     expect report.text(plan(week, tally)) == report.text(plan(week, forgetful))
   })
 }
 
-test "the teams that are in their slots are those that the model keeps there" {
+test "the teams that are in their regular slots are those that the model keeps there" {
   var tally = Tally {}
   each_week_with_ledger(each(0..seasons), each(Season.settled, :renaming), (planned, before, _) => {
     week = planned.timetable.week
-    usual = plan(without_slots(week), tally)
+    usual = plan(without_regulars(week), tally)
     tally = undated_tally(planned)
     if not week.keep_slots { return }
 
@@ -342,18 +342,18 @@ test "the teams that are in their slots are those that the model keeps there" {
     turns = before.turns(week).filter(number => wishes.has(:basic(number)))
     order = turns.filter(number => week.teams[number].regular is not none)
       + turns.filter(number => week.teams[number].regular is none)
-    slots =
-      order.filter_map(number => (Purpose.basic(number), try before.slot_of(week.teams[number])))
-    in_slots = order.filter(number => {
-      session_of(week, planned.timetable.bookings, number) == before.slot_of(week.teams[number])
+    regulars =
+      order.filter_map(number => (Purpose.basic(number), try before.regular_of(week.teams[number])))
+    staying = order.filter(number => {
+      session_of(week, planned.timetable.bookings, number) == before.regular_of(week.teams[number])
     })
 
-    expect Set.of(in_slots.map(number => Purpose.basic(number)))
-      == keep_in_order(week, wishes, slots)
+    expect Set.of(staying.map(number => Purpose.basic(number)))
+      == keep_in_order(week, wishes, regulars)
   })
 }
 
-test "the slots that are remembered, and the moves that are listed, match the model's" {
+test "the regular slots that are remembered, and the moves that are listed, match the model's" {
   each_week_with_ledger(
     each(0..seasons),
     each(Season.settled, :renaming),
@@ -361,15 +361,17 @@ test "the slots that are remembered, and the moves that are listed, match the mo
       week = planned.timetable.week
       var moves = List<Move>()
       for number, team in week.teams {
-        from = before.slot_of(team) else continue
+        from = before.regular_of(team) else continue
         to = session_of(week, planned.timetable.bookings, number) else continue
         if week.keep_slots and from != to {
-          moves.push(Move { team: team.name, from, to, is_permanent: after.of(team).slot == to })
+          moves.push(Move { team: team.name, from, to, is_permanent: after.of(team).regular == to })
         }
       }
 
       expect planned.moves() == moves
-      for name, record in after.records { expect planned.tally.regular_slot(name) == record.slot }
+      for name, record in after.records {
+        expect planned.tally.regular_slot(name) == record.regular
+      }
     },
   )
 }

@@ -107,7 +107,8 @@ fn time_booked(timetable: Timetable, counts: fn(Booking) -> Bool) -> CourtTime {
   total
 }
 
-// The search leaves no slot free that a team with no session could use, but keeping slots can.
+// The search leaves no slot free that a team with no session could use, but moving teams into their
+// regular slots can.
 fn slots_to_share(timetable: Timetable) -> List<Slot> {
   slots = choices.practice_slots(timetable.week)
   if timetable.week.keep_slots {

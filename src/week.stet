@@ -93,7 +93,8 @@ pub data Period is Json {
   at: List<Name> = [],
 } where from.minutes < until.minutes, "must end after it starts"
 
-// A court for a stretch of time.
+// A court for a stretch of time. In the code, `slot` is one of these and `regular` is a
+// RegularSlot, apart from names that files and callers use, such as `keep_slots`.
 pub data Slot is Json { court: Text, venue: Text, span: Span }
 
 pub fn Slot.is_at(self, places: [Name]) -> Bool {

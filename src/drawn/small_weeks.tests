@@ -1,7 +1,7 @@
 // Draws crowded weeks that are small enough for the model to search exhaustively.
 import random
 import ../clock { Time, Weekday }
-import ../models/uses { suitable_slots }
+import ../models/uses { suitable_regulars }
 import ../samples { at, court, date_of, day_of, fixture, team, week_of }
 import ../week { Court, Credit, Fixture, Kind, Name, Opening, Period, Request, Team, Values, Week }
 
@@ -203,8 +203,8 @@ pub fn week_with_rain(edit rng: random.Rng, shape: Shape) -> Week {
   }
 }
 
-// A week with the courts and most of the teams of `first`, so that their slots mostly still suit.
-// Most such weeks keep slots, and a few slots are entered by hand.
+// A week with the courts and most of the teams of `first`, so that their regular slots mostly still
+// suit. Most such weeks keep slots, and a few regular slots are entered by hand.
 pub fn week_like(edit rng: random.Rng, first: Week, shape: Shape) -> Week {
   Week { fixtures, closures, rain, .. } = week_with_rain(edit rng, shape)
   var week = Week { ..first, fixtures, closures, rain, keep_slots: rng.below(8) > 0 }
@@ -213,7 +213,7 @@ pub fn week_like(edit rng: random.Rng, first: Week, shape: Shape) -> Week {
   rng.shuffle(edit week.teams)
   for number in 0..week.teams.size {
     if week.keep_slots and rng.below(8) == 0 {
-      week.teams[number].regular = rng.choice(suitable_slots(week, number))
+      week.teams[number].regular = rng.choice(suitable_regulars(week, number))
     }
   }
 

@@ -28,15 +28,15 @@ pub fn grant_in_order(
   granted
 }
 
-// Going by priority, keeps each slot if all the wishes can still be granted.
+// Going by priority, keeps each regular slot if all the wishes can still be granted.
 pub fn keep_in_order(
   week: Week,
   wishes: Map<Purpose, List<Use>>,
-  slots: [(Purpose, RegularSlot)],
+  regulars: [(Purpose, RegularSlot)],
 ) -> Set<Purpose> {
   var kept = Set<Purpose>(), narrowed = copy wishes
-  for (purpose, slot) in slots {
-    narrowed[purpose] = wishes[purpose].filter(use => use.start() == slot)
+  for (purpose, regular) in regulars {
+    narrowed[purpose] = wishes[purpose].filter(use => use.start() == regular)
     if can_all_fit(week, narrowed.values().sorted_by(each_list => each_list.size)) {
       kept.add(purpose)
     } else {

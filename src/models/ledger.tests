@@ -2,7 +2,7 @@
 import ../booking { Booking }
 import ../court_time { CourtTime }
 import ../week { Period, RegularSlot, Team, Values, Week }
-import ./uses { Use, as_use, suitable_slots }
+import ./uses { Use, as_use, suitable_regulars }
 
 // Tenths of a minute on a whole court.
 pub data Amount { daylight: Int = 0, floodlit: Int = 0 }
@@ -66,23 +66,24 @@ pub data Record {
   // These two have an item for each week in which it wanted practice.
   squads: List<Int> = [],
   had_turn: List<Bool> = [],
-  slot: RegularSlot? = none,
-  sessions_since: List<RegularSlot> = [],  // its basic sessions since it took that slot
+  regular: RegularSlot? = none,
+  sessions_since: List<RegularSlot> = [],  // its basic sessions since it took that
 }
 
-fn Record.take_slot(edit self, slot: RegularSlot) {
-  @slot = slot
+fn Record.take_regular(edit self, regular: RegularSlot) {
+  @regular = regular
   @sessions_since = []
 }
 
-fn Record.follow_slot(edit self, week: Week, bookings: [Frozen<Booking>], number: Size) {
-  if week.teams[number].regular is some(entered) { @take_slot(entered) }
+fn Record.follow_regular(edit self, week: Week, bookings: [Frozen<Booking>], number: Size) {
+  if week.teams[number].regular is some(entered) { @take_regular(entered) }
   session = session_of(week, bookings, number) else return
   @sessions_since.push(session)
-  slot = @slot else return @take_slot(session)
+  regular = @regular else return @take_regular(session)
   latest = @sessions_since.last_items(3)
-  if not suitable_slots(week, number).has(slot) or (latest.size == 3 and not latest.has(slot)) {
-    @take_slot(session)
+  if not suitable_regulars(week, number).has(regular)
+      or (latest.size == 3 and not latest.has(regular)) {
+    @take_regular(session)
   }
 }
 
@@ -109,8 +110,8 @@ pub fn Ledger.follow_renamings(edit self, week: Week) {
   )
 }
 
-// The slot that the team has as the week is planned.
-pub fn Ledger.slot_of(self, team: Team) -> RegularSlot? { team.regular else @of(team).slot }
+// The regular slot that the team has as the week is planned.
+pub fn Ledger.regular_of(self, team: Team) -> RegularSlot? { team.regular else @of(team).regular }
 
 // The teams' numbers, in the order in which they choose basic sessions.
 pub fn Ledger.turns(self, week: Week) -> List<Size> {
@@ -165,7 +166,11 @@ pub fn Ledger.enter(
   }
 
   if week.keep_slots {
-    record.follow_slot(week, bookings, Size(week.teams.find(team) else panic("it's in the week")))
+    record.follow_regular(
+      week,
+      bookings,
+      Size(week.teams.find(team) else panic("it's in the week")),
+    )
   }
 }
 

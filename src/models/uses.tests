@@ -125,8 +125,8 @@ pub fn Use.start(self) -> RegularSlot {
   RegularSlot { day: @day, from: Time { minutes: @from }, venue: @court.venue }
 }
 
-// The slots in which the team could practise, if it wanted to and nothing were closed.
-pub fn suitable_slots(week: Week, number: Size) -> List<RegularSlot> {
+// The regular slots in which the team could practise, if it wanted to and nothing were closed.
+pub fn suitable_regulars(week: Week, number: Size) -> List<RegularSlot> {
   var clear = Week { ..week, closures: [] }
   clear.teams[number].practices = 1
   practice_uses(clear, number).map(use => use.start())
