@@ -25,7 +25,7 @@ pub fn Practices.of(week: Week, wanted: Wanted) -> Practices {
 pub fn Practices.matches_with_bearing(self, matches: Wanted) -> List<Purpose> {
   chains.reached(
     matches.keys(),
-    game => matches[game].any(choice => @could_clash_with(choice)),
+    purpose => matches[purpose].any(choice => @could_clash_with(choice)),
     (a, b) => matches[a].any(choice => choice.clashes_with_any(@week, matches[b])),
   )
 }
@@ -40,7 +40,7 @@ fn Practices.could_clash_with(self, booking: Booking) -> Bool {
 pub type Movable { all: read Wanted, with_bearing: Wanted }
 
 pub fn Movable.of(week: Week, wanted: Wanted) -> Movable {
-  matches = wanted.filter((purpose, _) => purpose is :fixture(_))
+  matches = wanted.filter((purpose, _) => purpose.is_match())
   matches_with_bearing = Practices.of(week, wanted).matches_with_bearing(matches)
   with_bearing =
     wanted.filter((purpose, _) => not matches.has(purpose) or matches_with_bearing.has(purpose))

@@ -18,6 +18,12 @@ pub type Purpose =
   | make_up(team: Size, round: Size)
   | extra(team: Size, round: Size)
 
+// A fixture is what the secretary enters, and a match is its booking.
+internal fn Purpose.is_match(self) -> Bool { self is :fixture(_) }
+
+// The essentials are the matches and basic sessions, which are booked before any second practice.
+internal fn Purpose.is_essential(self) -> Bool { self is :fixture(_) | :basic(_) }
+
 pub data Booking is Json {
   slot: Slot,
   portion: Portion = :whole,
@@ -26,10 +32,14 @@ pub data Booking is Json {
   coaches: List<Text>,
 }
 
-pub fn Booking.is_practice(self) -> Bool { @purpose is not :fixture(_) }
+internal fn Booking.is_match(self) -> Bool { @purpose.is_match() }
+
+pub fn Booking.is_practice(self) -> Bool { not @is_match() }
+
+internal fn Booking.is_essential(self) -> Bool { @purpose.is_essential() }
 
 // Any practice beyond the basic session counts as a second one.
-pub fn Booking.is_second(self) -> Bool { @purpose is not (:fixture(_) | :basic(_)) }
+pub fn Booking.is_second(self) -> Bool { not @is_essential() }
 
 // Whether the booking could go ahead if there were no others.
 pub fn Booking.is_allowed(self, week: Week) -> Bool {

@@ -1,6 +1,7 @@
 // What a step of the planning may change in a timetable, stated apart from the code that takes it.
 import ./booking { Purpose }
 import ./choices { Wanted }
+import ./promises { is_essential }
 import ./timetable { Timetable }
 
 // It's the same week, and nobody has lost their booking to make room for someone else.
@@ -26,6 +27,6 @@ pub spec fn adds_just(newcomer: Purpose, before: Timetable, after: Timetable) ->
 // It's the same week, with the same matches placed and the same teams given a basic session.
 pub spec fn has_same_essentials(before: Timetable, after: Timetable) -> Bool {
   identical(after.week, before.week) and every purpose: Purpose {
-    if purpose is :fixture(_) | :basic(_) { after.has(purpose) == before.has(purpose) }
+    if is_essential(purpose) { after.has(purpose) == before.has(purpose) }
   }
 }

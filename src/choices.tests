@@ -9,9 +9,9 @@ fn practice_starts(ants: Team) -> List<Text> {
   starts(for_practice(week, practice_slots(week), ants, :basic(0)))
 }
 
-fn match_starts(game: Fixture) -> List<Text> {
+fn match_starts(entered: Fixture) -> List<Text> {
   week = week_of([court("Park 1", [:sat], "09:00", "13:00")], [team("Ants"), team("Bees")])
-  starts(for_fixture(Week { ..week, fixtures: [game] }, 0))
+  starts(for_fixture(Week { ..week, fixtures: [entered] }, 0))
 }
 
 test "a practice's choices follow the ranks of its requests" {

@@ -63,7 +63,7 @@ fn Replanner.new(real: Timetable, tally: Tally) -> Replanner {
 // The choices for each of the team's matches, apart from those that the real week couldn't place.
 fn Replanner.placed_matches_of(self, number: Size) -> Wanted {
   name = @open_week.teams[number].name
-  placed = @real.bookings.filter(booking => not booking.is_practice() and booking.teams.has(name))
+  placed = @real.bookings.filter(booking => booking.is_match() and booking.teams.has(name))
   Map.of(placed, booking => (booking.purpose, @wanted[booking.purpose]))
 }
 
@@ -74,7 +74,7 @@ fn Replanner.replan(self, matches_to_keep: [Purpose], busy_coaches: [Text]) -> T
   claim identical(result.week, @open_week)
 
   other_matches = @real.bookings
-    .filter(booking => not booking.is_practice() and not matches_to_keep.has(booking.purpose))
+    .filter(booking => booking.is_match() and not matches_to_keep.has(booking.purpose))
     .map(other => Booking {
       ..other,
       coaches: other.coaches.filter(coach => busy_coaches.has(coach)),
@@ -82,7 +82,7 @@ fn Replanner.replan(self, matches_to_keep: [Purpose], busy_coaches: [Text]) -> T
 
   var wanted = Map<Purpose, Choices>()
   for purpose, all in @wanted {
-    if purpose is :fixture(_) and not matches_to_keep.has(purpose) { continue }
+    if purpose.is_match() and not matches_to_keep.has(purpose) { continue }
     wanted[purpose] = all.filter(
       choice => not other_matches.any(other => other.needs_same_people(@open_week, choice))
     )
@@ -96,7 +96,7 @@ fn Replanner.replan(self, matches_to_keep: [Purpose], busy_coaches: [Text]) -> T
 // search's effort is limited, so a replan can also find any other session, just by chance.
 fn upset_sessions(real: Timetable, undisturbed: Timetable) -> List<Purpose> {
   week = real.week
-  matches = real.bookings.filter(booking => not booking.is_practice())
+  matches = real.bookings.filter(booking => booking.is_match())
   sessions = (real.bookings + undisturbed.bookings).filter(booking => booking.is_practice())
   upset = chains.reached(
     sessions,

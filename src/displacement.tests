@@ -91,8 +91,8 @@ fn owls_after_a_match(court_count: Size, opponents: Str) -> Plan {
     fixture("Owls", "Swifts"),
   ]
   planned = plan(Week { ..week_of(courts, teams), fixtures })
-  expect planned.timetable.bookings.any(game => {
-    game.teams == ["Owls", "Swifts"] and game.slot.span.from == at("17:00")
+  expect planned.timetable.bookings.any(booking => {
+    booking.teams == ["Owls", "Swifts"] and booking.slot.span.from == at("17:00")
   })
 
   planned
@@ -202,14 +202,14 @@ test "a team that a closure leaves with nothing is owed the very session that it
 // This compares two real plans, so it doesn't depend on how the code or the model finds who's owed.
 test "a team with the only match is owed just when a closure is why it has no practice" {
   each_week_of_season(each(0..seasons), :varied, (planned, tally) => {
-    for game in planned.timetable.week.fixtures {
-      week = Week { ..planned.timetable.week, fixtures: [game] }
+    for entered in planned.timetable.week.fixtures {
+      week = Week { ..planned.timetable.week, fixtures: [entered] }
       closed = plan(week, tally)
       if not closed.unplaced_fixtures().is_empty() { continue }
       open = plan(Week { ..week, closures: [] }, tally)
       for statement in closed.statements {
         name = statement.team
-        if name != game.home and name != game.away { continue }
+        if name != entered.home and name != entered.away { continue }
         expect (statement.displaced.minutes() > 0)
           == (practices(uses(closed), name) == 0 and practices(uses(open), name) > 0)
       }
@@ -259,7 +259,9 @@ test "nobody is owed for matches that could have taken a practice's court, but d
   when = [Period { date: date_of(:sat) }, Period { date: date_of(:mon) }]
   week.fixtures = List.filled_by(12, n => fixture("T{4 + 2 * n}", "T{5 + 2 * n}", when))
   planned = plan(week)
-  expect planned.timetable.bookings.all(game => game.is_practice() or game.slot.venue == "Dome")
+  expect planned.timetable.bookings.all(
+    booking => booking.is_practice() or booking.slot.venue == "Dome"
+  )
   expect planned.debts() == []
 }
 

@@ -20,8 +20,8 @@ fn saturday(courts: Size, until: Str, matches: Size, minutes: Int) -> Week {
 
 fn Plan.starts_on(self, court_name: Str) -> List<Text> {
   @timetable.bookings
-    .filter(game => game.slot.court == court_name)
-    .map(game => "{game.slot.span.from}")
+    .filter(booking => booking.slot.court == court_name)
+    .map(booking => "{booking.slot.span.from}")
     .sorted()
 }
 
@@ -52,7 +52,7 @@ test "matches don't run end to end from the end of a closure, unless their `when
   expect plan(week).starts_on("Park 1") == ["11:00", "12:00", "13:00"]
   expect plan(week).unplaced_fixtures() == week.fixtures[3..]
 
-  for edit listed in week.fixtures { listed.when = [period(:sat, "11:00", "24:00")] }
+  for edit entered in week.fixtures { entered.when = [period(:sat, "11:00", "24:00")] }
   expect plan(week).starts_on("Park 1") == ["11:00", "11:45", "12:30", "13:15"]
 }
 
@@ -71,7 +71,7 @@ test "matches that are alike are placed, in the order of the list, until one ven
   var rng = random.new(u32(each(0..150)))
   League { week, room } = weekend_league(edit rng)
   unplaced = plan(week).unplaced_fixtures()
-  expect not week.fixtures.first_items(room).any(game => unplaced.has(game))
+  expect not week.fixtures.first_items(room).any(entered => unplaced.has(entered))
 }
 
 test "matches that are alike fill a venue, whatever kinds of match are on other days" {
@@ -87,7 +87,7 @@ test "matches that are alike fill a venue, whatever kinds of match are on other 
   }
 
   unplaced = plan(week).unplaced_fixtures()
-  expect not week.fixtures.first_items(3 + room).any(game => unplaced.has(game))
+  expect not week.fixtures.first_items(3 + room).any(entered => unplaced.has(entered))
 }
 
 test "short matches fill a venue when a curfew leaves the juniors just enough of the day" {
@@ -102,7 +102,7 @@ test "short matches fill a venue when a curfew leaves the juniors just enough of
 test "a tight day of mixed lengths is filled, beside a week of practices" {
   var week = saturday(3, "12:00", 9, 60)
   for n, minutes in [40, 75, 75, 40, 75, 60, 60, 60, 40] { week.fixtures[n].minutes = minutes }
-  for edit game in week.fixtures { game.when = [Period { date: date_of(:sat) }] }
+  for edit entered in week.fixtures { entered.when = [Period { date: date_of(:sat) }] }
 
   week.courts.push(court("Hall 1", [:mon, :tue, :wed], "09:00", "21:00"))
   for edit side in week.teams { side = team(side.name, [Request { at: ["Hall"] }]) }

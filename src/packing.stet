@@ -9,10 +9,10 @@ import ./timetable { Timetable }
 
 // Whether the match's courts already hold all that they can, of matches that can go nowhere else.
 pub fn is_shut_out(timetable: Timetable, wanted: Wanted, newcomer: Purpose) -> Bool {
-  if newcomer is not :fixture(_) { return false }
+  if not newcomer.is_match() { return false }
   slots = Set.of(wanted[newcomer].map(choice => choice.slot))
   room = end_to_end(wanted[newcomer]).size
-  rivals = timetable.bookings.filter(held => not held.is_practice() and slots.has(held.slot))
+  rivals = timetable.bookings.filter(held => held.is_match() and slots.has(held.slot))
   rivals.size >= room
     and rivals.count(held => wanted[held.purpose].all(choice => slots.has(choice.slot))) >= room
 }
@@ -21,11 +21,11 @@ pub fn is_shut_out(timetable: Timetable, wanted: Wanted, newcomer: Purpose) -> B
 pub fn lay_end_to_end(timetable: Timetable, wanted: Wanted, newcomer: Purpose) -> Timetable? {
   claim if result is some(done) { adds_just(newcomer, timetable, done) }
 
-  if newcomer is not :fixture(_) { return none }
+  if not newcomer.is_match() { return none }
   slots = Set.of(wanted[newcomer].map(choice => choice.slot))
   alike = wanted.filter((purpose, choices) => {
     purpose == newcomer
-      or (purpose is :fixture(_)
+      or (purpose.is_match()
         and timetable.has(purpose)
         and choices.any(choice => slots.has(choice.slot)))
   })

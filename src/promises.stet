@@ -1,6 +1,6 @@
 // What every timetable guarantees, in the words of NOTES.md. These are stated on the secretary's
 // entries, apart from the code that enforces them, so that one slip can't change both.
-import ./booking { Booking }
+import ./booking { Booking, Purpose }
 import ./clock { Span, Time, weekday }
 import ./week { Court, Name, Slot, Team, Week }
 
@@ -129,6 +129,9 @@ spec fn lies_in(slot: Slot, from: Time, until: Time, places: [Name]) -> Bool {
     and names_place(places, slot)
 }
 
+// A match or a basic session. The code has its own test of this.
+pub spec fn is_essential(purpose: Purpose) -> Bool { purpose is :fixture(_) | :basic(_) }
+
 pub spec fn no_team_with_none_could_use(
   week: Week,
   bookings: [Frozen<Booking>],
@@ -140,12 +143,12 @@ pub spec fn no_team_with_none_could_use(
   }
 }
 
-// Only a match or a basic session can keep the team or its coaches from the slot.
+// Only an essential booking can keep the team or its coaches from the slot.
 spec fn could_use(week: Week, bookings: [Frozen<Booking>], team: Team, slot: Slot) -> Bool {
   requested(team, slot)
     and may_stay_until(week, team, slot.span.until)
     and every other in bookings {
-      if other.purpose is :fixture(_) | :basic(_) {
+      if is_essential(other.purpose) {
         can_also_be_at(week, other, slot, [team.name], team.coaches)
       }
     }

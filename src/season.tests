@@ -12,7 +12,7 @@ import ./models/granting {
 import ./models/ledger { Entry, Ledger, amount, entry, session_of }
 import ./models/missing_out { true_reason }
 import ./models/uses {
-  Use, as_use, essentials, fits, possible_uses, practice_uses, practices, rank_of,
+  Use, as_use, essentials, fits, is_essential, possible_uses, practice_uses, practices, rank_of,
   suitable_regulars, uses,
 }
 import ./netball { Plan, plan }
@@ -157,7 +157,7 @@ test "when there aren't enough sessions, they go to the teams whose turn it is" 
   each_week_with_ledger(each(0..seasons), :varied, (planned, before, _) => {
     week = planned.timetable.week
     booked = planned.timetable.bookings.map(booking => booking.purpose)
-    expect Set.of(booked.filter(purpose => purpose is :fixture(_) | :basic(_)))
+    expect Set.of(booked.filter(purpose => is_essential(purpose)))
       == grant_in_order(week, essential_wishes(week, before.turns(week)))
   })
 }
@@ -202,7 +202,7 @@ test "round by round, make-ups and then extras go to the teams that the model gi
   each_week_with_ledger(each(0..seasons), each(Season.all), (planned, before, _) => {
     week = planned.timetable.week
     bookings = planned.timetable.bookings
-    var earlier = bookings.filter(booking => booking.purpose is :fixture(_) | :basic(_))
+    var earlier = essentials(planned)
     for is_make_up in [true, false] {
       var round = 1
       loop {
@@ -246,8 +246,7 @@ test "nothing is moved or halved for an extra, and no match or basic session for
 
     var debt_free = copy tally
     for _, edit account in debt_free.accounts { account.owed = CourtTime {} }
-    expect plan(week, debt_free).timetable.bookings
-      == bookings.filter(booking => booking.purpose is :fixture(_) | :basic(_))
+    expect plan(week, debt_free).timetable.bookings == essentials(planned)
   })
 }
 
@@ -271,9 +270,9 @@ fn expect_regulars_cost_nothing(planned: Plan, tally: Tally) {
   expect planned.statements.map(statement => statement.displaced)
     == usual.statements.map(statement => statement.displaced)
   expect planned.teams_without_practice() == usual.teams_without_practice()
-  for game in essentials(planned).filter(booking => booking.teams.size == 2) {
+  for played in essentials(planned).filter(booking => booking.teams.size == 2) {
     expect essentials(usual).any(other => {
-      other.purpose == game.purpose and rank_of(week, game) <= rank_of(week, other)
+      other.purpose == played.purpose and rank_of(week, played) <= rank_of(week, other)
     })
   }
 }

@@ -24,7 +24,7 @@ pub type Timetable { pub readonly week: Frozen<Week>, pub readonly bookings: Lis
     }
   }
   claim every booking in @bookings {
-    booking.purpose is :fixture(_) | :basic(_)
+    promises.is_essential(booking.purpose)
       or promises.no_team_with_none_could_use(@week, @bookings, booking.slot)
   }
 
@@ -95,21 +95,21 @@ internal fn Timetable.in_the_way_of_each(
 // Removes the bookings that are in this one's way.
 internal fn Timetable.make_room_for(edit self, booking: Booking) {
   // Second practices were allowed on the strength of the other bookings, which then have to stay.
-  require @bookings.all(other => not other.is_second())
+  require @bookings.all(other => other.is_essential())
     or @bookings.all(other => other.is_second() or not booking.clashes(@week, other))
 
   @bookings.retain(other => not booking.clashes(@week, other))
 }
 
 internal fn Timetable.cancel(edit self, purpose: Purpose) {
-  // As above, a match or a basic session has to stay once there are second practices.
-  require purpose is not (:fixture(_) | :basic(_)) or @bookings.all(other => not other.is_second())
+  // As above, an essential booking has to stay once there are second practices.
+  require not purpose.is_essential() or @bookings.all(other => other.is_essential())
 
   @bookings.retain(other => other.purpose != purpose)
 }
 
 internal fn Timetable.with_only(self, stays: fn(Booking) -> Bool) -> Timetable {
-  require @bookings.all(other => not other.is_second())
+  require @bookings.all(other => other.is_essential())
 
   Timetable { week: @week, bookings: @bookings.filter(booking => stays(booking)) }
 }

@@ -98,18 +98,18 @@ test "a team has one basic session" {
 
 test "a team can practise after its match, but not during it" {
   var timetable = Timetable.new(Week { ..sample(), fixtures: [fixture("Ants", "Bees")] })
-  game = Booking {
+  played = Booking {
     slot: slot("Park 1", :mon, "17:00", "18:00"),
     purpose: :fixture(0),
     teams: ["Ants", "Bees"],
     coaches: ["Jo"],
   }
 
-  expect timetable.add(Frozen.of(game))
+  expect timetable.add(Frozen.of(played))
   expect not timetable.book(bees, "Park 2", "17:30")
   expect timetable.book(bees, "Park 2", "18:00")
 
-  timetable.make_room_for(Booking { ..game, slot: slot("Park 1", :mon, "16:30", "17:30") })
+  timetable.make_room_for(Booking { ..played, slot: slot("Park 1", :mon, "16:30", "17:30") })
   expect not timetable.has(:fixture(0)) and timetable.has(:basic(bees))
 }
 

@@ -43,11 +43,11 @@ def with_saturday(week, minutes):
     """T0 plays T1, T2 plays T3, and so on."""
     names = [team["name"] for team in week["teams"]]
     when = [{"date": list(week["sunsets"])[5]}]
-    games = [
+    fixtures = [
         {"home": home, "away": away, "minutes": minutes, "when": when}
         for home, away in zip(names[::2], names[1::2])
     ]
-    return {**week, "fixtures": week["fixtures"] + games}
+    return {**week, "fixtures": week["fixtures"] + fixtures}
 
 
 def run_with_saturdays(what, weeks, minutes=60):

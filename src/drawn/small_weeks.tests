@@ -241,9 +241,9 @@ pub fn with_renamings(
     side.name = names[side.name]
   }
 
-  for edit game in week.fixtures {
-    game.home = names[game.home]
-    game.away = names[game.away]
+  for edit entered in week.fixtures {
+    entered.home = names[entered.home]
+    entered.away = names[entered.away]
   }
 
   for edit credit in week.credits { credit.team = names[credit.team] }

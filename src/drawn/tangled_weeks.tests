@@ -84,13 +84,13 @@ pub fn with_idle_entries(edit rng: random.Rng, take week: Week) -> Week {
   var busier = week
   for _ in 0..rng.between(1, 30) {
     home = rng.below(week.teams.size - 1)
-    game = if rng.below(3) == 0 {
+    entered = if rng.below(3) == 0 {
       fixture("V1", "V2", [Period { date: date_of(Weekday.all[rng.below(3)]), at: ["Yard"] }])
     } else {
       fixture(week.teams[home].name, week.teams[home + 1].name, [Period { date: date_of(:sat) }])
     }
 
-    busier.fixtures.insert(rng.below(busier.fixtures.size + 1), game)
+    busier.fixtures.insert(rng.below(busier.fixtures.size + 1), entered)
   }
 
   closures = [period(:sat, "08:00", "11:00"), Period { date: date_of(:tue), at: ["Yard"] }]

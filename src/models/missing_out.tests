@@ -13,13 +13,13 @@ import ./uses {
 fn fits_undisturbed(planned: Plan, turns: [Size], number: Size, busy_coaches: [Name]) -> Bool {
   week = Week { ..planned.timetable.week, closures: [] }
   name = week.teams[number].name
-  games = planned.timetable.bookings.filter(booking => booking.teams.size == 2)
-  own = games.filter(game => game.teams.has(name)).map(game => game.purpose)
-  others = games.filter(game => not game.teams.has(name)).map(game => as_use(week, game))
+  matches = planned.timetable.bookings.filter(booking => booking.teams.size == 2)
+  own = matches.filter(played => played.teams.has(name)).map(played => played.purpose)
+  others = matches.filter(played => not played.teams.has(name)).map(played => as_use(week, played))
   wishes = (own + turns.map(turn => Purpose.basic(turn))).map(purpose => {
     possible = possible_uses(week, purpose).filter(use => {
-      not others.any(game => {
-        use.needs_people_of(week, game) and game.teams.any(side => {
+      not others.any(played => {
+        use.needs_people_of(week, played) and played.teams.any(side => {
           use.teams.has(side) or side.coaches.any(coach => {
             busy_coaches.has(coach) and use.teams.any(other => other.coaches.has(coach))
           })

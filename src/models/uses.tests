@@ -140,14 +140,14 @@ pub fn uses_at_any_minute(week: Week, number: Size) -> List<Use> {
 }
 
 pub fn match_uses(week: Week, number: Size) -> List<Use> {
-  game = week.fixtures[number]
-  sides = week.teams.filter(side => side.name == game.home or side.name == game.away)
+  entered = week.fixtures[number]
+  sides = week.teams.filter(side => side.name == entered.home or side.name == entered.away)
   any_time = Weekday.all.map(day => Period { date: date_of(day) })
-  periods = if game.when.is_empty() { any_time } else { game.when }
-  uses_of(week, sides, game.minutes, (use, hours) => {
+  periods = if entered.when.is_empty() { any_time } else { entered.when }
+  uses_of(week, sides, entered.minutes, (use, hours) => {
     periods.any(period => {
       earliest = max(period.from.minutes, hours.from.minutes)
-      (use.starts_with_a_practice(week, hours) or (use.from - earliest) % game.minutes == 0)
+      (use.starts_with_a_practice(week, hours) or (use.from - earliest) % entered.minutes == 0)
         and use.is_within(period)
     })
   })
@@ -194,8 +194,10 @@ pub fn practices(all: [Use], name: Str) -> Int {
   all.count(use => use.teams is [only] and only.name == name)
 }
 
+pub fn is_essential(purpose: Purpose) -> Bool { purpose is :fixture(_) | :basic(_) }
+
 pub fn essentials(planned: Plan) -> List<Frozen<Booking>> {
-  planned.timetable.bookings.filter(booking => booking.purpose is :fixture(_) | :basic(_))
+  planned.timetable.bookings.filter(booking => is_essential(booking.purpose))
 }
 
 pub fn rank_of(week: Week, booking: Booking) -> Int {
