@@ -115,15 +115,12 @@ fn Replanner.is_down_to_own_match(self, number: Size, matches_to_keep: [Purpose]
     @real.bookings.filter(other => choice.needs_same_people(@open_week, other))
   })
 
-  // If they're all free for some session, a court is all that it lacked.
+  // If the team and its coaches are free for one of those sessions, it only lacked a court.
   if in_the_way_of_each.any(in_the_way => in_the_way.is_empty()) { return false }
 
-  // If none of those bookings is its own match, it's only waiting for its coaches.
-  if not in_the_way_of_each.any(
-    in_the_way => in_the_way.any(other => matches_to_keep.has(other.purpose))
-  ) {
-    return false
-  }
+  // If none of those bookings is its own match, it was only waiting for its coaches.
+  in_the_way_of_any = in_the_way_of_each.flat_map(in_the_way => in_the_way)
+  if not in_the_way_of_any.any(other => matches_to_keep.has(other.purpose)) { return false }
 
   // The first replan may have moved its match only by freeing other teams' coaches, which more
   // courts wouldn't do. Its own coaches stay free, since their other matches do displace it.
